@@ -120,3 +120,17 @@ proof fn paths_stay_inside(
     paths_stay_inside(reach, path[..path.size - 1], starts, path[path.size - 2], open, flow)
   }
 }
+
+// Opening more breakers, or starting from fewer places, never reaches anything new.
+pub proof fn opening_reaches_no_more(
+  starts: [Equipment],
+  fewer_starts: [Equipment],
+  end: Equipment,
+  open: [Breaker],
+  more_open: [Breaker],
+  flow: Flow,
+) {
+  require every start in fewer_starts { starts.has(start) }
+  require every breaker in open { more_open.has(breaker) }
+  claim if reaches(fewer_starts, end, more_open, flow) { reaches(starts, end, open, flow) }
+}
