@@ -83,6 +83,8 @@ pub fn Rack.cords(self) -> List<Equipment> {
   if @second_cord is some(second) { [@cord, second] } else { [@cord] }
 }
 
+pub fn Rack.has_two_feeds(self) -> Bool { @second_cord is not none or @cord == :pdu_3 }
+
 test "the sources are the feeds and the batteries" {
   equipment = each(Equipment.all)
   expect sources.has(equipment) == (equipment.kind is :feed | :battery)
