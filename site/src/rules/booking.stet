@@ -1,0 +1,50 @@
+// Which breakers are open when. An hour is a count of hours since 1970 in UTC, so overlaps and
+// lengths stay right on the nights when the clocks change.
+import json { Json }
+import ./plant { Breaker }
+
+// This is long enough for a bank holiday weekend.
+pub const max_length = 72
+
+// The limit keeps a period within the years that a date can have.
+pub type Start = Int where 0 <= it <= 70_000_000
+pub type Length = Int where 1 <= it <= max_length
+
+pub data Period is Json { start: Start, length: Length }
+
+// The breakers are closed again as this hour begins.
+pub fn Period.end(self) -> Int { @start + @length }
+
+pub fn Period.has(self, hour: Int) -> Bool { @start <= hour < @end() }
+
+pub fn Period.overlaps(self, other: Period) -> Bool {
+  claim result == any hour: Int { @has(hour) and other.has(hour) }
+
+  first = max(@start, other.start)
+  @has(first) and other.has(first)
+}
+
+pub data Booking is Json { period: Period, breakers: List<Breaker> }
+
+pub fn Booking.opens(self, breaker: Breaker, hour: Int) -> Bool {
+  @period.has(hour) and @breakers.has(breaker)
+}
+
+// The breakers that are open in an hour, under one booking and the others together.
+pub fn open_at(hour: Int, own: Booking, others: [Booking]) -> List<Breaker> {
+  claim every breaker: Breaker {
+    result.has(breaker)
+      == (own.opens(breaker, hour) or any other in others { other.opens(breaker, hour) })
+  }
+
+  Breaker.all.filter(
+    breaker => own.opens(breaker, hour) or others.any(it => it.opens(breaker, hour))
+  )
+}
+
+test "a period that begins as another ends doesn't overlap it" {
+  morning = Period { start: 8, length: 4 }
+  expect not morning.overlaps(Period { start: 12, length: 1 })
+  expect morning.overlaps(Period { start: 11, length: 1 })
+  expect morning.overlaps(Period { start: 0, length: 72 })
+}
