@@ -1,9 +1,4 @@
-import ./booking { Period }
-import ./plant { Breaker }
-
-fn booked(start: u8, end: u8, breakers: [Breaker]) -> Booking {
-  Booking { period: Period { start, length: end - start }, breakers }
-}
+import ./helpers { booked }
 
 fn losses_of(rack: Rack, exposures: [Exposure]) -> List<(Int, Loss)> {
   exposures.filter(it => it.rack == rack).map(it => (it.hour, it.loss))
