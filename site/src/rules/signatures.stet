@@ -85,13 +85,24 @@ pub fn Signatures.add(
   true
 }
 
+// An acknowledgment has gone if and only if its exposure has grown, and none is new or altered.
+pub spec fn Signatures.are_left_of(
+  self,
+  before: Signatures,
+  own: Booking,
+  others: [Booking],
+) -> Bool {
+  every customer: Customer {
+    match before.standing.get(customer) {
+      some(signed) if signed.covers(customer, own, others) => @standing.get(customer) == signed
+      else => not @standing.has(customer)
+    }
+  }
+}
+
 pub fn Signatures.clear_outgrown(edit self, own: Booking, others: [Booking]) {
   claim @are_current(own, others)
-  claim every customer, signed in old @standing {
-    @standing.has(customer) == signed.covers(customer, own, others)
-  }
-
-  claim every customer, signed in @standing { (old @standing).get(customer) == signed }
+  claim @are_left_of(old self, own, others)
 
   exposures = exposures_of(own, others)
   for customer, signed in @standing {

@@ -1,0 +1,107 @@
+// One permit, and what stands between it and the site engineer.
+import json { Json }
+import unicode
+import ./booking { Booking }
+import ./isolation { is_isolated, live_path }
+import ./plant { Customer, Equipment }
+import ./signatures { Signatures }
+
+// `crew` has those who work under the `lead`, who may also work alone.
+pub data Job is Json {
+  title: Text = "",
+  company: Text = "",
+  lead: Text = "",
+  crew: List<Text> = [],
+}
+
+// Everything that the contractor enters.
+pub data Plan is Json { job: Job = Job {}, equipment: Equipment? = none, booking: Booking }
+
+// Why a permit is a draft again.
+pub type Setback = sent_back(engineer: Text, reason: Text) | overtaken | revoked
+pub type Stage = draft(Setback?) | submitted | approved(engineer: Text)
+
+pub Setback is Json
+pub Stage is Json
+
+pub data Permit is Json {
+  key number: Int,
+  plan: Plan,
+  stage: Stage = :draft(none),
+  signatures: Signatures = Signatures {},
+}
+
+pub type Obstacle =
+  | no_title
+  | no_company
+  | no_lead
+  | start_has_passed
+  | no_equipment
+  | still_live(Equipment)
+  | unacknowledged(List<Customer>)
+
+pub fn is_blank(text: Str) -> Bool { unicode.trim(text).is_empty() }
+
+// Only a plan's own breakers count, since another crew may finish early and close theirs.
+pub spec fn Plan.is_safe(self) -> Bool {
+  @equipment is some(equipment) and is_isolated(equipment, @booking.breakers)
+}
+
+pub spec fn Permit.is_complete(self, others: [Booking]) -> Bool {
+  @plan.is_safe() and @signatures.are_complete(@plan.booking, others)
+}
+
+// What is always true of a permit that hasn't been approved, given the bookings that have been.
+pub spec fn Permit.is_sound_request(self, others: [Booking]) -> Bool {
+  @stage is not :approved(_)
+    and @signatures.are_current(@plan.booking, others)
+    and (@stage != :submitted or @is_complete(others))
+}
+
+// Lists what has to be put right before this can be finished, in the hour `now`.
+pub fn Permit.obstacles(self, others: [Booking], now: Int) -> List<Obstacle> {
+  claim if @signatures.are_current(@plan.booking, others) {
+    result.is_empty() == (@plan.is_filled_in(now) and @is_complete(others))
+  }
+
+  var found = @plan.gaps(now)
+  match @plan.equipment {
+    none => found.push(:no_equipment)
+    some(equipment) => if live_path(equipment, @plan.booking.breakers) is not none {
+      found.push(:still_live(equipment))
+    }
+  }
+
+  missing = @signatures.missing(@plan.booking, others)
+  if not missing.is_empty() { found.push(:unacknowledged(missing)) }
+  found
+}
+
+pub spec fn Plan.is_filled_in(self, now: Int) -> Bool {
+  not (is_blank(@job.title) or is_blank(@job.company) or is_blank(@job.lead))
+    and now <= @booking.period.start
+}
+
+fn Plan.gaps(self, now: Int) -> List<Obstacle> {
+  claim result.is_empty() == @is_filled_in(now)
+
+  var found = List<Obstacle>()
+  if is_blank(@job.title) { found.push(:no_title) }
+  if is_blank(@job.company) { found.push(:no_company) }
+  if is_blank(@job.lead) { found.push(:no_lead) }
+  if @booking.period.start < now { found.push(:start_has_passed) }
+  found
+}
+
+// This follows every change to a request, or to the work that's approved.
+pub fn Permit.judge_again(edit self, others: [Booking]) {
+  proved require @stage is :draft(_) or (@stage == :submitted and @plan.is_safe())
+  claim @is_sound_request(others)
+  claim @number == old @number and identical(@plan, old @plan)
+  claim @signatures.are_left_of(old @signatures, @plan.booking, others)
+
+  @signatures.clear_outgrown(@plan.booking, others)
+  if @stage == :submitted and not @signatures.missing(@plan.booking, others).is_empty() {
+    @stage = :draft(:overtaken)
+  }
+}
