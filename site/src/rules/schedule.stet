@@ -1,0 +1,77 @@
+// The approved permits, in the order in which they were approved.
+import ./booking { Booking, open_at }
+import ./exposure { loss_at }
+import ./permit { Permit }
+import ./plant { Breaker, Rack }
+import ./supply { loss_with, opening_never_helps }
+
+// Each permit is isolated, and its customers accepted it together with all the earlier ones.
+pub type Schedule { pub readonly permits: List<Permit> }
+  claim every i in 0..@permits.size {
+    @permits[i].stage is :approved(_) and @permits[i].is_complete(bookings_of(@permits[..i]))
+  }
+
+pub spec fn bookings_of(permits: [Permit]) -> [Booking] { permits.map(it => it.plan.booking) }
+
+pub fn Schedule.new() -> Schedule { Schedule { permits: [] } }
+
+pub fn Schedule.bookings(self) -> List<Booking> {
+  claim result == bookings_of(@permits)
+
+  @permits.map(it => it.plan.booking)
+}
+
+pub fn Schedule.add(edit self, approved: Permit) {
+  proved require approved.stage is :approved(_) and approved.is_complete(bookings_of(@permits))
+
+  @permits.push(approved)
+  prove every i in 0..@permits.size { identical(@permits[..i], (old @permits)[..i]) }
+}
+
+pub fn Schedule.remove(edit self, position: Size) -> Permit {
+  require position < @permits.size
+
+  spec before = @permits
+  removed = @permits.remove(position)
+  prove every i in 0..@permits.size { @permits[i].is_complete(bookings_of(@permits[..i])) } by {
+    spec was = if i < position { i } else { i + 1 }
+    less_work_is_covered(@permits[i], bookings_of(@permits[..i]), bookings_of(before[..was]))
+  }
+
+  removed
+}
+
+proof fn less_work_is_covered(approved: Permit, less: [Booking], more: [Booking]) {
+  require approved.is_complete(more)
+  require every it in less { more.has(it) }
+  claim approved.is_complete(less)
+
+  own = approved.plan.booking
+  prove every hour in own.period.start..own.period.end() {
+    every rack: Rack {
+      loss_at(hour, rack, own, less).is_within(loss_at(hour, rack, own, more))
+    }
+  } by {
+    opening_never_helps(rack, open_at(hour, own, less), open_at(hour, own, more))
+  }
+}
+
+// The harm that must never happen is a loss that the customer wasn't asked about. In any hour of
+// approved work, whichever of the approved breakers the crews have open, a rack loses no more than
+// its customer accepted for that hour on some approved permit.
+pub proof fn no_customer_is_surprised(schedule: Schedule, hour: Int, rack: Rack, open: [Breaker]) {
+  require any it in schedule.permits { it.plan.booking.period.has(hour) }
+  require every breaker in open {
+    any it in schedule.permits { it.plan.booking.opens(breaker, hour) }
+  }
+
+  claim any it in schedule.permits { it.signatures.accept(hour, rack, loss_with(rack, open)) }
+
+  // The last permit that was approved for this hour was judged with all the rest.
+  if schedule.permits.find_last_where(it => it.plan.booking.period.has(hour)) is some(last) {
+    own = schedule.permits[last].plan.booking
+    earlier = bookings_of(schedule.permits[..last])
+    opening_never_helps(rack, open, open_at(hour, own, earlier))
+    prove schedule.permits[last].signatures.accept(hour, rack, loss_at(hour, rack, own, earlier))
+  }
+}
