@@ -1,0 +1,134 @@
+// All of the site's permits, and every way in which they can change.
+import unicode
+import ./permit { Permit, Plan, Setback, is_blank }
+import ./plant { Customer }
+import ./schedule { Schedule, bookings_of }
+import ./signatures { Acknowledgment }
+
+const first_number = 1041
+
+pub type Refusal = moved_on | incomplete | unnamed | exposure_grew | already_ended
+
+// `requests` has the drafts and those that await review, by number. However the register changes,
+// none has an acknowledgment that's been outgrown, and a finished one is isolated and acknowledged.
+pub type Register {
+  pub readonly approved: Schedule,
+  pub readonly requests: Map<Int, Permit>,
+  next_number: Int,
+}
+  claim every _, request in @requests { request.is_sound_request(bookings_of(@approved.permits)) }
+
+pub fn Register.new() -> Register {
+  Register { approved: Schedule(), requests: Map(), next_number: first_number }
+}
+
+pub fn Register.permits(self) -> List<Permit> {
+  (@approved.permits + @requests.values()).sorted_by(it => it.number)
+}
+
+// Adds a draft, and returns its number.
+pub fn Register.begin(edit self, plan: Plan) -> Int {
+  number = @next_number
+  @requests[number] = Permit { number, plan }
+  @next_number += 1
+  number
+}
+
+pub fn Register.revise(edit self, number: Int, plan: Plan) {
+  claim succeeds == ((old @requests).get(number) is some(before) and before.stage is :draft(_))
+  claim if succeeds and (old @requests).get(number) is some(before) {
+    @requests.get(number) is some(after)
+      and after.plan == plan
+      and after.signatures.are_left_of(
+        before.signatures,
+        plan.booking,
+        bookings_of(@approved.permits),
+      )
+  }
+
+  var request = @draft(number)
+  request.plan = plan
+  request.judge_again(@approved.bookings())
+  @requests[number] = request
+}
+
+pub fn Register.acknowledge(edit self, number: Int, customer: Customer, signed: Acknowledgment) {
+  var request = @draft(number)
+  if is_blank(signed.signer) { fail Refusal.unnamed }
+  if not request.signatures.add(customer, signed, request.plan.booking, @approved.bookings()) {
+    fail Refusal.exposure_grew
+  }
+
+  @requests[number] = request
+}
+
+pub fn Register.withdraw_acknowledgment(edit self, number: Int, customer: Customer) {
+  var request = @draft(number)
+  request.signatures.standing.swap_remove(customer)
+  @requests[number] = request
+}
+
+pub fn Register.discard(edit self, number: Int) {
+  _ = @draft(number)
+  @requests.swap_remove(number)
+}
+
+// Hands a draft to the site engineer.
+pub fn Register.finish(edit self, number: Int, now: Int) {
+  claim succeeds
+    == ((old @requests).get(number) is some(before)
+      and before.stage is :draft(_)
+      and before.plan.is_filled_in(now)
+      and before.is_complete(bookings_of(@approved.permits)))
+
+  request = @draft(number)
+  if not request.obstacles(@approved.bookings(), now).is_empty() { fail Refusal.incomplete }
+  @requests[number] = Permit { ..request, stage: :submitted }
+}
+
+// Makes a finished request a draft again. There's no setback if the contractor asked for it back.
+pub fn Register.reopen(edit self, number: Int, setback: Setback?) {
+  request = @submitted(number)
+  @requests[number] = Permit { ..request, stage: :draft(setback) }
+}
+
+pub fn Register.approve(edit self, number: Int, engineer: Str, now: Int) {
+  request = @submitted(number)
+  if is_blank(engineer) { fail Refusal.unnamed }
+  if request.plan.booking.period.end() <= now { fail Refusal.already_ended }
+
+  @requests.swap_remove(number)
+  @approved.add(Permit { ..request, stage: :approved(unicode.trim(engineer)) })
+  judge_all(edit @requests, @approved)
+}
+
+// Makes an approved permit a draft again. One that has ended stays as a record of what was done.
+pub fn Register.revoke(edit self, number: Int, now: Int) {
+  position = @approved.permits.find_where(it => it.number == number) else fail Refusal.moved_on
+  if @approved.permits[position].plan.booking.period.end() <= now { fail Refusal.already_ended }
+
+  revoked = @approved.remove(position)
+  @requests[number] = Permit { ..revoked, stage: :draft(:revoked) }
+  judge_all(edit @requests, @approved)
+}
+
+fn judge_all(edit requests: Map<Int, Permit>, approved: Schedule) {
+  proved require every _, it in requests {
+    it.stage is :draft(_) or (it.stage == :submitted and it.plan.is_safe())
+  }
+
+  claim every _, it in requests { it.is_sound_request(bookings_of(approved.permits)) }
+
+  others = approved.bookings()
+  for _, edit request in requests { request.judge_again(others) }
+}
+
+pub fn Register.draft(self, number: Int) -> Permit {
+  if @requests.get(number) is some(request) and request.stage is :draft(_) { return request }
+  fail Refusal.moved_on
+}
+
+fn Register.submitted(self, number: Int) -> Permit {
+  if @requests.get(number) is some(request) and request.stage == :submitted { return request }
+  fail Refusal.moved_on
+}

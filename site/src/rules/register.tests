@@ -1,0 +1,66 @@
+import ./helpers { booked, plan_for, sign_all }
+
+fn finished(edit book: Register, plan: Plan) -> Int {
+  number = book.begin(plan)
+  sign_all(edit book, number)
+  book.finish(number, 0)
+  number
+}
+
+test "a request can't finish while its equipment is live, though everyone has signed" {
+  var book = Register()
+  expect finished(edit book, plan_for(:ups_a, booked(8, 12, [:a3, :a5]))) fails :incomplete
+  expect finished(edit book, plan_for(:ups_a, booked(8, 12, [:a3, :a4, :a5]))) == 1042
+}
+
+test "a request can't finish once an acknowledgment is withdrawn" {
+  var book = Register()
+  number = book.begin(plan_for(:pdu_1b, booked(8, 12, [:b8])))
+  sign_all(edit book, number)
+  book.withdraw_acknowledgment(number, :slaney)
+  expect book.finish(number, 0) fails :incomplete
+}
+
+test "approving a request sends back a finished one that overlaps it, and no other" {
+  var book = Register()
+  first = finished(edit book, plan_for(:pdu_1a, booked(8, 12, [:a8])))
+  overlapping = finished(edit book, plan_for(:pdu_1b, booked(11, 14, [:b8])))
+  later = finished(edit book, plan_for(:pdu_1b, booked(12, 14, [:b8])))
+  book.approve(first, "Niamh", 0)
+
+  expect book.draft(overlapping).stage == :draft(:overtaken)
+  expect book.draft(overlapping).signatures.standing.is_empty()
+  expect book.approve(overlapping, "Niamh", 0) fails :moved_on
+  book.approve(later, "Niamh", 0)
+}
+
+test "a finished request can't be changed until it's reopened" {
+  var book = Register()
+  plan = plan_for(:pdu_1b, booked(8, 12, [:b8]))
+  number = finished(edit book, plan)
+  expect book.revise(number, plan) fails :moved_on
+  expect book.discard(number) fails :moved_on
+  expect book.finish(number, 0) fails :moved_on
+
+  book.reopen(number, none)
+  book.revise(number, plan)
+  book.finish(number, 0)
+}
+
+test "approval needs a name, and neither it nor revoking can come after the work" {
+  var book = Register()
+  number = finished(edit book, plan_for(:pdu_1b, booked(8, 12, [:b8])))
+  expect book.approve(number, " ", 0) fails :unnamed
+  expect book.approve(number, "Niamh", 12) fails :already_ended
+  book.approve(number, "Niamh", 11)
+  expect book.revoke(number, 12) fails :already_ended
+  book.revoke(number, 11)
+  expect book.approved.permits.is_empty() and book.draft(number).stage == :draft(:revoked)
+}
+
+test "a discarded draft's number isn't used again" {
+  var book = Register()
+  plan = plan_for(:pdu_1b, booked(8, 12, []))
+  book.discard(book.begin(plan))
+  expect book.begin(plan) == 1042 and book.permits().size == 1
+}
