@@ -47,6 +47,13 @@ pub spec fn Plan.is_safe(self) -> Bool {
   @equipment is some(equipment) and is_isolated(equipment, @booking.breakers)
 }
 
+pub fn Plan.danger(self) -> Obstacle? {
+  claim (result is none) == @is_safe()
+
+  equipment = @equipment else return :no_equipment
+  if live_path(equipment, @booking.breakers) is none { none } else { :still_live(equipment) }
+}
+
 pub spec fn Permit.is_complete(self, others: [Booking]) -> Bool {
   @plan.is_safe() and @signatures.are_complete(@plan.booking, others)
 }
@@ -65,13 +72,7 @@ pub fn Permit.obstacles(self, others: [Booking], now: Int) -> List<Obstacle> {
   }
 
   var found = @plan.gaps(now)
-  match @plan.equipment {
-    none => found.push(:no_equipment)
-    some(equipment) => if live_path(equipment, @plan.booking.breakers) is not none {
-      found.push(:still_live(equipment))
-    }
-  }
-
+  if @plan.danger() is some(danger) { found.push(danger) }
   missing = @signatures.missing(@plan.booking, others)
   if not missing.is_empty() { found.push(:unacknowledged(missing)) }
   found

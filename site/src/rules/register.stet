@@ -1,4 +1,5 @@
 // All of the site's permits, and every way in which they can change.
+import json { Json }
 import unicode
 import ./permit { Permit, Plan, Setback, is_blank }
 import ./plant { Customer }
@@ -131,4 +132,31 @@ pub fn Register.draft(self, number: Int) -> Permit {
 fn Register.submitted(self, number: Int) -> Permit {
   if @requests.get(number) is some(request) and request.stage == :submitted { return request }
   fail Refusal.moved_on
+}
+
+pub data Saved is Json { approved: List<Permit>, requests: List<Permit>, next_number: Int }
+
+// What's saved may have been changed by hand, so loading judges every permit again.
+pub Register is StandIn {
+  fn stand_in(self) -> Saved {
+    Saved { approved: @approved.permits, requests: @requests.values(), next_number: @next_number }
+  }
+
+  fn from_stand_in(take saved: Saved) -> Register? {
+    numbers = (saved.approved + saved.requests).map(it => it.number)
+    if Set.of(numbers).size < numbers.size or numbers.any(it => it >= saved.next_number) {
+      return none
+    }
+
+    approved = try Schedule.of(saved.approved)
+    var requests = Map.of(saved.requests, it => (it.number, it))
+    if not requests.all(
+      (_, it) => it.stage is :draft(_) or (it.stage == :submitted and it.plan.danger() is none)
+    ) {
+      return none
+    }
+
+    judge_all(edit requests, approved)
+    Register { approved, requests, next_number: saved.next_number }
+  }
 }

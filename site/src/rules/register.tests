@@ -1,3 +1,4 @@
+import json
 import ./helpers { booked, plan_for, sign_all }
 
 fn finished(edit book: Register, plan: Plan) -> Int {
@@ -63,4 +64,21 @@ test "a discarded draft's number isn't used again" {
   plan = plan_for(:pdu_1b, booked(8, 12, []))
   book.discard(book.begin(plan))
   expect book.begin(plan) == 1042 and book.permits().size == 1
+}
+
+test "a saved register that breaks the rules isn't loaded" {
+  var book = Register()
+  book.approve(finished(edit book, plan_for(:pdu_1b, booked(8, 12, [:b8]))), "Niamh", 0)
+  _ = finished(edit book, plan_for(:pdu_2a, booked(20, 22, [:a9])))
+  saved = json.encode(book)
+  expect json.try_decode<Register>(saved) == book
+
+  (true_text, forged) = each(
+    ("pdu_1b", "ups_b"),
+    ("pdu_2a", "ups_a"),
+    (`"length":4`, `"length":5`),
+    ("1042", "1041"),
+    ("1043", "1042"),
+  )
+  expect json.try_decode<Register>(saved.replace(true_text, forged)) is none
 }

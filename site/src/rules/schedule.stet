@@ -15,6 +15,22 @@ pub spec fn bookings_of(permits: [Permit]) -> [Booking] { permits.map(it => it.p
 
 pub fn Schedule.new() -> Schedule { Schedule { permits: [] } }
 
+// Returns none unless each permit could have been approved in its turn.
+pub fn Schedule.of(permits: [Permit]) -> Schedule? {
+  var loaded = Schedule()
+  for saved in permits {
+    if saved.stage is not :approved(_) or saved.plan.danger() is not none { return none }
+
+    earlier = loaded.bookings()
+    var approved = saved
+    approved.signatures.clear_outgrown(saved.plan.booking, earlier)
+    if not approved.signatures.missing(saved.plan.booking, earlier).is_empty() { return none }
+    loaded.add(approved)
+  }
+
+  loaded
+}
+
 pub fn Schedule.bookings(self) -> List<Booking> {
   claim result == bookings_of(@permits)
 
