@@ -1,0 +1,56 @@
+// The page's state: the register, which is saved in the browser, and the present hour.
+import storage
+import widgets/toasts
+import ./irish_time
+import ./rules/permit { Plan }
+import ./rules/plant { Breaker }
+import ./rules/register { Refusal, Register }
+import ./samples { sample_register }
+
+pub var now = irish_time.hour_of(Clock.now())
+
+live store = storage.slot("register", sample_register(irish_time.date_of(@now)))
+
+pub live book = @store.value
+pub live permits = @book.permits()
+
+task keep_time {
+  loop {
+    await sleep(10s)
+    @now = irish_time.hour_of(Clock.now())
+  }
+}
+
+table explanation(refusal: Refusal) -> Str {
+  :moved_on      => "That permit has changed since you last saw it."
+  :incomplete    => "The request isn't ready to finish."
+  :unnamed       => "Enter your name first."
+  :exposure_grew => "The exposure has just grown. Read it again before you acknowledge it."
+  :already_ended => "The work period has already ended."
+}
+
+// Saves a change, or says why it was refused.
+fn attempt(change: pure fn(edit Register) fails Refusal) -> ignorable Bool {
+  @store.change(change) catch refusal {
+    toasts.show(explanation(refusal), kind: :error)
+    return false
+  }
+
+  true
+}
+
+pub fn revise(number: Int, change: pure fn(edit Plan)) {
+  attempt(book => {
+    var plan = book.draft(number).plan
+    change(edit plan)
+    book.revise(number, plan)
+  })
+}
+
+pub fn set_breaker(number: Int, breaker: Breaker, is_open: Bool) {
+  revise(number, plan => {
+    listed = plan.booking.breakers
+    plan.booking.breakers =
+      Breaker.all.filter(it => if it == breaker { is_open } else { listed.has(it) })
+  })
+}
