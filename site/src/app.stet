@@ -1,25 +1,30 @@
+// The frame of the page. Its screens differ only in their query strings, so any file host will do.
+import icons { Icon }
+import router
 import widgets/toasts
 import widgets/tooltips
 import ./office
-import ./rules/assessment { Assessment }
-import ./views/diagram { Diagram }
+import ./views/permit_screen { PermitScreen }
 
-view Page() {
-  <main>
-    if office.permits.last() is some(shown) {
-      <Diagram
-        assessed={Assessment(shown, office.book.approved)}
-        hour={shown.plan.booking.period.start}
-        serviced={shown.plan.equipment}
-        is_editable={true}
-        on.flip={office.set_breaker(
-          shown.number,
-          value,
-          not shown.plan.booking.breakers.has(value),
-        )}
-      />
-    }
-  </main>
+view Frame(children: view()) {
+  <div class="shell">
+    <header>
+      <a class="brand" href="/"><Icon name={icons.zap}/>"Cloonmore Data Center"</a>
+    </header>
+    children()
+  </div>
   <toasts.ToastList/>
   <tooltips.Tooltips/>
+}
+
+view Page(number: Int? = none) at "/" in Frame {
+  task open_newest {
+    run while number is none
+
+    if office.permits.last() is some(newest) { router.replace("/?number={newest.number}") }
+  }
+
+  if office.permits.first_where(it => it.number == number) is some(shown) {
+    <PermitScreen key={shown.number} shown={shown}/>
+  }
 }

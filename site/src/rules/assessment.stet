@@ -4,8 +4,9 @@ import ./exposure { Exposure, exposures_of }
 import ./findings { Finding, findings_by_hour }
 import ./isolation
 import ./permit { Permit }
-import ./plant { Breaker, Equipment }
+import ./plant { Breaker, Equipment, Rack }
 import ./schedule { Schedule }
+import ./supply { Loss }
 
 pub data Assessment {
   own: Booking,
@@ -54,4 +55,13 @@ pub fn Assessment.open_in(self, hour: Int) -> List<Breaker> {
 
 pub fn Assessment.live_breakers(self) -> List<Breaker> {
   isolation.breakers_along(@live_path else [])
+}
+
+pub fn Assessment.loss_in(self, hour: Int, rack: Rack) -> Loss {
+  @exposures.first_where(it => it.hour == hour and it.rack == rack)?.loss else :nothing
+}
+
+// The first of the hours that have the worst kind of loss.
+pub fn Assessment.worst_hour(self) -> Int {
+  @exposures.min_by(it => (-Int(it.loss), it.hour))?.hour else @own.period.start
 }

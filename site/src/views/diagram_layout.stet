@@ -50,12 +50,14 @@ pub fn run_of(breaker: Breaker) -> Run {
     else => (from_y + to_y) / 2
   }
 
+  // Two such wires meet at an output board, and mustn't look as if they're joined outside it.
+  inset = if from_x == to_x { 0 } else { 16 }
   Run {
     x,
     y,
     is_upright: from_x == to_x,
-    incoming: "M{from_x} {from_y}V{y}H{x}",
-    outgoing: "M{x} {y}H{to_x}V{to_y}",
+    incoming: "M{from_x + inset} {from_y}V{y}H{x}",
+    outgoing: "M{x} {y}H{to_x - inset}V{to_y}",
   }
 }
 

@@ -1,0 +1,18 @@
+// Phrases that several views use.
+import ./irish_time
+import ./rules/booking { Period }
+import ./rules/plant { Breaker }
+
+pub fn reference(number: Int) -> Text { "WP-{number}" }
+
+pub fn period_text(period: Period) -> Text { irish_time.span(period.start, period.end()) }
+
+pub fn breaker_tags(breakers: [Breaker]) -> Text { in_words(breakers.map(it => "{it.tag}")) }
+
+pub fn in_words(items: [Text]) -> Text {
+  if items.size < 2 { return items.join("") }
+  "{items[..items.size - 1].join(", ")} and {items[items.size - 1]}"
+}
+
+expect breaker_tags([:a1]) == "A1"
+expect breaker_tags([:a1, :b2, :t1]) == "A1, B2 and T1"
