@@ -23,3 +23,25 @@
 .loss-feed { --loss: #f5b93c; --on-loss: #2a1c00; }
 .loss-both { --loss: #f5823c; --on-loss: #2a1100; }
 .loss-power { --loss: #cf2b3b; --on-loss: #fff; }
+
+/* Fields side by side, and a label with a control that it can't wrap. */
+.fields { display: grid; grid-template-columns: repeat(auto-fit, minmax(8rem, 1fr)); gap: 0.75rem; }
+.labeled { display: grid; grid-template-columns: minmax(0, 1fr); gap: 0.375rem; }
+
+/* What the page has worked out from the fields above it. */
+.callout {
+  --tone: var(--muted-foreground);
+  display: grid;
+  justify-items: start;
+  gap: 0.35rem;
+  padding: 0.7rem 0.85rem;
+  border: 1px solid color-mix(in srgb, var(--tone) 35%, transparent);
+  border-radius: var(--radius);
+  background: color-mix(in srgb, var(--tone) 7%, var(--card));
+  overflow-wrap: anywhere;
+}
+.callout > strong { display: flex; align-items: center; gap: 0.4rem; color: var(--tone); }
+.callout p, .callout ul { margin: 0; }
+.callout.is-danger { --tone: light-dark(#b91c2c, #ff8a8a); }
+.callout.is-warning { --tone: light-dark(#8f5400, #f5b93c); }
+.callout.is-safe { --tone: light-dark(#0f6b45, #5bd9a0); }

@@ -3,6 +3,8 @@ import ../office
 import ../rules/assessment { Assessment }
 import ../rules/permit { Permit }
 import ../wording { reference }
+import ./crew_step { CrewStep }
+import ./isolation_step { IsolationStep }
 import ./site_panel { SitePanel }
 
 pub view PermitScreen(shown: Permit) {
@@ -13,8 +15,17 @@ pub view PermitScreen(shown: Permit) {
     <div class="workspace">
       <div class="paper">
         <h1>"Work permit {reference(shown.number)}"</h1>
+        if shown.stage is :draft(_) { <RequestForm draft={shown} assessed={@assessed}/> }
       </div>
       <div class="beside"><SitePanel shown={shown} assessed={@assessed}/></div>
     </div>
   </main>
+}
+
+view RequestForm(draft: Permit, assessed: Assessment) {
+  <p class="muted">
+    "Say what you'll switch off, and when. Every rack's supply is traced as you go, together with the work that's already approved."
+  </p>
+  <IsolationStep number={draft.number} equipment={draft.plan.equipment} assessed={assessed}/>
+  <CrewStep number={draft.number} job={draft.plan.job}/>
 }
