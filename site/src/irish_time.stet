@@ -39,8 +39,10 @@ pub fn day(hour: Int) -> Text { dublin.format("%a %-d %b", moment_of(hour)) }
 
 pub fn day_and_clock(hour: Int) -> Text { "{day(hour)}, {clock(hour)}" }
 
-pub fn span(start: Int, end: Int) -> Text {
-  if date_of(start) == date_of(end) { return "{day_and_clock(start)}–{clock(end)}" }
-  if date_of(start) == date_of(end - 1) { return "{day_and_clock(start)}–24:00" }
-  "{day_and_clock(start)} to {day_and_clock(end)}"
+pub fn span(start: Int, end: Int, has_year: Bool = false) -> Text {
+  year = if has_year { " {date_of(start).year}" } else { "" }
+  from = "{day(start)}{year}, {clock(start)}"
+  if date_of(start) == date_of(end) { return "{from}–{clock(end)}" }
+  if date_of(start) == date_of(end - 1) { return "{from}–24:00" }
+  "{from} to {day_and_clock(end)}"
 }

@@ -2,6 +2,7 @@
 import storage
 import widgets/toasts
 import ./irish_time
+import ./rules/booking { Start }
 import ./rules/permit { Plan }
 import ./rules/plant { Breaker }
 import ./rules/register { Refusal, Register }
@@ -53,4 +54,8 @@ pub fn set_breaker(number: Int, breaker: Breaker, is_open: Bool) {
     plan.booking.breakers =
       Breaker.all.filter(it => if it == breaker { is_open } else { listed.has(it) })
   })
+}
+
+pub fn move_start(number: Int, start: Start) {
+  revise(number, plan => plan.booking.period.start = start)
 }

@@ -5,7 +5,9 @@ import ./rules/plant { Breaker }
 
 pub fn reference(number: Int) -> Text { "WP-{number}" }
 
-pub fn period_text(period: Period) -> Text { irish_time.span(period.start, period.end()) }
+pub fn period_text(period: Period) -> Text {
+  irish_time.span(period.start, period.end(), has_year: true)
+}
 
 pub fn breaker_tags(breakers: [Breaker]) -> Text { in_words(breakers.map(it => "{it.tag}")) }
 

@@ -42,6 +42,27 @@ pub fn open_at(hour: Int, own: Booking, others: [Booking]) -> List<Breaker> {
   )
 }
 
+// The first later start, as some other work ends, at which this period would overlap nothing.
+pub fn Period.next_clear_start(self, others: [Booking]) -> Start? {
+  claim if result is some(start) {
+    start > @start and every other in others { not other.period.overlaps(Period { ..self, start }) }
+  }
+
+  ends = others.filter_map(it => Start.of(it.period.end()))
+  ends
+    .filter(
+      start => start > @start and not others.any(it => it.period.overlaps(Period { ..self, start }))
+    )
+    .min()
+}
+
+test "a gap that's too short isn't offered" {
+  others =
+    [Start(20), 8, 14].map(start => Booking { period: Period { start, length: 4 }, breakers: [] })
+  expect Period { start: 9, length: 2 }.next_clear_start(others) == 12
+  expect Period { start: 9, length: 3 }.next_clear_start(others) == 24
+}
+
 test "a period that begins as another ends doesn't overlap it" {
   morning = Period { start: 8, length: 4 }
   expect not morning.overlaps(Period { start: 12, length: 1 })

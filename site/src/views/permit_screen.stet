@@ -5,6 +5,7 @@ import ../rules/permit { Permit }
 import ../wording { reference }
 import ./crew_step { CrewStep }
 import ./isolation_step { IsolationStep }
+import ./period_step { PeriodStep }
 import ./site_panel { SitePanel }
 
 pub view PermitScreen(shown: Permit) {
@@ -27,5 +28,6 @@ view RequestForm(draft: Permit, assessed: Assessment) {
     "Say what you'll switch off, and when. Every rack's supply is traced as you go, together with the work that's already approved."
   </p>
   <IsolationStep number={draft.number} equipment={draft.plan.equipment} assessed={assessed}/>
+  <PeriodStep number={draft.number} assessed={assessed}/>
   <CrewStep number={draft.number} job={draft.plan.job}/>
 }

@@ -11,3 +11,6 @@ header p { margin: 0; color: var(--stray); font-size: 0.8rem; }
 .legend .own { background: var(--lock); }
 .legend .other { background: var(--other-work); }
 .legend .stray { width: 1rem; height: 0; border-top: 2px dashed var(--stray); }
+
+/* The diagram's bottom left corner is empty, and its bottom right isn't. */
+.site-panel :global(.zoomable-buttons) { inset: auto auto 0 0.75rem; }

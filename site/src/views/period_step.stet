@@ -1,0 +1,112 @@
+// When the breakers will be open, and what else is booked then.
+import icons { Icon }
+import time { Date }
+import ../irish_time
+import ../office
+import ../rules/assessment { Assessment }
+import ../rules/booking { Period, Start, max_length }
+import ../wording { breaker_tags, period_text, reference }
+import ./step { Step }
+
+pub view PeriodStep(number: Int, assessed: Assessment) {
+  period = assessed.own.period
+
+  <Step position={2} title="Work period" is_done={period.start >= office.now}>
+    <PeriodFields number={number} period={period}/>
+    if period.start < office.now { <p class="danger">"That start has already passed."</p> }
+    <OtherWork assessed={assessed}>
+      if period.next_clear_start(office.book.approved.bookings()) is some(start) {
+        <button type="button" class="small" on.click={office.move_start(number, start)}>
+          "Move clear of it, to {irish_time.day_and_clock(start)}"
+        </button>
+      }
+    </OtherWork>
+  </Step>
+}
+
+view PeriodFields(number: Int, period: Period) {
+  // The date has a var of its own, since it passes through the year 2 as someone types 2027.
+  var date: Date? = irish_time.date_of(period.start)
+
+  fn show_saved_date() { @date = irish_time.date_of(period.start) }
+
+  task follow_the_period {
+    restart on period.start
+
+    show_saved_date()
+  }
+
+  fn move_to_date() {
+    day = @date else return
+    if day == irish_time.date_of(period.start) { return }
+    start = Start.of(irish_time.hour_on(day, irish_time.hour_of_day(period.start))) else return
+    office.move_start(number, start)
+  }
+
+  // Acting on each half-typed date would clear acknowledgments for days that nobody meant.
+  action move_after_a_pause() {
+    restart if running
+
+    await sleep(700ms)
+    move_to_date()
+  }
+
+  <div class="fields">
+    <label>
+      "Date"
+      <input
+        id="date"
+        type="date"
+        value={edit @date}
+        on.change={move_after_a_pause()}
+        on.blur={
+          move_to_date()
+          show_saved_date()
+        }
+      />
+    </label>
+    <label>
+      "Start"
+      <select value={period.start} on.change={office.move_start(number, value)}>
+        for hour in irish_time.hours_on(irish_time.date_of(period.start)) {
+          <option value={hour}>{irish_time.clock(hour)}</option>
+        }
+      </select>
+    </label>
+    <label>
+      "Length"
+      <select
+        value={period.length}
+        on.change={office.revise(number, plan => plan.booking.period.length = value)}
+      >
+        for hours in 1..=max_length {
+          <option value={hours}>{hours.with_noun("hour", "hours")}</option>
+        }
+      </select>
+    </label>
+  </div>
+  <p id="period" class="muted">"{period_text(period)}, Irish time"</p>
+}
+
+// `children` is drawn only if there is other work.
+pub view OtherWork(assessed: Assessment, children: view()) {
+  if assessed.overlapping.is_empty() {
+    <p class="callout">"No other approved work shares these hours."</p>
+    return
+  }
+
+  <div id="other-work" class="callout is-warning">
+    <strong>
+      <Icon name={icons.layers}/>
+      "Judged together with {assessed.overlapping.size.with_noun("approved permit", "approved permits")}"
+    </strong>
+    for other in assessed.overlapping {
+      theirs = other.plan.booking
+      <p>
+        <a href="?number={other.number}">{reference(other.number)}</a>
+        " opens {breaker_tags(theirs.breakers)} on {irish_time.span(theirs.period.start, theirs.period.end())}."
+      </p>
+    }
+    children()
+  </div>
+}

@@ -1,0 +1,52 @@
+import test_tabs { css, open_blank_tab, open_tab, wait }
+
+with test_tabs
+
+test "the date, the start and the length set the period, in Irish time wherever the reader is" {
+  tab = open_blank_tab()
+  tab.set_time_zone("Asia/Tokyo")
+  tab.visit("/")
+  tab.type("Date", "2027-07-09")
+  tab.focus("Start")
+  expect tab.texts(css("#period")) == ["Fri 9 Jul 2027, 10:00–16:00, Irish time"]
+  expect tab.value("Date") == "2027-07-09"
+  tab.type("Start", "22:00")
+  tab.type("Length", "5 hours")
+  expect tab.texts(css("#period")) == ["Fri 9 Jul 2027, 22:00 to Sat 10 Jul, 03:00, Irish time"]
+}
+
+test "a date that can't be booked changes nothing, and the field goes back" {
+  tab = open_tab("/")
+  tab.type("Date", each("", "0002-03-02", "9999-12-31"))
+  tab.focus("Length")
+  expect tab.value("Date") == "2027-03-02"
+  expect tab.texts(css("#period")) == ["Tue 2 Mar 2027, 10:00–16:00, Irish time"]
+}
+
+test "a long period takes in every approved permit, but not one that awaits review" {
+  tab = open_tab("/")
+  tab.type("Length", "72 hours")
+  expect tab.texts(css("#other-work p")) == [
+    "WP-1041 opens A8 on Tue 2 Mar, 08:00–12:00.",
+    "WP-1042 opens B3, B4 and B5 on Wed 3 Mar, 08:00–16:00.",
+  ]
+
+  tab.click("Move clear of it, to Wed 3 Mar, 16:00")
+  expect tab.value("Date") == "2027-03-03"
+  expect tab.is_visible("No other approved work shares these hours.")
+}
+
+test "an hour that was picked isn't shown once the period has left it" {
+  tab = open_tab("/")
+  tab.click("Tue 2 Mar, 11:00")
+  tab.click("Move clear of it, to Tue 2 Mar, 12:00")
+  expect tab.is_visible("The site on Tue 2 Mar, 12:00–13:00")
+}
+
+test "the night that the clocks go back has its extra hour" {
+  tab = open_tab("/")
+  tab.type("Date", "2027-10-31")
+  wait(1s)
+  tab.type("Start", "00:00")
+  expect tab.texts(css(".hour")) == ["00", "01", "01", "02", "03", "04"]
+}
