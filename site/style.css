@@ -24,6 +24,17 @@
 .loss-both { --loss: #f5823c; --on-loss: #2a1100; }
 .loss-power { --loss: #cf2b3b; --on-loss: #fff; }
 
+.loss {
+  padding: 0.1rem 0.45rem;
+  border-radius: 4px;
+  background: var(--loss);
+  color: var(--on-loss);
+  font-size: 0.75rem;
+  font-weight: 600;
+  white-space: nowrap;
+  print-color-adjust: exact;
+}
+
 /* Fields side by side, and a label with a control that it can't wrap. */
 .fields { display: grid; grid-template-columns: repeat(auto-fit, minmax(8rem, 1fr)); gap: 0.75rem; }
 .labeled { display: grid; grid-template-columns: minmax(0, 1fr); gap: 0.375rem; }

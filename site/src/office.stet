@@ -4,9 +4,11 @@ import widgets/toasts
 import ./irish_time
 import ./rules/booking { Start }
 import ./rules/permit { Plan }
-import ./rules/plant { Breaker }
+import ./rules/plant { Breaker, Customer }
 import ./rules/register { Refusal, Register }
+import ./rules/signatures { Acknowledgment }
 import ./samples { sample_register }
+import ./wording { customer_names }
 
 pub var now = irish_time.hour_of(Clock.now())
 
@@ -41,11 +43,27 @@ fn attempt(change: pure fn(edit Register) fails Refusal) -> ignorable Bool {
 }
 
 pub fn revise(number: Int, change: pure fn(edit Plan)) {
+  had_signed = customers_signed(number)
   attempt(book => {
     var plan = book.draft(number).plan
     change(edit plan)
     book.revise(number, plan)
   })
+
+  // The customers' sections may be far down the page from what was changed.
+  have_signed = customers_signed(number)
+  cleared = had_signed.filter(it => not have_signed.has(it))
+  if not cleared.is_empty() {
+    toasts.show(
+      "The exposure grew, so {customer_names(cleared)} must acknowledge again.",
+      kind: :warning,
+    )
+  }
+}
+
+fn customers_signed(number: Int) -> List<Customer> {
+  request = @book.requests.get(number) else return []
+  request.signatures.standing.keys()
 }
 
 pub fn set_breaker(number: Int, breaker: Breaker, is_open: Bool) {
@@ -58,4 +76,12 @@ pub fn set_breaker(number: Int, breaker: Breaker, is_open: Bool) {
 
 pub fn move_start(number: Int, start: Start) {
   revise(number, plan => plan.booking.period.start = start)
+}
+
+pub fn acknowledge(number: Int, customer: Customer, signed: Acknowledgment) -> Bool {
+  attempt(book => book.acknowledge(number, customer, signed))
+}
+
+pub fn withdraw_acknowledgment(number: Int, customer: Customer) {
+  attempt(book => book.withdraw_acknowledgment(number, customer))
 }

@@ -1,7 +1,7 @@
 // Phrases that several views use.
 import ./irish_time
 import ./rules/booking { Period }
-import ./rules/plant { Breaker }
+import ./rules/plant { Breaker, Customer, Rack }
 
 pub fn reference(number: Int) -> Text { "WP-{number}" }
 
@@ -10,6 +10,13 @@ pub fn period_text(period: Period) -> Text {
 }
 
 pub fn breaker_tags(breakers: [Breaker]) -> Text { in_words(breakers.map(it => "{it.tag}")) }
+
+pub fn customer_names(customers: [Customer]) -> Text { in_words(customers.map(it => "{it.label}")) }
+
+pub fn rack_numbers(racks: [Rack]) -> Text {
+  noun = if racks.size == 1 { "Rack" } else { "Racks" }
+  "{noun} {in_words(racks.map(it => "{it.number}"))}"
+}
 
 pub fn in_words(items: [Text]) -> Text {
   if items.size < 2 { return items.join("") }

@@ -4,6 +4,7 @@ import ../rules/assessment { Assessment }
 import ../rules/permit { Permit }
 import ../wording { reference }
 import ./crew_step { CrewStep }
+import ./customers_step { CustomersStep }
 import ./isolation_step { IsolationStep }
 import ./period_step { PeriodStep }
 import ./site_panel { SitePanel }
@@ -30,4 +31,5 @@ view RequestForm(draft: Permit, assessed: Assessment) {
   <IsolationStep number={draft.number} equipment={draft.plan.equipment} assessed={assessed}/>
   <PeriodStep number={draft.number} assessed={assessed}/>
   <CrewStep number={draft.number} job={draft.plan.job}/>
+  <CustomersStep draft={draft} assessed={assessed}/>
 }
