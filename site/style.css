@@ -53,6 +53,7 @@
 }
 .callout > strong { display: flex; align-items: center; gap: 0.4rem; color: var(--tone); }
 .callout p, .callout ul { margin: 0; }
+.callout button.small { border: 1px solid var(--tone); background: var(--card); }
 .callout.is-danger { --tone: light-dark(#b91c2c, #ff8a8a); }
 .callout.is-warning { --tone: light-dark(#8f5400, #f5b93c); }
 .callout.is-safe { --tone: light-dark(#0f6b45, #5bd9a0); }

@@ -1,5 +1,6 @@
 // The page's state: the register, which is saved in the browser, and the present hour.
 import storage
+import time { Date }
 import widgets/toasts
 import ./irish_time
 import ./rules/booking { Start }
@@ -10,17 +11,19 @@ import ./rules/signatures { Acknowledgment }
 import ./samples { sample_register }
 import ./wording { customer_names }
 
-pub var now = irish_time.hour_of(Clock.now())
+pub var now = present_hour()
 
 live store = storage.slot("register", sample_register(irish_time.date_of(@now)))
 
 pub live book = @store.value
 pub live permits = @book.permits()
 
+fn present_hour() -> Int { irish_time.hour_of(Clock.now()) }
+
 task keep_time {
   loop {
     await sleep(10s)
-    @now = irish_time.hour_of(Clock.now())
+    @now = present_hour()
   }
 }
 
@@ -78,10 +81,25 @@ pub fn move_start(number: Int, start: Start) {
   revise(number, plan => plan.booking.period.start = start)
 }
 
+// Keeps the hour on the clock. A date that a period can't have changes nothing.
+pub fn move_to_date(number: Int, date: Date) {
+  revise(number, plan => {
+    start = plan.booking.period.start
+    if date == irish_time.date_of(start) { return }
+    plan.booking.period.start =
+      Start.of(irish_time.hour_on(date, irish_time.hour_of_day(start))) else start
+  })
+}
+
 pub fn acknowledge(number: Int, customer: Customer, signed: Acknowledgment) -> Bool {
   attempt(book => book.acknowledge(number, customer, signed))
 }
 
 pub fn withdraw_acknowledgment(number: Int, customer: Customer) {
   attempt(book => book.withdraw_acknowledgment(number, customer))
+}
+
+pub fn finish(number: Int) -> Bool {
+  hour = present_hour()
+  attempt(book => book.finish(number, hour))
 }

@@ -28,7 +28,7 @@ pub view IsolationStep(number: Int, equipment: Equipment?, assessed: Assessment)
       </select>
     </label>
     <BreakerField number={number} listed={assessed.own.breakers}/>
-    <div id="isolation" role="status">
+    <div id="isolation" role="status" tabindex="-1">
       if equipment is some(serviced) {
         <Verdict number={number} serviced={serviced} assessed={assessed}/>
       }

@@ -4,7 +4,7 @@ import time { Date }
 import ../irish_time
 import ../office
 import ../rules/assessment { Assessment }
-import ../rules/booking { Period, Start, max_length }
+import ../rules/booking { Period, max_length }
 import ../wording { breaker_tags, period_text, reference }
 import ./step { Step }
 
@@ -36,12 +36,7 @@ view PeriodFields(number: Int, period: Period) {
     show_saved_date()
   }
 
-  fn move_to_date() {
-    day = @date else return
-    if day == irish_time.date_of(period.start) { return }
-    start = Start.of(irish_time.hour_on(day, irish_time.hour_of_day(period.start))) else return
-    office.move_start(number, start)
-  }
+  fn move_to_date() { office.move_to_date(number, @date else return) }
 
   // Acting on each half-typed date would clear acknowledgments for days that nobody meant.
   action move_after_a_pause() {

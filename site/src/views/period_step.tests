@@ -50,3 +50,11 @@ test "the night that the clocks go back has its extra hour" {
   tab.type("Start", "00:00")
   expect tab.texts(css(".hour")) == ["00", "01", "01", "02", "03", "04"]
 }
+
+test "a start that's chosen just after the date isn't undone when the pause ends" {
+  tab = open_tab("/")
+  tab.type("Date", "2027-03-05")
+  tab.type("Start", "09:00")
+  wait(2s)
+  expect tab.texts(css("#period")) == ["Fri 5 Mar 2027, 09:00–15:00, Irish time"]
+}

@@ -4,7 +4,8 @@
 .paper { display: grid; grid-template-columns: minmax(0, 1fr); gap: 1rem; }
 .beside { position: sticky; top: calc(var(--look-bars) + 1rem); }
 
-h1 { margin: 0; font-size: 1.5rem; }
+h1 { margin: 0; font-size: 1.5rem; outline: none; }
+.paper :global(p) { margin: 0; }
 
 @media (max-width: 62rem) {
   .permit-screen { padding-inline: 0.75rem; }

@@ -5,9 +5,12 @@ import ../rules/permit { Permit }
 import ../wording { reference }
 import ./crew_step { CrewStep }
 import ./customers_step { CustomersStep }
+import ./finish_step { FinishStep }
 import ./isolation_step { IsolationStep }
 import ./period_step { PeriodStep }
 import ./site_panel { SitePanel }
+import ./stage_badge { StageBadge }
+import ./summary { Summary }
 
 pub view PermitScreen(shown: Permit) {
   live assessed = Assessment(shown, office.book.approved)
@@ -16,8 +19,15 @@ pub view PermitScreen(shown: Permit) {
   <main class="permit-screen">
     <div class="workspace">
       <div class="paper">
-        <h1>"Work permit {reference(shown.number)}"</h1>
-        if shown.stage is :draft(_) { <RequestForm draft={shown} assessed={@assessed}/> }
+        <header class="row">
+          <h1 id="heading" tabindex="-1">"Work permit {reference(shown.number)}"</h1>
+          <StageBadge stage={shown.stage}/>
+        </header>
+        if shown.stage is :draft(_) {
+          <RequestForm draft={shown} assessed={@assessed}/>
+        } else {
+          <Summary shown={shown} assessed={@assessed}/>
+        }
       </div>
       <div class="beside"><SitePanel shown={shown} assessed={@assessed}/></div>
     </div>
@@ -32,4 +42,5 @@ view RequestForm(draft: Permit, assessed: Assessment) {
   <PeriodStep number={draft.number} assessed={assessed}/>
   <CrewStep number={draft.number} job={draft.plan.job}/>
   <CustomersStep draft={draft} assessed={assessed}/>
+  <FinishStep draft={draft}/>
 }

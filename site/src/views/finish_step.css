@@ -1,0 +1,1 @@
+li button { height: auto; text-align: left; white-space: normal; }

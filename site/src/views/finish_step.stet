@@ -1,0 +1,65 @@
+// What a request still lacks, and the button that hands it to the site engineer.
+import ../office
+import ../rules/permit { Obstacle, Permit }
+import ../wording { customer_names }
+import ./step { Step }
+
+fn advice_for(obstacle: Obstacle) -> Text {
+  match obstacle {
+    :no_title => "Say what work will be done"
+    :no_company => "Name the company"
+    :no_lead => "Name the person in charge"
+    :start_has_passed => "Choose a start that hasn't passed"
+    :no_equipment => "Choose the equipment"
+    :still_live(equipment) => "Isolate {equipment.label}"
+    :unacknowledged(customers) => "Get acknowledgment from {customer_names(customers)}"
+  }
+}
+
+// The id of the field where the obstacle is put right.
+fn field_for(obstacle: Obstacle) -> Text {
+  match obstacle {
+    :no_title => "title"
+    :no_company => "company"
+    :no_lead => "lead"
+    :start_has_passed => "date"
+    :no_equipment => "equipment"
+    :still_live(_) => "isolation"
+    :unacknowledged(customers) => "signer-{customers[0].name}"
+  }
+}
+
+pub view FinishStep(draft: Permit) {
+  live obstacles = draft.obstacles(office.book.approved.bookings(), office.now)
+
+  <Step position={5} title="Finish" is_done={false}>
+    if @obstacles.is_empty() {
+      <p class="callout is-safe">
+        "It's ready. The site engineer will get its exposures, hour by hour."
+      </p>
+    } else {
+      <div class="callout">
+        <strong>"Before it can go to the site engineer"</strong>
+        <ul id="obstacles">
+          for i, obstacle in @obstacles key i {
+            <li>
+              <button type="button" class="link" on.click={Window.focus(field_for(obstacle))}>
+                {advice_for(obstacle)}
+              </button>
+            </li>
+          }
+        </ul>
+      </div>
+    }
+    <div class="row">
+      <button
+        type="button"
+        class="primary"
+        disabled={not @obstacles.is_empty()}
+        on.click={if office.finish(draft.number) { Window.focus("heading") }}
+      >
+        "Finish request"
+      </button>
+    </div>
+  </Step>
+}

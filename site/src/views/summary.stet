@@ -1,0 +1,51 @@
+// A finished permit, as the site engineer reads it.
+import ../rules/assessment { Assessment }
+import ../rules/exposure { affected_customers }
+import ../rules/findings { totals_of }
+import ../rules/permit { Permit }
+import ../rules/plant { Customer }
+import ../wording { breaker_tags, in_words, period_text }
+import ./period_step { OtherWork }
+
+pub view Summary(shown: Permit, assessed: Assessment) {
+  totals = totals_of(assessed.hourly)
+  job = shown.plan.job
+
+  <dl class="totals">
+    <div class.danger={totals.racks_without_power > 0}>
+      <dt>"Racks that lose power"</dt><dd>"{totals.racks_without_power}"</dd>
+    </div>
+    <div><dt>"Others that lose backup"</dt><dd>"{totals.racks_without_backup}"</dd></div>
+    <div><dt>"Customers affected"</dt><dd>"{totals.customers}"</dd></div>
+    <div><dt>"Hours with exposure"</dt><dd>"{totals.hours}"</dd></div>
+  </dl>
+  <dl id="facts" class="facts">
+    <dt>"Work"</dt><dd>{job.title}</dd>
+    <dt>"Equipment"</dt>
+    <dd>
+      "{shown.plan.equipment?.label else ""}, isolated with {breaker_tags(assessed.own.breakers)} open"
+    </dd>
+    <dt>"Period"</dt><dd>{period_text(assessed.own.period)}</dd>
+    <dt>"Crew"</dt><dd>"{in_words(["{job.lead} (in charge)"] + job.crew)}, of {job.company}"</dd>
+  </dl>
+  <OtherWork assessed={assessed}/>
+  <dl id="signers" class="facts">
+    for customer in affected_customers(assessed.exposures) {
+      <dt>{customer.label}</dt><dd>{who_accepted(customer, shown, assessed)}</dd>
+    }
+  </dl>
+}
+
+// Work that's approved after this permit can add to its exposures, and is signed for on its own
+// permit.
+fn who_accepted(customer: Customer, shown: Permit, assessed: Assessment) -> Text {
+  signed =
+    shown.signatures.standing.get(customer) else return "Acknowledged on a permit approved later"
+  rest = if signed.is_outgrown(customer, assessed.exposures) {
+    ", and the overlap on a permit approved later"
+  } else {
+    ""
+  }
+
+  "Acknowledged by {signed.signer}{rest}"
+}
