@@ -57,3 +57,7 @@
 .callout.is-danger { --tone: light-dark(#b91c2c, #ff8a8a); }
 .callout.is-warning { --tone: light-dark(#8f5400, #f5b93c); }
 .callout.is-safe { --tone: light-dark(#0f6b45, #5bd9a0); }
+
+@media print {
+  .screen-only { display: none !important; }
+}

@@ -34,7 +34,7 @@ text { fill: var(--panel-text); font-size: 13px; text-anchor: middle; dominant-b
 .rack .rack-loss { font-size: 10.5px; font-weight: 600; }
 .rack.loss-nothing .rack-loss { fill: var(--safe); }
 
-.breaker { outline: none; }
+.breaker { outline: none; opacity: 1; cursor: default; }
 .breaker[aria-disabled="false"] { cursor: pointer; }
 .target { fill: transparent; }
 .breaker[aria-disabled="false"]:hover .target { fill: #ffffff24; }

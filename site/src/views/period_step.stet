@@ -55,6 +55,7 @@ view PeriodFields(number: Int, period: Period) {
         value={edit @date}
         on.change={move_after_a_pause()}
         on.blur={
+          move_after_a_pause.stop()
           move_to_date()
           show_saved_date()
         }

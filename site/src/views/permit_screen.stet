@@ -6,6 +6,7 @@ import ../wording { reference }
 import ./crew_step { CrewStep }
 import ./customers_step { CustomersStep }
 import ./finish_step { FinishStep }
+import ./hourly_table { HourlyTable }
 import ./isolation_step { IsolationStep }
 import ./period_step { PeriodStep }
 import ./site_panel { SitePanel }
@@ -31,6 +32,13 @@ pub view PermitScreen(shown: Permit) {
       </div>
       <div class="beside"><SitePanel shown={shown} assessed={@assessed}/></div>
     </div>
+    if shown.stage is not :draft(_) {
+      <HourlyTable
+        number={shown.number}
+        first_hour={@assessed.own.period.start}
+        hourly={@assessed.hourly}
+      />
+    }
   </main>
 }
 

@@ -1,5 +1,5 @@
 dl, dd { margin: 0; }
-dt { color: var(--muted-foreground); font-weight: 400; }
+dt { font-size: inherit; color: var(--muted-foreground); font-weight: 400; }
 
 .totals { display: grid; grid-template-columns: repeat(4, 1fr); gap: 0; border: 1px solid var(--border); border-radius: var(--radius); background: var(--card); }
 .totals div { display: flex; flex-direction: column-reverse; justify-content: start; padding: 0.6rem 0.75rem; }
