@@ -1,6 +1,7 @@
 // The frame of the page. Its screens differ only in their query strings, so any file host will do.
 import icons { Icon }
 import router
+import widgets/dialog
 import widgets/toasts
 import widgets/tooltips
 import ./office
@@ -13,6 +14,7 @@ view Frame(children: view()) {
     </header>
     children()
   </div>
+  <dialog.ConfirmDialog/>
   <toasts.ToastList/>
   <tooltips.Tooltips/>
 }

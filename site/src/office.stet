@@ -4,7 +4,7 @@ import time { Date }
 import widgets/toasts
 import ./irish_time
 import ./rules/booking { Start }
-import ./rules/permit { Plan }
+import ./rules/permit { Plan, Setback }
 import ./rules/plant { Breaker, Customer }
 import ./rules/register { Refusal, Register }
 import ./rules/signatures { Acknowledgment }
@@ -102,4 +102,22 @@ pub fn withdraw_acknowledgment(number: Int, customer: Customer) {
 pub fn finish(number: Int) -> Bool {
   hour = present_hour()
   attempt(book => book.finish(number, hour))
+}
+
+pub fn reopen(number: Int, setback: Setback?) { attempt(book => book.reopen(number, setback)) }
+
+// `reviewed` is the register as the engineer saw it.
+pub fn approve(number: Int, engineer: Str, reviewed: Register) {
+  hour = present_hour()
+  attempt(book => {
+    is_as_reviewed = book.requests.get(number) == reviewed.requests.get(number)
+      and book.approved == reviewed.approved
+    if not is_as_reviewed { fail Refusal.moved_on }
+    book.approve(number, engineer, hour)
+  })
+}
+
+pub fn revoke(number: Int) {
+  hour = present_hour()
+  attempt(book => book.revoke(number, hour))
 }

@@ -1,10 +1,12 @@
 // One permit, beside the site as its work would leave it.
 import ../office
 import ../rules/assessment { Assessment }
+import ../rules/findings { totals_of }
 import ../rules/permit { Permit }
 import ../wording { reference }
 import ./crew_step { CrewStep }
 import ./customers_step { CustomersStep }
+import ./decision { Approval, Review, SetbackNotice }
 import ./finish_step { FinishStep }
 import ./hourly_table { HourlyTable }
 import ./isolation_step { IsolationStep }
@@ -24,10 +26,19 @@ pub view PermitScreen(shown: Permit) {
           <h1 id="heading" tabindex="-1">"Work permit {reference(shown.number)}"</h1>
           <StageBadge stage={shown.stage}/>
         </header>
-        if shown.stage is :draft(_) {
-          <RequestForm draft={shown} assessed={@assessed}/>
-        } else {
-          <Summary shown={shown} assessed={@assessed}/>
+        match shown.stage {
+          :draft(setback) => {
+            if setback is some(why) { <SetbackNotice setback={why}/> }
+            <RequestForm draft={shown} assessed={@assessed}/>
+          }
+          :submitted => {
+            <Summary shown={shown} assessed={@assessed}/>
+            <Review request={shown} totals={totals_of(@assessed.hourly)}/>
+          }
+          :approved(engineer) => {
+            <Summary shown={shown} assessed={@assessed}/>
+            <Approval approved={shown} engineer={engineer}/>
+          }
         }
       </div>
       <div class="beside"><SitePanel shown={shown} assessed={@assessed}/></div>

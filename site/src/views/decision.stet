@@ -1,0 +1,110 @@
+// What can be done with a finished permit, and the notice on one that has come back.
+import icons { Icon }
+import unicode
+import widgets/dialog
+import widgets/toasts
+import ../office
+import ../rules/findings { Totals }
+import ../rules/permit { Permit, Setback, is_blank }
+import ../wording { in_words, reference }
+
+pub view Review(request: Permit, totals: Totals) {
+  var engineer = ""
+  var reason = ""
+
+  fn approve() {
+    if not is_filled(@engineer, "engineer", "Enter your name first.") { return }
+    confirm_approval(request.number, @engineer, totals.racks_without_power)
+  }
+
+  fn send_back() {
+    if not is_filled(@engineer, "engineer", "Enter your name first.") { return }
+    if not is_filled(@reason, "reason", "Tell the contractor what to change.") { return }
+    office.reopen(request.number, :sent_back(unicode.trim(@engineer), unicode.trim(@reason)))
+  }
+
+  <section class="card stack screen-only" aria-label="Site engineer's review">
+    <Rivals request={request}/>
+    <p>"Read the " <a href="#hourly">"exposures by hour"</a> ", and then decide."</p>
+    <div class="fields">
+      <label>
+        "Site engineer" <input id="engineer" placeholder="Your name" value={edit @engineer}/>
+      </label>
+      <label>"Reason, if sending back" <input id="reason" value={edit @reason}/></label>
+    </div>
+    <div class="row">
+      <button type="button" class="primary" on.click={approve()}>"Approve"</button>
+      <button type="button" on.click={send_back()}>"Send back"</button>
+      <button type="button" class="ghost end" on.click={office.reopen(request.number, none)}>
+        "Reopen to edit"
+      </button>
+    </div>
+  </section>
+}
+
+fn is_filled(text: Str, id: Str, complaint: Str) -> Bool {
+  if not is_blank(text) { return true }
+  toasts.show(complaint, kind: :error)
+  Window.focus(id)
+  false
+}
+
+action confirm_approval(number: Int, engineer: Text, racks_without_power: Int) {
+  skip if running
+
+  // Another tab may change the request, or approve other work, while the question is open.
+  reviewed = copy office.book
+  if racks_without_power > 0 {
+    racks = racks_without_power.with_noun("rack", "racks")
+    question = "Approve work during which {racks} will lose power?"
+    is_sure = await dialog.confirm(question, accept: "Approve the outage", is_destructive: true)
+    if not is_sure { return }
+  }
+
+  office.approve(number, engineer, reviewed)
+}
+
+view Rivals(request: Permit) {
+  waiting = office.permits.filter(it => it.stage == :submitted and it.number != request.number)
+  rivals = waiting.filter(it => it.plan.booking.period.overlaps(request.plan.booking.period))
+
+  if not rivals.is_empty() {
+    <p id="rivals" class="warning">
+      "Also awaiting review in these hours: {in_words(rivals.map(it => reference(it.number)))}. "
+      "Approving this permit sends back any whose exposure it grows."
+    </p>
+  }
+}
+
+action confirm_revoking(number: Int) {
+  skip if running
+
+  question = "Revoke {reference(number)}?"
+  detail = "It becomes a draft, and no longer counts in other permits' hours."
+  is_sure = await dialog.confirm(question, detail: detail, accept: "Revoke", is_destructive: true)
+  if is_sure { office.revoke(number) }
+}
+
+pub view Approval(approved: Permit, engineer: Str) {
+  <div class="callout is-safe">
+    <strong><Icon name={icons.badge_check}/>"Approved by {engineer}"</strong>
+    if approved.plan.booking.period.end() <= office.now {
+      <p>"The work period has ended."</p>
+    } else {
+      <p>"Every request that shares its hours is judged together with it."</p>
+      <button type="button" class="small screen-only" on.click={confirm_revoking(approved.number)}>
+        "Revoke approval"
+      </button>
+    }
+  </div>
+}
+
+pub view SetbackNotice(setback: Setback) {
+  <p id="setback" class="callout is-warning">
+    match setback {
+      :sent_back(engineer, reason) => "{engineer} sent this back: {reason}"
+      :overtaken => "This came back because other work was approved in its hours, and its exposure grew."
+      :revoked => "This permit's approval was revoked."
+    }
+  </p>
+}

@@ -1,0 +1,84 @@
+import test_tabs { BrowserTab, css, open_tab, wait }
+import ./helpers { acknowledge_all, finish_sample, stage_in }
+
+with test_tabs
+
+fn begin_approval(tab: BrowserTab) {
+  tab.type("Site engineer", "Niamh")
+  tab.click("Approve")
+}
+
+test "approving one of two overlapping requests sends the other back, in the contractor's tab" {
+  contractor = open_tab("/")
+  contractor.type("Date", "2027-03-03")
+  wait(1s)
+  contractor.type("Start", "17:00")
+  finish_sample(contractor)
+
+  engineer = open_tab("/?number=1043")
+  expect engineer.has_text(css("#rivals"), "in these hours: WP-1044.")
+  begin_approval(engineer)
+  expect engineer.is_visible("Approve work during which 1 rack will lose power?")
+  engineer.click("Approve the outage")
+  expect engineer.is_visible("Approved by Niamh")
+
+  expect stage_in(contractor) == "Sent back"
+  expect contractor.has_text(css("#setback"), "other work was approved")
+  expect contractor.count(css(".cleared")) == 5 and contractor.count(css(".rack.loss-power")) == 12
+}
+
+test "an earlier permit shows what a later one adds, and where that was acknowledged" {
+  tab = open_tab("/?number=1042")
+  expect tab.texts(css(".totals dd")) == ["0", "1", "1", "8"]
+  tab.visit("/?number=1043")
+  begin_approval(tab)
+  tab.click("Approve the outage")
+  tab.click("WP-1042")
+  expect tab.texts(css(".totals dd")) == ["1", "11", "5", "8"]
+  expect tab.is_visible("The site on Wed 3 Mar, 14:00–15:00")
+  expect tab.texts(css("#signers dd"))[3..] == [
+    "Acknowledged on a permit approved later",
+    "Acknowledged by Aoife Brennan, and the overlap on a permit approved later",
+  ]
+}
+
+test "an outage isn't approved if the engineer backs out" {
+  tab = open_tab("/?number=1043")
+  begin_approval(tab)
+  tab.press("escape")
+  expect stage_in(tab) == "Awaiting review"
+}
+
+test "a request that changes while the engineer is confirming isn't approved" {
+  (engineer, contractor) = (open_tab("/?number=1043"), open_tab("/?number=1043"))
+  begin_approval(engineer)
+  contractor.click("Reopen to edit")
+  contractor.type("Length", "9 hours")
+  acknowledge_all(contractor)
+  contractor.click("Finish request")
+
+  engineer.click("Approve the outage")
+  expect engineer.is_visible("That permit has changed since you last saw it.")
+  expect stage_in(engineer) == "Awaiting review"
+}
+
+test "sending back needs a name and a reason, which the contractor sees" {
+  tab = open_tab("/?number=1043")
+  tab.click("Send back")
+  expect tab.is_focused("Site engineer")
+  tab.type("Site engineer", "Niamh")
+  tab.click("Send back")
+  expect tab.is_focused("Reason, if sending back")
+  tab.type("Reason, if sending back", "Wait for UPS B.")
+  tab.click("Send back")
+  expect tab.texts(css("#setback")) == ["Niamh sent this back: Wait for UPS B."]
+}
+
+test "a revoked permit no longer counts against others" {
+  tab = open_tab("/?number=1041")
+  tab.click("Revoke approval")
+  tab.click("Revoke")
+  expect tab.texts(css("#setback")) == ["This permit's approval was revoked."]
+  tab.visit("/?number=1044")
+  expect tab.texts(css(".loss-power .rack-number")) == ["204"]
+}
