@@ -6,12 +6,33 @@ import widgets/toasts
 import widgets/tooltips
 import ./office
 import ./views/permit_screen { PermitScreen }
+import ./views/register_screen { RegisterScreen }
+
+// Nothing is deleted, and no approval is revoked, without a yes.
+claim before office.discard(_) { dialog.confirm returned true }
+claim before office.revoke(_) { dialog.confirm returned true }
+claim before office.reset() { dialog.confirm returned true }
 
 view Frame(children: view()) {
+  live waiting = office.permits.count(it => it.stage == :submitted)
+
   <div class="shell">
     <header>
       <a class="brand" href="/"><Icon name={icons.zap}/>"Cloonmore Data Center"</a>
+      <nav>
+        <a href="/?all=true" aria-current={if router.query("all") is not none { "page" }}>
+          <Icon name={icons.clipboard_list}/>
+          "All permits"
+          if @waiting > 0 { <span class="badge warning">" {@waiting} to review"</span> }
+        </a>
+      </nav>
+      <button type="button" class="screen-only" on.click={router.push("/?number={office.begin()}")}>
+        <Icon name={icons.plus}/>"New request"
+      </button>
     </header>
+    if office.is_unreadable {
+      <p class="alert danger">"The saved permits couldn't be read, so these are the samples."</p>
+    }
     children()
   </div>
   <dialog.ConfirmDialog/>
@@ -19,14 +40,24 @@ view Frame(children: view()) {
   <tooltips.Tooltips/>
 }
 
-view Page(number: Int? = none) at "/" in Frame {
+view Page(number: Int? = none, all: Bool = false) at "/" in Frame {
   task open_newest {
-    run while number is none
+    run while number is none and not all
 
-    if office.permits.last() is some(newest) { router.replace("/?number={newest.number}") }
+    match office.permits.last() {
+      some(newest) => router.replace("/?number={newest.number}")
+      none => router.replace("/?all=true")
+    }
   }
 
-  if office.permits.first_where(it => it.number == number) is some(shown) {
+  if all {
+    <RegisterScreen/>
+  } else if office.permits.first_where(it => it.number == number) is some(shown) {
     <PermitScreen key={shown.number} shown={shown}/>
+  } else if number is not none {
+    <main class="flow narrow">
+      <h1>"There's no such permit"</h1>
+      <p>"It may have been discarded. " <a href="/?all=true">"See all permits"</a></p>
+    </main>
   }
 }

@@ -7,7 +7,7 @@ const hour_in_ms = 3_600_000
 
 pub fn hour_of(moment: Moment) -> Int { moment.ms().floor_div(hour_in_ms) }
 
-fn moment_of(hour: Int) -> Moment {
+pub fn moment_of(hour: Int) -> Moment {
   Moment.checked_from_ms(hour * hour_in_ms) else panic("a period is within a Moment's range")
 }
 

@@ -3,12 +3,12 @@ import storage
 import time { Date }
 import widgets/toasts
 import ./irish_time
-import ./rules/booking { Start }
+import ./rules/booking { Booking, Start }
 import ./rules/permit { Plan, Setback }
 import ./rules/plant { Breaker, Customer }
 import ./rules/register { Refusal, Register }
 import ./rules/signatures { Acknowledgment }
-import ./samples { sample_register }
+import ./samples { days_ahead, sample_register }
 import ./wording { customer_names }
 
 pub var now = present_hour()
@@ -17,6 +17,7 @@ live store = storage.slot("register", sample_register(irish_time.date_of(@now)))
 
 pub live book = @store.value
 pub live permits = @book.permits()
+pub live is_unreadable = @store.is_unreadable
 
 fn present_hour() -> Int { irish_time.hour_of(Clock.now()) }
 
@@ -44,6 +45,19 @@ fn attempt(change: pure fn(edit Register) fails Refusal) -> ignorable Bool {
 
   true
 }
+
+// Returns the number of an empty draft for tomorrow morning. One that's still untouched is reused.
+pub fn begin() -> Int {
+  period = days_ahead(irish_time.date_of(@now), 1, 9, 4)
+  empty = Plan { booking: Booking { period, breakers: [] } }
+  @store.change(
+    book => book.permits().first_where(it => it.plan == empty)?.number else book.begin(empty)
+  )
+}
+
+pub fn discard(number: Int) -> Bool { attempt(book => book.discard(number)) }
+
+pub fn reset() { @store.set(sample_register(irish_time.date_of(@now))) }
 
 pub fn revise(number: Int, change: pure fn(edit Plan)) {
   had_signed = customers_signed(number)

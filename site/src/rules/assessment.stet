@@ -61,7 +61,5 @@ pub fn Assessment.loss_in(self, hour: Int, rack: Rack) -> Loss {
   @exposures.first_where(it => it.hour == hour and it.rack == rack)?.loss else :nothing
 }
 
-// The first of the hours that have the worst kind of loss.
-pub fn Assessment.worst_hour(self) -> Int {
-  @exposures.min_by(it => (-Int(it.loss), it.hour))?.hour else @own.period.start
-}
+// The earliest of the exposures that have the worst kind of loss.
+pub fn Assessment.worst(self) -> Exposure? { @exposures.min_by(it => (-Int(it.loss), it.hour)) }

@@ -1,7 +1,9 @@
 // What a request still lacks, and the button that hands it to the site engineer.
+import router
+import widgets/dialog
 import ../office
 import ../rules/permit { Obstacle, Permit }
-import ../wording { customer_names }
+import ../wording { customer_names, reference }
 import ./step { Step }
 
 fn advice_for(obstacle: Obstacle) -> Text {
@@ -27,6 +29,14 @@ fn field_for(obstacle: Obstacle) -> Text {
     :still_live(_) => "isolation"
     :unacknowledged(customers) => "signer-{customers[0].name}"
   }
+}
+
+action confirm_discarding(number: Int) {
+  skip if running
+
+  question = "Discard {reference(number)}?"
+  is_sure = await dialog.confirm(question, accept: "Discard", is_destructive: true)
+  if is_sure and office.discard(number) { router.replace("/?all=true") }
 }
 
 pub view FinishStep(draft: Permit) {
@@ -59,6 +69,9 @@ pub view FinishStep(draft: Permit) {
         on.click={if office.finish(draft.number) { Window.focus("heading") }}
       >
         "Finish request"
+      </button>
+      <button type="button" class="ghost end" on.click={confirm_discarding(draft.number)}>
+        "Discard draft"
       </button>
     </div>
   </Step>

@@ -13,7 +13,7 @@ pub view SitePanel(shown: Permit, assessed: Assessment) {
   live hour = if @picked is some(it) and assessed.own.period.has(it) {
     it
   } else {
-    assessed.worst_hour()
+    assessed.worst()?.hour else assessed.own.period.start
   }
 
   live is_editable = shown.stage is :draft(_)

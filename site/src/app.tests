@@ -1,0 +1,65 @@
+import test_tabs { css, open_tab }
+import ./views/helpers { acknowledge_all, stage_in }
+
+with test_tabs
+
+test "a request goes from an empty form to approval" {
+  tab = open_tab("/")
+  tab.click("New request")
+  expect tab.texts(css("h1")) == ["Work permit WP-1045"] and tab.value("Company") == ""
+  tab.type("Equipment to service", "UPS A")
+  for breaker in ["A4", "A3", "A5"] { tab.click("Open {breaker}") }
+  tab.click("Move clear of it, to Tue 2 Mar, 12:00")
+  tab.type("Work to be done", "Annual service")
+  tab.type("Company", "Lee Power")
+  tab.type("Person in charge", "Donal Hurley")
+  expect tab.texts(css(".customer li")) == ["No battery Rack 101 Tue 2 Mar, 12:00–16:00"]
+  acknowledge_all(tab)
+  tab.click("Finish request")
+  tab.type("Site engineer", "Niamh")
+  tab.click("Approve")
+  tab.reload()
+  expect stage_in(tab) == "Approved"
+}
+
+test "the register lists every permit, with its worst hour" {
+  tab = open_tab("/")
+  tab.click("All permits 1 to review")
+  expect tab.texts(css("tbody tr")) == [
+    "WP-1044 Retorque the busbar joints Output board B Tue 2 Mar 2027, 10:00–16:00 No power Draft",
+    "WP-1043 Test the windings Transformer A Wed 3 Mar 2027, 14:00–18:00 No power Awaiting review",
+    "WP-1042 Renew fans and capacitors UPS B Wed 3 Mar 2027, 08:00–16:00 No battery Approved",
+    "WP-1041 Replace the metering module PDU 1A Tue 2 Mar 2027, 08:00–12:00 No power Approved",
+  ]
+}
+
+test "pressing New request twice makes one draft" {
+  tab = open_tab("/")
+  tab.double_click("New request")
+  expect tab.address() == "/?number=1045"
+}
+
+test "a discarded draft is gone from every tab, until the samples are put back" {
+  (tab, other) = (open_tab("/"), open_tab("/"))
+  tab.click("Discard draft")
+  tab.click("Discard")
+  expect tab.count(css("tbody a")) == 3 and other.is_visible("There's no such permit")
+  tab.click("Start over")
+  tab.click("Delete all")
+  expect tab.count(css("tbody a")) == 4 and stage_in(other) == "Draft"
+}
+
+test "a draft that's marked finished by hand in storage isn't believed" {
+  tab = open_tab("/")
+  tab.type("Company", "Cowboy Sparks")
+  saved = tab.stored(:local, "register") else panic("the change was saved")
+  tab.store(:local, "register", saved.replace(`{"draft":null}`, `"submitted"`))
+  tab.reload()
+  expect stage_in(tab) == "Draft" and tab.has_text(css(".alert"), "couldn't be read")
+}
+
+test "random use never panics" {
+  set_time_limit(120s)
+  tab = open_tab(each("/", "/?number=1043"))
+  tab.run_random_steps(60)
+}

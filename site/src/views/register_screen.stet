@@ -1,0 +1,99 @@
+// Every permit at the site.
+import fields
+import extra/data_table { column }
+import widgets/dialog
+import ../irish_time
+import ../office
+import ../rules/assessment { Assessment }
+import ../rules/permit { Permit, Stage, is_blank }
+import ../rules/schedule { Schedule }
+import ../rules/supply { Loss }
+import ../wording { period_text, reference }
+import ./stage_badge { StageBadge }
+
+pub data Entry {
+  number: Int,
+  reference: Text,
+  title: Text,
+  equipment: Text,
+  start: Moment,
+  period: Text,
+  worst: Loss,
+  stage: Stage,
+}
+
+pub Entry is fields.Fields
+
+fn entry_for(listed: Permit, approved: Schedule) -> Entry {
+  plan = listed.plan
+  Entry {
+    number: listed.number,
+    reference: reference(listed.number),
+    title: if is_blank(plan.job.title) { "Not described yet" } else { plan.job.title },
+    equipment: plan.equipment?.label else "Not chosen",
+    start: irish_time.moment_of(plan.booking.period.start),
+    period: period_text(plan.booking.period),
+    worst: Assessment(listed, approved).worst()?.loss else :nothing,
+    stage: listed.stage,
+  }
+}
+
+action confirm_reset() {
+  skip if running
+
+  detail = "Every permit in this browser is deleted, and the samples are put back."
+  is_sure =
+    await dialog.confirm("Start over?", detail: detail, accept: "Delete all", is_destructive: true)
+  if is_sure { office.reset() }
+}
+
+pub view RegisterScreen() {
+  <title>"All permits · Cloonmore work permits"</title>
+  <main class="flow">
+    <header>
+      <hgroup>
+        <h1>"All permits"</h1>
+        <p>
+          "Cloonmore is a made-up site in County Dublin. Its permits are kept only in this browser."
+        </p>
+      </hgroup>
+      <button type="button" class="ghost" on.click={confirm_reset()}>"Start over"</button>
+    </header>
+    <PermitTable/>
+  </main>
+}
+
+view PermitTable() {
+  live entries = office.permits.map(it => entry_for(it, office.book.approved))
+  live columns = [
+    column("reference", "Permit"),
+    column("title", "Work", cell_class: "wrap"),
+    column("equipment", "Equipment"),
+    column("start", "Period"),
+    column("worst", "Worst hour"),
+    column("stage", "Status"),
+  ]
+  live table = data_table.table(
+    @entries,
+    it => "{it.number}",
+    @columns,
+    default_sort: "-reference",
+    is_paged: false,
+  )
+
+  <data_table.Table
+    table={@table}
+    label="Permits"
+    empty="There are no permits. Begin with New request."
+  >
+    view cell(entry, field) {
+      match field {
+        "reference" => <a class="row-link" href="?number={entry.number}">{entry.reference}</a>
+        "start" => "{entry.period}"
+        "worst" => <span class="loss loss-{entry.worst.name}">{entry.worst.label}</span>
+        "stage" => <StageBadge stage={entry.stage}/>
+        else => "{@table.cell_text(entry, field)}"
+      }
+    }
+  </data_table.Table>
+}
