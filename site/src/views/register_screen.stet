@@ -10,6 +10,7 @@ import ../rules/schedule { Schedule }
 import ../rules/supply { Loss }
 import ../wording { period_text, reference }
 import ./stage_badge { StageBadge }
+import ./week { Week }
 
 pub data Entry {
   number: Int,
@@ -59,6 +60,7 @@ pub view RegisterScreen() {
       </hgroup>
       <button type="button" class="ghost" on.click={confirm_reset()}>"Start over"</button>
     </header>
+    <Week today={irish_time.date_of(office.now)} permits={office.permits}/>
     <PermitTable/>
   </main>
 }
