@@ -18,6 +18,8 @@
   --other-work: #b9c9d6;
 }
 
+.shell > header { padding-inline: max(min(1.5rem, 3vw), 50% - 46.5rem); }
+
 .loss-nothing { --loss: #1f313d; --on-loss: #e6eef3; }
 .loss-battery { --loss: #f3e7b3; --on-loss: #2a2100; }
 .loss-feed { --loss: #f5b93c; --on-loss: #2a1c00; }

@@ -58,6 +58,12 @@ test "a draft that's marked finished by hand in storage isn't believed" {
   expect stage_in(tab) == "Draft" and tab.has_text(css(".alert"), "couldn't be read")
 }
 
+test "every screen fits a phone" {
+  tab = open_tab(each("/", "/?number=1043", "/?all=true"))
+  tab.resize(360, 740)
+  expect not tab.overflows_horizontally(css("html"))
+}
+
 test "random use never panics" {
   set_time_limit(120s)
   tab = open_tab(each("/", "/?number=1043"))

@@ -12,7 +12,13 @@ text { fill: var(--panel-text); font-size: 13px; text-anchor: middle; dominant-b
 .wire.cord { stroke-width: 2; }
 .wire.stray, .stray rect { stroke-dasharray: 4 3; }
 
-.live-path { fill: none; stroke: var(--live); stroke-width: 14; stroke-linejoin: round; opacity: 0.6; }
+.live-path {
+  fill: none;
+  stroke: var(--live);
+  stroke-width: 14;
+  stroke-linejoin: round;
+  opacity: 0.6;
+}
 
 .equipment rect {
   fill: color-mix(in srgb, var(--charge) 14%, var(--panel));
@@ -41,7 +47,12 @@ text { fill: var(--panel-text); font-size: 13px; text-anchor: middle; dominant-b
 .breaker:focus-visible .target { stroke: var(--panel-text); stroke-width: 2; }
 .gap { fill: var(--panel); }
 .terminal { fill: var(--panel-text); }
-.blade { stroke: var(--panel-text); stroke-width: 3; stroke-linecap: round; transform-origin: -12px 0; }
+.blade {
+  stroke: var(--panel-text);
+  stroke-width: 3;
+  stroke-linecap: round;
+  transform-origin: -12px 0;
+}
 .open .blade { rotate: -33deg; }
 .tag { fill: transparent; }
 .breaker text { font-size: 12px; font-weight: 600; }
@@ -56,3 +67,8 @@ text { fill: var(--panel-text); font-size: 13px; text-anchor: middle; dominant-b
 }
 
 @keyframes throb { to { opacity: 0.3; } }
+
+/* This leaves room for the zoom buttons. */
+@media (max-width: 40rem) {
+  .diagram { padding-bottom: 1.5rem; }
+}

@@ -1,1 +1,1 @@
-li button { height: auto; text-align: left; white-space: normal; }
+li button { height: auto; text-align: left; vertical-align: top; white-space: normal; }

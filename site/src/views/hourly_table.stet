@@ -74,6 +74,10 @@ pub view HourlyTable(number: Int, first_hour: Int, hourly: [Finding]) {
         <Icon name={icons.printer}/>"Print"
       </button>
     </div>
+    // A printout has no filters to show that it's only part of the list.
+    if @table.total is some(total) and total < @lines.size {
+      <p class="warning">"This list is filtered, and has {total} of its {@lines.size} rows."</p>
+    }
     <data_table.GroupedTable table={@table} label="Exposures by hour" group_by="heading">
       view cell(line, field) {
         match field {

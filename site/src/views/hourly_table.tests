@@ -42,6 +42,7 @@ test "a search narrows the list, but the download has all of it" {
   tab.type("Search", "Carrig")
   wait(1s)
   expect tab.count(css("#hourly .loss")) == 4
+  expect tab.is_visible("This list is filtered, and has 4 of its 26 rows.")
   tab.click("Download all")
   file = tab.downloads()[0]
   text = file.text()

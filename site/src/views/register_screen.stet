@@ -68,12 +68,12 @@ pub view RegisterScreen() {
 view PermitTable() {
   live entries = office.permits.map(it => entry_for(it, office.book.approved))
   live columns = [
-    column("reference", "Permit"),
+    column("reference", "Permit", width: 100),
     column("title", "Work", cell_class: "wrap"),
-    column("equipment", "Equipment"),
-    column("start", "Period"),
-    column("worst", "Worst hour"),
-    column("stage", "Status"),
+    column("equipment", "Equipment", width: 150),
+    column("start", "Period", width: 250, cell_class: "wrap"),
+    column("worst", "Worst hour", width: 170),
+    column("stage", "Status", width: 140),
   ]
   live table = data_table.table(
     @entries,

@@ -15,7 +15,12 @@
 .hour:hover { background: #ffffff24; }
 .hour[aria-pressed="true"] { z-index: 1; box-shadow: 0 0 0 2px var(--panel-text); }
 
-.tick { padding-left: 3px; text-align: left; white-space: nowrap; font-variant-numeric: tabular-nums; }
+.tick {
+  padding-left: 3px;
+  text-align: left;
+  white-space: nowrap;
+  font-variant-numeric: tabular-nums;
+}
 .cell { display: grid; padding: 2px 0.5px; }
 .cell i { background: var(--loss); }
 .cell .other-work { margin: 4px -0.5px; background: var(--other-work); }

@@ -1,6 +1,18 @@
-.week { padding: 0.5rem 1rem 0.75rem; border-radius: 12px; background: var(--panel); color: var(--panel-text); font-size: 0.8rem; print-color-adjust: exact; }
+.week {
+  padding: 0.5rem 1rem 0.75rem;
+  border-radius: 12px;
+  background: var(--panel);
+  color: var(--panel-text);
+  font-size: 0.8rem;
+  print-color-adjust: exact;
+}
 
-.day { display: grid; grid-template-columns: 5.5rem minmax(0, 1fr); align-items: center; min-height: 2rem; }
+.day {
+  display: grid;
+  grid-template-columns: 5.5rem minmax(0, 1fr);
+  align-items: center;
+  min-height: 2rem;
+}
 .day + .day { border-top: 1px solid var(--dead); }
 
 .scale { display: grid; grid-template-columns: repeat(8, 1fr); color: var(--stray); }
@@ -15,7 +27,17 @@
   background: linear-gradient(to right, #ffffff14 1px, transparent 1px) 0 0 / 12.5%;
 }
 
-a { padding: 0.1rem 0.4rem; overflow: hidden; border: 1px dashed var(--stray); border-radius: 4px; color: inherit; font-weight: 600; text-decoration: none; white-space: nowrap; }
+a {
+  padding: 0.1rem 0.4rem;
+  overflow: hidden;
+  border: 1px dashed var(--stray);
+  border-radius: 4px;
+  color: inherit;
+  font-weight: 600;
+  text-decoration: none;
+  text-overflow: ellipsis;
+  white-space: nowrap;
+}
 .submitted, .approved { border-color: transparent; color: var(--panel); }
 .submitted { background: var(--lock); }
 .approved { background: var(--safe); }
