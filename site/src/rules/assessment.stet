@@ -1,11 +1,11 @@
 // A permit laid over the approved work in its hours. The views draw from this.
 import ./booking { Booking, Period, open_at }
-import ./exposure { Exposure, exposures_of }
+import ./exposure { Exposure, exposures_of, lists_exposures }
 import ./findings { Finding, findings_by_hour }
 import ./isolation
 import ./permit { Permit }
 import ./plant { Breaker, Equipment, Rack }
-import ./schedule { Schedule }
+import ./schedule { Schedule, bookings_of }
 import ./supply { Loss }
 
 pub data Assessment {
@@ -17,19 +17,12 @@ pub data Assessment {
 }
 
 pub fn Assessment.new(judged: Permit, approved: Schedule) -> Assessment {
-  // No approved permit that shares an hour with this one is left out.
-  claim every other in approved.permits {
-    if other.number != judged.number
-        and other.plan.booking.period.overlaps(judged.plan.booking.period) {
-      result.overlapping.has(other)
-    }
-  }
+  // The exposures count every other approved permit that shares an hour with this one, and no more.
+  claim result.overlapping == approved.permits.filter(other => {
+    other.number != judged.number and other.plan.booking.period.overlaps(judged.plan.booking.period)
+  })
 
-  claim exposure.lists_exposures(
-    result.exposures,
-    judged.plan.booking,
-    schedule.bookings_of(result.overlapping),
-  )
+  claim lists_exposures(result.exposures, judged.plan.booking, bookings_of(result.overlapping))
 
   own = judged.plan.booking
   overlapping = approved.permits.filter(

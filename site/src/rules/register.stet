@@ -94,6 +94,14 @@ pub fn Register.reopen(edit self, number: Int, setback: Setback?) {
 }
 
 pub fn Register.approve(edit self, number: Int, engineer: Str, now: Int) {
+  // From now on the request's breakers count against others, beside all that counted before.
+  claim if succeeds {
+    (old @requests).get(number) is some(before)
+      and before.stage == :submitted
+      and bookings_of(@approved.permits)
+        == bookings_of(old @approved.permits) + [before.plan.booking]
+  }
+
   request = @submitted(number)
   if is_blank(engineer) { fail Refusal.unnamed }
   if request.plan.booking.period.end() <= now { fail Refusal.already_ended }

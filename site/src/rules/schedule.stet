@@ -39,6 +39,7 @@ pub fn Schedule.bookings(self) -> List<Booking> {
 
 pub fn Schedule.add(edit self, approved: Permit) {
   proved require approved.stage is :approved(_) and approved.is_complete(bookings_of(@permits))
+  claim identical(@permits, old @permits + [approved])
 
   @permits.push(approved)
   prove every i in 0..@permits.size { identical(@permits[..i], (old @permits)[..i]) }
@@ -46,6 +47,7 @@ pub fn Schedule.add(edit self, approved: Permit) {
 
 pub fn Schedule.remove(edit self, position: Size) -> Permit {
   require position < @permits.size
+  claim identical(@permits, (old @permits)[..position] + (old @permits)[position + 1..])
 
   spec before = @permits
   removed = @permits.remove(position)

@@ -17,6 +17,12 @@ pub Loss is Json
 // Whether someone who accepted `accepted` has accepted this too. A lost battery and a lost feed are
 // different risks, so neither is within the other.
 pub fn Loss.is_within(self, accepted: Loss) -> Bool {
+  claim result
+    == (self == accepted
+      or self == :nothing
+      or accepted == :power
+      or (accepted == :both and self != :power))
+
   (accepted.takes_battery or not @takes_battery)
     and (accepted.takes_feed or not @takes_feed)
     and (accepted == :power or self != :power)
