@@ -42,7 +42,6 @@ pub fn Schedule.add(edit self, approved: Permit) {
   claim identical(@permits, old @permits + [approved])
 
   @permits.push(approved)
-  prove every i in 0..@permits.size { identical(@permits[..i], (old @permits)[..i]) }
 }
 
 pub fn Schedule.remove(edit self, position: Size) -> Permit {

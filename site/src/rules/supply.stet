@@ -104,8 +104,11 @@ pub proof fn opening_never_helps(rack: Rack, open: [Breaker], more_open: [Breake
   require every breaker in open { more_open.has(breaker) }
   claim loss_with(rack, open).is_within(loss_with(rack, more_open))
 
+  // No battery becomes charged that wasn't before.
   opening_reaches_no_more([:feed_a], [:feed_a], :ups_a, open, more_open, :downstream)
   opening_reaches_no_more([:feed_b], [:feed_b], :ups_b, open, more_open, :downstream)
+
+  // So neither feed, and no battery, supplies the rack unless it did before.
   opening_supplies_no_more([:feed_a], [:feed_a], rack, open, more_open)
   opening_supplies_no_more([:feed_b], [:feed_b], rack, open, more_open)
   opening_supplies_no_more(
