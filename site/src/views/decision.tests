@@ -82,3 +82,9 @@ test "a revoked permit no longer counts against others" {
   tab.visit("/?number=1044")
   expect tab.texts(css(".loss-power .rack-number")) == ["204"]
 }
+
+test "the engineer isn't warned of a request in other hours" {
+  tab = open_tab("/")
+  finish_sample(tab)
+  expect stage_in(tab) == "Awaiting review" and tab.count(css("#rivals")) == 0
+}

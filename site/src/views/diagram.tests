@@ -29,3 +29,14 @@ test "a breaker works from the keyboard, and stays as it was left after a reload
   tab.reload()
   expect tab.texts(css(".breaker.open")) == ["A8", "B6"]
 }
+
+test "each wire and cord has the color of what it's connected to" {
+  tab = open_tab("/")
+  tab.click("Open B7")
+
+  // One side of A8, B5, B6 and B7 is dead, and so are both sides of B8 and B9.
+  expect tab.count(css(".wire.dead:not(.cord)")) == 8
+
+  // Feed A still gets to three racks in row 2 and four in row 3.
+  expect tab.count(css(".cord.from_a")) == 7 and tab.count(css(".cord.dead")) == 11
+}

@@ -59,3 +59,12 @@ test "a finished request is summed up, and its breakers are fixed" {
   expect tab.count(css("#signers dd", text: "Acknowledged by Orla Keane")) == 5
   expect tab.is_disabled("Breaker B7")
 }
+
+test "a step is ticked only while it needs nothing more" {
+  tab = open_tab("/")
+  expect tab.texts(css(".done h2")) == ["Work period", "Job and crew"]
+  tab.type("Date", "2027-02-01")
+  tab.type("Company", "")
+  acknowledge_all(tab)
+  expect tab.texts(css(".done h2")) == ["Customer acknowledgments"]
+}

@@ -20,3 +20,10 @@ test "picking an hour shows the site as it is then" {
   expect tab.texts(css(".breaker.open")) == ["B5", "B6"]
   expect tab.texts(css(".loss-power .rack-number")) == ["204"]
 }
+
+test "a customer's name is on the same row as their racks" {
+  tab = open_tab("/")
+  expect tab.texts(css(".names > :last-child")) == ["Tonn Media"]
+  stripe = css(".hour[aria-pressed=true] > :last-child > :last-child")
+  expect tab.attribute(stripe, "data-tip") == "Rack 204: No power"
+}
