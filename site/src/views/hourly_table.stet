@@ -78,6 +78,11 @@ pub view HourlyTable(number: Int, first_hour: Int, hourly: [Finding]) {
     if @table.total is some(total) and total < @lines.size {
       <p class="warning">"This list is filtered, and has {total} of its {@lines.size} rows."</p>
     }
+    if @table.total is some(total) and @table.shown.size < total {
+      <p class="warning">
+        "Folded hours hide {(total - @table.shown.size).with_noun("row", "rows")}."
+      </p>
+    }
     <data_table.GroupedTable table={@table} label="Exposures by hour" group_by="heading">
       view cell(line, field) {
         match field {

@@ -50,6 +50,19 @@ test "a search narrows the list, but the download has all of it" {
   expect text.lines()[1] == `"Wed 3 Mar 2027, 14:00–15:00",Púca Games,Rack 101,No power,This permit`
 }
 
+test "a printout says so if a folded hour's rows are left out of it" {
+  tab = open_tab("/?number=1043")
+  first_hour = css("#hourly tbody button", showing: "Hour 01")
+  tab.click(first_hour)
+  tab.set_printing(true)
+  expect tab.count(css("#hourly .loss")) == 26 - 7
+  expect tab.texts(css("#hourly .warning")) == ["Folded hours hide 7 rows."]
+
+  tab.set_printing(false)
+  tab.click(first_hour)
+  expect tab.count(css("#hourly .warning")) == 0
+}
+
 // The sample draft, stretched from 10:00 on Tuesday to 10:00 on Friday.
 fn open_longest_permit() -> BrowserTab {
   tab = open_tab("/")
@@ -132,6 +145,7 @@ test "the engineer can scroll to every row of a 72-hour permit" {
   }
 
   expect read == longest_permit_lines()
+  expect tab.count(css("#hourly .warning")) == 0
 }
 
 test "a 72-hour permit prints in full, wherever the list is scrolled to" {
@@ -143,6 +157,7 @@ test "a 72-hour permit prints in full, wherever the list is scrolled to" {
 
   tab.set_printing(true)
   expect tab.texts(drawn) == longest_permit_lines()
+  expect tab.count(css("#hourly .warning")) == 0
 
   // Paper can't scroll, so no box may cut the list short.
   last = tab.bounding_boxes(drawn).last() else panic("the list has rows")
