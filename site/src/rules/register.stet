@@ -18,12 +18,19 @@ pub type Register {
   next_number: Int,
 }
   claim every _, request in @requests { request.is_sound_request(bookings_of(@approved.permits)) }
+  // A number names just one permit, whether it's approved or not.
+  claim every number, request in @requests { request.number == number and number < @next_number }
+  claim every it in @approved.permits { not @requests.has(it.number) and it.number < @next_number }
+  claim @approved.permits.all_distinct(it => it.number)
 
 pub fn Register.new() -> Register {
   Register { approved: Schedule(), requests: Map(), next_number: first_number }
 }
 
 pub fn Register.permits(self) -> List<Permit> {
+  claim is_permutation(result, @approved.permits + @requests.values())
+  claim every i in 1..result.size { result[i - 1].number < result[i].number }
+
   (@approved.permits + @requests.values()).sorted_by(it => it.number)
 }
 

@@ -82,3 +82,28 @@ test "a saved register that breaks the rules isn't loaded" {
   )
   expect json.try_decode<Register>(saved.replace(true_text, forged)) is none
 }
+
+// This is how the first version of the page saved a register.
+const first_format = `
+  {"next_number":1044,
+  "approved":[{"number":1043,"stage":{"approved":"Niamh"},
+    "plan":{"job":{"title":"Service","company":"Boyne","lead":"Eoin","crew":[]},"equipment":"ups_a",
+      "booking":{"period":{"start":8,"length":1},"breakers":["a3","a4","a5"]}},
+    "signatures":{"cleared":[],"standing":[
+      ["puca",{"signer":"Orla","accepted":[{"hour":8,"rack":"r101","loss":"battery"}]}]]}}],
+  "requests":[{"number":1041,"stage":{"draft":null},
+    "plan":{"job":{"title":"Service","company":"Boyne","lead":"Eoin","crew":[]},"equipment":"pdu_3",
+      "booking":{"period":{"start":9,"length":3},"breakers":[]}},
+    "signatures":{"cleared":[],"standing":[]}}]}
+  `
+
+test "a register that the first version saved still loads, in order of number" {
+  var book = Register()
+  unfinished = plan_for(:pdu_3, booked(9, 12, []))
+  _ = book.begin(unfinished)
+  book.discard(book.begin(unfinished))
+  book.approve(finished(edit book, plan_for(:ups_a, booked(8, 9, [:a3, :a4, :a5]))), "Niamh", 0)
+
+  expect json.try_decode<Register>(first_format) == book
+  expect book.permits().map(it => it.number) == [1041, 1043]
+}
