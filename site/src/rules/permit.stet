@@ -4,7 +4,7 @@ import unicode
 import ./booking { Booking }
 import ./isolation { is_isolated, live_path }
 import ./plant { Customer, Equipment }
-import ./signatures { Signatures }
+import ./signatures { Acknowledgment, Signatures }
 
 // `crew` has those who work under the `lead`, who may also work alone.
 pub data Job is Json {
@@ -63,6 +63,20 @@ pub spec fn Permit.is_sound_request(self, others: [Booking]) -> Bool {
   @stage is not :approved(_)
     and @signatures.are_current(@plan.booking, others)
     and (@stage != :submitted or @is_complete(others))
+}
+
+// This customer's acknowledgment is now `signed`. The plan, the stage and everyone else's are as
+// they were.
+pub spec fn Permit.differs_only_for(
+  self,
+  before: Permit,
+  customer: Customer,
+  signed: Acknowledgment?,
+) -> Bool {
+  identical(self, Permit { ..before, signatures: @signatures }) and every it: Customer {
+    @signatures.standing.get(it)
+      == if it == customer { signed } else { before.signatures.standing.get(it) }
+  }
 }
 
 // Lists what has to be put right before this can be finished, in the hour `now`.

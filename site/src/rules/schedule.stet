@@ -16,10 +16,9 @@ pub spec fn bookings_of(permits: [Permit]) -> [Booking] { permits.map(it => it.p
 pub fn Schedule.new() -> Schedule { Schedule { permits: [] } }
 
 pub spec fn are_same_work(permits: [Permit], others: [Permit]) -> Bool {
-  permits.size == others.size
-    and every i in 0..permits.size {
-      identical(permits[i], Permit { ..others[i], signatures: permits[i].signatures })
-    }
+  permits.size == others.size and every i in 0..permits.size {
+    identical(permits[i], Permit { ..others[i], signatures: permits[i].signatures })
+  }
 }
 
 // Returns none unless each permit could have been approved in its turn.
