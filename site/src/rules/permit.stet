@@ -108,12 +108,22 @@ fn Plan.gaps(self, now: Int) -> List<Obstacle> {
   found
 }
 
+// All that judging a request again does: it loses just its outgrown acknowledgments, and is sent
+// back just if it was finished and is no longer fully acknowledged.
+pub spec fn Permit.is_judged_from(self, before: Permit, others: [Booking]) -> Bool {
+  own = before.plan.booking
+  is_overtaken = before.stage == :submitted and not before.signatures.are_complete(own, others)
+  @number == before.number
+    and identical(@plan, before.plan)
+    and @signatures.are_left_of(before.signatures, own, others)
+    and @stage == if is_overtaken { :draft(:overtaken) } else { before.stage }
+}
+
 // This follows every change to a request, or to the work that's approved.
 pub fn Permit.judge_again(edit self, others: [Booking]) {
   proved require @stage is :draft(_) or (@stage == :submitted and @plan.is_safe())
   claim @is_sound_request(others)
-  claim @number == old @number and identical(@plan, old @plan)
-  claim @signatures.are_left_of(old @signatures, @plan.booking, others)
+  claim @is_judged_from(old self, others)
 
   @signatures.clear_outgrown(@plan.booking, others)
   if @stage == :submitted and not @signatures.missing(@plan.booking, others).is_empty() {

@@ -43,6 +43,12 @@ spec fn Register.differs_only_in(self, number: Int, before: Register) -> Bool {
     }
 }
 
+spec fn Register.has_judged_all_but(self, number: Int, before: Register) -> Bool {
+  every other: Int {
+    other == number or is_judged(@requests.get(other), before.requests.get(other), @approved)
+  }
+}
+
 spec fn Register.has_draft(self, number: Int) -> Bool {
   @requests.get(number) is some(request) and request.stage is :draft(_)
 }
@@ -160,6 +166,14 @@ pub fn Register.reopen(edit self, number: Int, setback: Setback?) {
 }
 
 pub fn Register.approve(edit self, number: Int, engineer: Str, now: Int) {
+  claim succeeds
+    == ((old @requests).get(number) is some(before)
+      and before.stage == :submitted
+      and not is_blank(engineer)
+      and now < before.plan.booking.period.end())
+
+  claim if fails { identical(self, old self) } else { @next_number == old @next_number }
+
   // From now on the request's breakers count against others, beside all that counted before.
   claim if succeeds {
     (old @requests).get(number) is some(before)
@@ -167,6 +181,17 @@ pub fn Register.approve(edit self, number: Int, engineer: Str, now: Int) {
       and bookings_of(@approved.permits)
         == bookings_of(old @approved.permits) + [before.plan.booking]
   }
+
+  // It joins the approved permits as it stood, and the other requests are only judged again.
+  claim if succeeds and (old @requests).get(number) is some(before) {
+    @approved.permits.last() is some(last)
+      and identical(
+        @approved.permits,
+        old @approved.permits + [Permit { ..before, stage: last.stage }],
+      )
+  }
+
+  claim if succeeds { @has_judged_all_but(number, old self) }
 
   request = @submitted(number)
   if is_blank(engineer) { fail Refusal.unnamed }
@@ -179,6 +204,24 @@ pub fn Register.approve(edit self, number: Int, engineer: Str, now: Int) {
 
 // Makes an approved permit a draft again. One that has ended stays as a record of what was done.
 pub fn Register.revoke(edit self, number: Int, now: Int) {
+  claim succeeds == any it in old @approved.permits {
+    it.number == number and now < it.plan.booking.period.end()
+  }
+
+  claim if fails { identical(self, old self) } else { @next_number == old @next_number }
+
+  // Just the permit that was named stops counting, and it's kept with its acknowledgments.
+  claim if succeeds {
+    every i, it in old @approved.permits {
+      if it.number == number {
+        identical(@approved.permits, (old @approved.permits).without(i))
+          and is_judged(@requests.get(number), Permit { ..it, stage: :draft(:revoked) }, @approved)
+      }
+    }
+  }
+
+  claim if succeeds { @has_judged_all_but(number, old self) }
+
   position = @approved.permits.find_where(it => it.number == number) else fail Refusal.moved_on
   if @approved.permits[position].plan.booking.period.end() <= now { fail Refusal.already_ended }
 
@@ -187,12 +230,23 @@ pub fn Register.revoke(edit self, number: Int, now: Int) {
   judge_all(edit @requests, @approved)
 }
 
+// No request has been dropped or made up, and one that was there has only been judged again.
+spec fn is_judged(after: Permit?, before: Permit?, approved: Schedule) -> Bool {
+  match before {
+    some(was) => after is some(it) and it.is_judged_from(was, bookings_of(approved.permits))
+    none => after is none
+  }
+}
+
 fn judge_all(edit requests: Map<Int, Permit>, approved: Schedule) {
   proved require every _, it in requests {
     it.stage is :draft(_) or (it.stage == :submitted and it.plan.is_safe())
   }
 
   claim every _, it in requests { it.is_sound_request(bookings_of(approved.permits)) }
+  claim every number: Int {
+    is_judged(requests.get(number), (old requests).get(number), approved)
+  }
 
   others = approved.bookings()
   for _, edit request in requests { request.judge_again(others) }

@@ -35,6 +35,21 @@ test "approving a request sends back a finished one that overlaps it, and no oth
   book.approve(later, "Niamh", 0)
 }
 
+test "approving keeps each acknowledgment that it doesn't outgrow, and revoking keeps them all" {
+  var book = Register()
+  row_one = finished(edit book, plan_for(:pdu_1b, booked(8, 12, [:b8])))
+  row_three = finished(edit book, plan_for(:pdu_3, booked(8, 12, [:t1])))
+  same_breaker = finished(edit book, plan_for(:pdu_1b, booked(9, 11, [:b8])))
+  book.approve(row_one, "Niamh", 0)
+  expect book.draft(row_three).signatures.standing.keys() == [:puca]
+
+  book.approve(same_breaker, "Niamh", 0)
+  book.revoke(same_breaker, 0)
+  expect book.approved.permits.map(it => it.number) == [row_one]
+  expect book.draft(same_breaker).signatures.standing.keys() == [:carrig, :slaney]
+  expect book.draft(row_three).signatures.standing.keys() == [:puca]
+}
+
 test "a finished request can't be changed until it's reopened" {
   var book = Register()
   plan = plan_for(:pdu_1b, booked(8, 12, [:b8]))

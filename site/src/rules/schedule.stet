@@ -55,6 +55,7 @@ pub fn Schedule.add(edit self, approved: Permit) {
 pub fn Schedule.remove(edit self, position: Size) -> Permit {
   require position < @permits.size
   claim identical(@permits, (old @permits)[..position] + (old @permits)[position + 1..])
+  claim identical(result, (old @permits)[position])
 
   spec before = @permits
   removed = @permits.remove(position)
