@@ -65,6 +65,16 @@ pub spec fn Permit.is_sound_request(self, others: [Booking]) -> Bool {
     and (@stage != :submitted or @is_complete(others))
 }
 
+// Nothing that counts has changed: the number, the plan, the stage or a standing acknowledgment.
+pub spec fn Permit.stands_as(self, before: Permit) -> Bool {
+  @number == before.number
+    and identical(@plan, before.plan)
+    and @stage == before.stage
+    and every it: Customer {
+      @signatures.standing.get(it) == before.signatures.standing.get(it)
+    }
+}
+
 // This customer's acknowledgment is now `signed`. The plan, the stage and everyone else's are as
 // they were.
 pub spec fn Permit.differs_only_for(

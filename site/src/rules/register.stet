@@ -3,7 +3,7 @@ import json { Json }
 import unicode
 import ./permit { Permit, Plan, Setback, is_blank }
 import ./plant { Customer }
-import ./schedule { Schedule, bookings_of }
+import ./schedule { Schedule, bookings_of, could_be_approved }
 import ./signatures { Acknowledgment }
 
 const first_number = 1041
@@ -264,6 +264,15 @@ fn Register.submitted(self, number: Int) -> Permit {
 
 pub data Saved is Json { approved: List<Permit>, requests: List<Permit>, next_number: Int }
 
+spec fn Saved.keeps_the_rules(self) -> Bool {
+  (@approved + @requests).all_distinct(it => it.number)
+    and (every it in @approved + @requests { it.number < @next_number })
+    and could_be_approved(@approved)
+    and every it in @requests {
+      it.stage is :draft(_) or (it.stage == :submitted and it.plan.is_safe())
+    }
+}
+
 // What's saved may have been changed by hand, so loading judges every permit again.
 pub Register is StandIn {
   fn stand_in(self) -> Saved {
@@ -271,6 +280,18 @@ pub Register is StandIn {
   }
 
   fn from_stand_in(take saved: Saved) -> Register? {
+    claim if saved.keeps_the_rules() { result is not none }
+    claim if result is some(book) {
+      book.approved.stands_as(saved.approved)
+        and book.next_number == saved.next_number
+        and (every it in saved.requests {
+          is_judged(book.requests.get(it.number), it, book.approved)
+        })
+        and every number, _ in book.requests {
+          any it in saved.requests { it.number == number }
+        }
+    }
+
     numbers = (saved.approved + saved.requests).map(it => it.number)
     if Set.of(numbers).size < numbers.size or numbers.any(it => it >= saved.next_number) {
       return none
@@ -287,4 +308,17 @@ pub Register is StandIn {
     judge_all(edit requests, approved)
     Register { approved, requests, next_number: saved.next_number }
   }
+}
+
+// A reload is never the reason that a permit, an approval or an acknowledgment is lost.
+pub proof fn reloading_loses_nothing(book: Register) {
+  claim if Register.from_stand_in(book.stand_in()) returns read_back {
+    read_back is some(loaded)
+      and loaded.approved.stands_as(book.approved.permits)
+      and loaded.keeps_requests_of(book)
+  }
+}
+
+spec fn Register.keeps_requests_of(self, before: Register) -> Bool {
+  every number, was in before.requests { @requests.get(number) is some(it) and it.stands_as(was) }
 }

@@ -98,6 +98,15 @@ test "a saved register that breaks the rules isn't loaded" {
   expect json.try_decode<Register>(saved.replace(true_text, forged)) is none
 }
 
+test "loading sends back a request that was lengthened by hand, and leaves the other alone" {
+  var book = Register()
+  lengthened = finished(edit book, plan_for(:pdu_1b, booked(8, 12, [:b8])))
+  other = finished(edit book, plan_for(:pdu_2a, booked(8, 10, [:a9])))
+  loaded = json.decode<Register>(json.encode(book).replace(`"length":4`, `"length":5`))
+  expect loaded.draft(lengthened).signatures.standing.is_empty()
+  expect loaded.requests.get(other) == book.requests[other]
+}
+
 // This is how the first version of the page saved a register.
 const first_format = `
   {"next_number":1044,

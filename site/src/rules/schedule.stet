@@ -15,15 +15,20 @@ pub spec fn bookings_of(permits: [Permit]) -> [Booking] { permits.map(it => it.p
 
 pub fn Schedule.new() -> Schedule { Schedule { permits: [] } }
 
-pub spec fn are_same_work(permits: [Permit], others: [Permit]) -> Bool {
-  permits.size == others.size and every i in 0..permits.size {
-    identical(permits[i], Permit { ..others[i], signatures: permits[i].signatures })
+pub spec fn Schedule.stands_as(self, before: [Permit]) -> Bool {
+  @permits.size == before.size and every i in 0..before.size { @permits[i].stands_as(before[i]) }
+}
+
+pub spec fn could_be_approved(permits: [Permit]) -> Bool {
+  every i in 0..permits.size {
+    permits[i].stage is :approved(_) and permits[i].is_complete(bookings_of(permits[..i]))
   }
 }
 
 // Returns none unless each permit could have been approved in its turn.
 pub fn Schedule.of(permits: [Permit]) -> Schedule? {
-  claim if result is some(loaded) { are_same_work(loaded.permits, permits) }
+  claim if result is some(loaded) { loaded.stands_as(permits) }
+  claim if could_be_approved(permits) { result is not none }
 
   var loaded = Schedule()
   for saved in permits {
@@ -32,6 +37,14 @@ pub fn Schedule.of(permits: [Permit]) -> Schedule? {
     earlier = loaded.bookings()
     var approved = saved
     approved.signatures.clear_outgrown(saved.plan.booking, earlier)
+    prove identical(saved, permits[loaded.permits.size])
+    prove earlier == bookings_of(permits[..loaded.permits.size])
+    prove if could_be_approved(permits) { saved.is_complete(earlier) }
+    prove if saved.is_complete(earlier) {
+      saved.signatures.are_current(saved.plan.booking, earlier)
+    }
+
+    prove if saved.is_complete(earlier) { approved.is_complete(earlier) }
     if not approved.signatures.missing(saved.plan.booking, earlier).is_empty() { return none }
     loaded.add(approved)
   }
