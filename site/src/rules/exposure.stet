@@ -2,7 +2,7 @@
 import json { Json }
 import ./booking { Booking, open_at }
 import ./plant { Customer, Rack }
-import ./supply { Loss, Supply, loss_with }
+import ./supply { Loss, Supply, loss_with, opening_never_helps }
 
 pub data Exposure is Json { hour: Int, rack: Rack, loss: Loss }
 
@@ -69,4 +69,16 @@ pub fn affected_customers(exposures: [Exposure]) -> List<Customer> {
   }
 
   Customer.all.filter(customer => exposures.any(it => it.rack.customer == customer))
+}
+
+// Taking other work away never grows an exposure.
+pub proof fn less_work_loses_no_more(own: Booking, less: [Booking], more: [Booking]) {
+  require every it in less { more.has(it) }
+  claim every hour in own.period.start..own.period.end() {
+    every rack: Rack {
+      loss_at(hour, rack, own, less).is_within(loss_at(hour, rack, own, more))
+    }
+  } by {
+    opening_never_helps(rack, open_at(hour, own, less), open_at(hour, own, more))
+  }
 }

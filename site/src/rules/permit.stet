@@ -2,6 +2,7 @@
 import json { Json }
 import unicode
 import ./booking { Booking }
+import ./exposure { less_work_loses_no_more }
 import ./isolation { is_isolated, live_path }
 import ./plant { Customer, Equipment }
 import ./signatures { Acknowledgment, Signatures }
@@ -139,4 +140,13 @@ pub fn Permit.judge_again(edit self, others: [Booking]) {
   if @stage == :submitted and not @signatures.missing(@plan.booking, others).is_empty() {
     @stage = :draft(:overtaken)
   }
+}
+
+// Taking other work away clears none of a request's acknowledgments, and doesn't send it back.
+pub proof fn less_work_keeps_it_sound(request: Permit, less: [Booking], more: [Booking]) {
+  require request.is_sound_request(more)
+  require every it in less { more.has(it) }
+  claim request.is_sound_request(less)
+
+  less_work_loses_no_more(request.plan.booking, less, more)
 }

@@ -1,7 +1,7 @@
 // All of the site's permits, and every way in which they can change.
 import json { Json }
 import unicode
-import ./permit { Permit, Plan, Setback, is_blank }
+import ./permit { Permit, Plan, Setback, is_blank, less_work_keeps_it_sound }
 import ./plant { Customer }
 import ./schedule { Schedule, bookings_of, could_be_approved }
 import ./signatures { Acknowledgment }
@@ -222,10 +222,17 @@ pub fn Register.revoke(edit self, number: Int, now: Int) {
 
   claim if succeeds { @has_judged_all_but(number, old self) }
 
+  // Nobody else has to ask their customers again because this work was called off.
+  claim @keeps_requests_of(old self)
+
   position = @approved.permits.find_where(it => it.number == number) else fail Refusal.moved_on
   if @approved.permits[position].plan.booking.period.end() <= now { fail Refusal.already_ended }
 
   revoked = @approved.remove(position)
+  prove every _, it in @requests { it.is_sound_request(bookings_of(@approved.permits)) } by {
+    less_work_keeps_it_sound(it, bookings_of(@approved.permits), bookings_of(old @approved.permits))
+  }
+
   @requests[number] = Permit { ..revoked, stage: :draft(:revoked) }
   judge_all(edit @requests, @approved)
 }

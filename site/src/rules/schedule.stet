@@ -1,6 +1,6 @@
 // The approved permits, in the order in which they were approved.
 import ./booking { Booking, open_at }
-import ./exposure { loss_at }
+import ./exposure { less_work_loses_no_more, loss_at }
 import ./permit { Permit }
 import ./plant { Breaker, Rack }
 import ./supply { loss_with, opening_never_helps }
@@ -85,14 +85,7 @@ proof fn less_work_is_covered(approved: Permit, less: [Booking], more: [Booking]
   require every it in less { more.has(it) }
   claim approved.is_complete(less)
 
-  own = approved.plan.booking
-  prove every hour in own.period.start..own.period.end() {
-    every rack: Rack {
-      loss_at(hour, rack, own, less).is_within(loss_at(hour, rack, own, more))
-    }
-  } by {
-    opening_never_helps(rack, open_at(hour, own, less), open_at(hour, own, more))
-  }
+  less_work_loses_no_more(approved.plan.booking, less, more)
 }
 
 // The harm that must never happen is a loss that the customer wasn't asked about. In any hour of
