@@ -1,10 +1,12 @@
 // A permit laid over the approved work in its hours. The views draw from this.
 import ./booking { Booking, Period, open_at }
-import ./exposure { Exposure, exposures_of, lists_exposures }
+import ./exposure { Exposure, exposures_of, lists_exposures, only_overlaps_matter }
 import ./findings { Finding, findings_by_hour }
-import ./isolation
+import ./isolation { is_isolated }
+import ./paths { is_path }
 import ./permit { Permit }
-import ./plant { Breaker, Equipment, Rack }
+import ./plant { Breaker, Equipment, Rack, sources }
+import ./register { Register }
 import ./schedule { Schedule, bookings_of }
 import ./supply { Loss }
 
@@ -24,11 +26,32 @@ pub fn Assessment.new(judged: Permit, approved: Schedule) -> Assessment {
 
   claim lists_exposures(result.exposures, judged.plan.booking, bookings_of(result.overlapping))
 
+  // They're the same as the register finds, which counts all of the approved work.
+  claim if approved.has_no_namesake_of(judged) {
+    lists_exposures(result.exposures, judged.plan.booking, bookings_of(approved.permits))
+  }
+
+  claim identical(result.own, judged.plan.booking)
+
+  // Equipment is called isolated just when the permit's own breakers leave it no live path.
+  claim match judged.plan.equipment {
+    some(it) => (result.live_path is none) == is_isolated(it, judged.plan.booking.breakers)
+    none => result.live_path is none
+  }
+
+  claim if judged.plan.equipment is some(it) and result.live_path is some(path) {
+    is_path(path, sources, it, judged.plan.booking.breakers, :either_way)
+  }
+
   own = judged.plan.booking
   overlapping = approved.permits.filter(
     it => it.number != judged.number and it.plan.booking.period.overlaps(own.period)
   )
   others = overlapping.map(it => it.plan.booking)
+  proof if approved.has_no_namesake_of(judged) {
+    only_overlaps_matter(own, others, bookings_of(approved.permits))
+  }
+
   Assessment {
     own,
     overlapping,
@@ -40,6 +63,16 @@ pub fn Assessment.new(judged: Permit, approved: Schedule) -> Assessment {
     exposures: exposures_of(own, others),
     hourly: findings_by_hour(own, others),
   }
+}
+
+// Whichever permit the page shows, no approved work is left out of its exposures.
+pub proof fn page_agrees_with_register(book: Register, shown: Permit) {
+  require book.permits() returns _ and book.permits().has(shown)
+  claim if Assessment(shown, book.approved) returns assessed {
+    lists_exposures(assessed.exposures, shown.plan.booking, bookings_of(book.approved.permits))
+  }
+
+  prove book.approved.has_no_namesake_of(shown)
 }
 
 pub fn Assessment.open_in(self, hour: Int) -> List<Breaker> {
@@ -55,4 +88,12 @@ pub fn Assessment.loss_in(self, hour: Int, rack: Rack) -> Loss {
 }
 
 // The earliest of the exposures that have the worst kind of loss.
-pub fn Assessment.worst(self) -> Exposure? { @exposures.min_by(it => (-Int(it.loss), it.hour)) }
+pub fn Assessment.worst(self) -> Exposure? {
+  claim (result is none) == @exposures.is_empty()
+  claim if result is some(worst) {
+    @exposures.has(worst)
+      and every it in @exposures { it.loss == worst.loss or not worst.loss.is_within(it.loss) }
+  }
+
+  @exposures.min_by(it => (-Int(it.loss), it.hour))
+}

@@ -82,3 +82,20 @@ pub proof fn less_work_loses_no_more(own: Booking, less: [Booking], more: [Booki
     opening_never_helps(rack, open_at(hour, own, less), open_at(hour, own, more))
   }
 }
+
+// No loss changes if the other work leaves out this booking, and any that shares no hour with it.
+pub proof fn only_overlaps_matter(own: Booking, some_work: [Booking], all_work: [Booking]) {
+  require every it in some_work { all_work.has(it) }
+  require every it in all_work {
+    some_work.has(it) or it == own or not it.period.overlaps(own.period)
+  }
+
+  claim every hour in own.period.start..own.period.end() {
+    every rack: Rack {
+      loss_at(hour, rack, own, some_work) == loss_at(hour, rack, own, all_work)
+    }
+  } by {
+    opening_never_helps(rack, open_at(hour, own, some_work), open_at(hour, own, all_work))
+    opening_never_helps(rack, open_at(hour, own, all_work), open_at(hour, own, some_work))
+  }
+}

@@ -30,6 +30,7 @@ pub fn Register.new() -> Register {
 pub fn Register.permits(self) -> List<Permit> {
   claim is_permutation(result, @approved.permits + @requests.values())
   claim every i in 1..result.size { result[i - 1].number < result[i].number }
+  claim every it in result { @approved.has_no_namesake_of(it) }
 
   (@approved.permits + @requests.values()).sorted_by(it => it.number)
 }

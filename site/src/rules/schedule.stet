@@ -19,6 +19,13 @@ pub spec fn Schedule.stands_as(self, before: [Permit]) -> Bool {
   @permits.size == before.size and every i in 0..before.size { @permits[i].stands_as(before[i]) }
 }
 
+// If an approved permit has this one's number, it's for the same work.
+pub spec fn Schedule.has_no_namesake_of(self, judged: Permit) -> Bool {
+  every it in @permits {
+    it.number != judged.number or it.plan.booking == judged.plan.booking
+  }
+}
+
 pub spec fn could_be_approved(permits: [Permit]) -> Bool {
   every i in 0..permits.size {
     permits[i].stage is :approved(_) and permits[i].is_complete(bookings_of(permits[..i]))
