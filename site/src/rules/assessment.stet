@@ -1,7 +1,7 @@
 // A permit laid over the approved work in its hours. The views draw from this.
 import ./booking { Booking, Period, open_at }
 import ./exposure { Exposure, exposures_of, lists_exposures, only_overlaps_matter }
-import ./findings { Finding, findings_by_hour }
+import ./findings { Finding, findings_by_hour, shows_losses }
 import ./isolation { is_isolated }
 import ./paths { is_path }
 import ./permit { Permit }
@@ -31,6 +31,7 @@ pub fn Assessment.new(judged: Permit, approved: Schedule) -> Assessment {
     lists_exposures(result.exposures, judged.plan.booking, bookings_of(approved.permits))
   }
 
+  claim shows_losses(result.hourly, judged.plan.booking, bookings_of(result.overlapping))
   claim identical(result.own, judged.plan.booking)
 
   // Equipment is called isolated just when the permit's own breakers leave it no live path.
