@@ -1,11 +1,13 @@
 // A permit laid over the approved work in its hours. The views draw from this.
 import ./booking { Booking, Period, open_at }
-import ./exposure { Exposure, exposures_of, lists_exposures, only_overlaps_matter }
-import ./findings { Finding, findings_by_hour, shows_losses }
+import ./exposure { Exposure, exposures_of, lists_exposures, of_customer, only_overlaps_matter }
+import ./findings {
+  Finding, findings_by_hour, is_shown, loses_power, shows_losses, stretches_for, totals_of,
+}
 import ./isolation { is_isolated }
 import ./paths { is_path }
 import ./permit { Permit }
-import ./plant { Breaker, Equipment, Rack, sources }
+import ./plant { Breaker, Customer, Equipment, Rack, sources }
 import ./register { Register }
 import ./schedule { Schedule, bookings_of }
 import ./supply { Loss }
@@ -66,16 +68,6 @@ pub fn Assessment.new(judged: Permit, approved: Schedule) -> Assessment {
   }
 }
 
-// Whichever permit the page shows, no approved work is left out of its exposures.
-pub proof fn page_agrees_with_register(book: Register, shown: Permit) {
-  require book.permits() returns _ and book.permits().has(shown)
-  claim if Assessment(shown, book.approved) returns assessed {
-    lists_exposures(assessed.exposures, shown.plan.booking, bookings_of(book.approved.permits))
-  }
-
-  prove book.approved.has_no_namesake_of(shown)
-}
-
 pub fn Assessment.open_in(self, hour: Int) -> List<Breaker> {
   open_at(hour, @own, @overlapping.map(it => it.plan.booking))
 }
@@ -97,4 +89,48 @@ pub fn Assessment.worst(self) -> Exposure? {
   }
 
   @exposures.min_by(it => (-Int(it.loss), it.hour))
+}
+
+// Whichever permit the page shows, no approved work is left out of its exposures.
+pub proof fn page_agrees_with_register(book: Register, shown: Permit) {
+  require book.permits() returns _ and book.permits().has(shown)
+  claim if Assessment(shown, book.approved) returns assessed {
+    lists_exposures(assessed.exposures, shown.plan.booking, bookings_of(book.approved.permits))
+  }
+
+  prove book.approved.has_no_namesake_of(shown)
+}
+
+// Nobody signs for a loss that their section doesn't show, or is shown one that they don't sign
+// for.
+pub proof fn customers_read_what_they_sign(
+  judged: Permit,
+  approved: Schedule,
+  customer: Customer,
+  exposed: Exposure,
+) {
+  claim if Assessment(judged, approved) returns assessed
+      and stretches_for(customer, assessed.hourly) returns rows {
+    is_shown(exposed, customer, rows) == of_customer(assessed.exposures, customer).has(exposed)
+  }
+}
+
+// The number in the question before an approval leaves out no rack that will lose its power.
+pub proof fn every_outage_is_counted(judged: Permit, approved: Schedule) {
+  claim if Assessment(judged, approved) returns assessed
+      and totals_of(assessed.hourly) returns totals {
+    totals.racks_without_power == Rack.all.count(rack => has_outage(rack, assessed.exposures))
+  }
+
+  if Assessment(judged, approved) returns assessed {
+    count_same(
+      Rack.all,
+      rack => loses_power(rack, assessed.hourly),
+      rack => has_outage(rack, assessed.exposures),
+    )
+  }
+}
+
+spec fn has_outage(rack: Rack, exposures: [Exposure]) -> Bool {
+  any it in exposures { it.rack == rack and it.loss == :power }
 }

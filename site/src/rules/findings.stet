@@ -119,17 +119,24 @@ pub spec fn is_shown(exposed: Exposure, customer: Customer, rows: [Finding]) -> 
 pub fn stretches_for(customer: Customer, hourly: [Finding]) -> List<Finding> {
   spec run_forward = every it in hourly { it.start < it.end }
   claim every it in result { it.customer == customer }
-  claim if run_forward { every exposed: Exposure {
-    is_shown(exposed, customer, result) == is_shown(exposed, customer, hourly)
-  } }
+  claim if run_forward {
+    every exposed: Exposure {
+      is_shown(exposed, customer, result) == is_shown(exposed, customer, hourly)
+    }
+  }
 
   var stretches = List<Finding>()
   for at, finding in hourly {
     invariant every it in stretches { it.customer == customer }
-    invariant if run_forward { every it in stretches { it.start < it.end } }
-    invariant if run_forward { every exposed: Exposure {
-      is_shown(exposed, customer, stretches) == is_shown(exposed, customer, hourly[..at])
-    } }
+    invariant if run_forward {
+      every it in stretches { it.start < it.end }
+    }
+
+    invariant if run_forward {
+      every exposed: Exposure {
+        is_shown(exposed, customer, stretches) == is_shown(exposed, customer, hourly[..at])
+      }
+    }
 
     if finding.customer != customer { continue }
     match stretches.find_where(it => Finding { ..it, start: it.end, end: finding.end } == finding) {
