@@ -5,6 +5,8 @@ import widgets/dialog
 import widgets/toasts
 import widgets/tooltips
 import ./office
+import ./rules/assessment { count_outages }
+import ./rules/register { Register }
 import ./views/permit_screen { PermitScreen }
 import ./views/register_screen { RegisterScreen }
 
@@ -12,6 +14,15 @@ import ./views/register_screen { RegisterScreen }
 claim before office.discard(_) { dialog.confirm returned true }
 claim before office.revoke(_) { dialog.confirm returned true }
 claim before office.reset() { dialog.confirm returned true }
+
+// Nor can a new control get round those by changing the register itself.
+claim before Register.discard(_, _) { dialog.confirm returned true }
+claim before Register.revoke(_, _, _) { dialog.confirm returned true }
+
+// An outage is never approved without a yes.
+claim before office.approve(number, _, reviewed) {
+  count_outages(reviewed, number) returned 0 or dialog.confirm returned true
+}
 
 view Frame(children: view()) {
   live waiting = office.permits.count(it => it.stage == :submitted)

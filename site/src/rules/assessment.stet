@@ -1,6 +1,8 @@
 // A permit laid over the approved work in its hours. The views draw from this.
 import ./booking { Booking, Period, open_at }
-import ./exposure { Exposure, exposures_of, lists_exposures, of_customer, only_overlaps_matter }
+import ./exposure {
+  Exposure, exposures_of, lists_exposures, loss_at, of_customer, only_overlaps_matter,
+}
 import ./findings {
   Finding, findings_by_hour, is_shown, loses_power, shows_losses, stretches_for, totals_of,
 }
@@ -89,6 +91,21 @@ pub fn Assessment.worst(self) -> Exposure? {
   }
 
   @exposures.min_by(it => (-Int(it.loss), it.hour))
+}
+
+// How many racks will lose their power during a request's hours, if it's approved.
+pub fn count_outages(book: Register, number: Int) -> Int {
+  claim result >= 0
+  claim if result == 0 and book.requests.get(number) is some(request) {
+    every hour in request.plan.booking.period.start..request.plan.booking.period.end() {
+      every rack: Rack {
+        loss_at(hour, rack, request.plan.booking, bookings_of(book.approved.permits)) != :power
+      }
+    }
+  }
+
+  request = book.requests.get(number) else return 0
+  totals_of(Assessment(request, book.approved).hourly).racks_without_power
 }
 
 // Whichever permit the page shows, no approved work is left out of its exposures.

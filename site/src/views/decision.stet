@@ -4,17 +4,17 @@ import unicode
 import widgets/dialog
 import widgets/toasts
 import ../office
-import ../rules/findings { Totals }
+import ../rules/assessment { count_outages }
 import ../rules/permit { Permit, Setback, is_blank }
 import ../wording { in_words, reference }
 
-pub view Review(request: Permit, totals: Totals) {
+pub view Review(request: Permit) {
   var engineer = ""
   var reason = ""
 
   fn approve() {
     if not is_filled(@engineer, "engineer", "Enter your name first.") { return }
-    confirm_approval(request.number, @engineer, totals.racks_without_power)
+    confirm_approval(request.number, @engineer)
   }
 
   fn send_back() {
@@ -49,11 +49,12 @@ fn is_filled(text: Str, id: Str, complaint: Str) -> Bool {
   false
 }
 
-action confirm_approval(number: Int, engineer: Text, racks_without_power: Int) {
+action confirm_approval(number: Int, engineer: Text) {
   skip if running
 
   // Another tab may change the request, or approve other work, while the question is open.
   reviewed = copy office.book
+  racks_without_power = count_outages(reviewed, number)
   if racks_without_power > 0 {
     racks = racks_without_power.with_noun("rack", "racks")
     question = "Approve work during which {racks} will lose power?"

@@ -1,7 +1,6 @@
 // One permit, beside the site as its work would leave it.
 import ../office
 import ../rules/assessment { Assessment }
-import ../rules/findings { totals_of }
 import ../rules/permit { Permit }
 import ../wording { reference }
 import ./crew_step { CrewStep }
@@ -33,7 +32,7 @@ pub view PermitScreen(shown: Permit) {
           }
           :submitted => {
             <Summary shown={shown} assessed={@assessed}/>
-            <Review request={shown} totals={totals_of(@assessed.hourly)}/>
+            <Review request={shown}/>
           }
           :approved(engineer) => {
             <Summary shown={shown} assessed={@assessed}/>
