@@ -1,0 +1,64 @@
+// Several people at one register. A tab that's frozen in the background misses the others' saves,
+// and so may act on a register that's out of date.
+import test_tabs { BrowserTab, css, open_tab }
+import ./views/helpers { acknowledge_all, stage_in }
+
+with test_tabs
+
+// Takes some steps on a permit, and saves the outcome without the frozen tab hearing of it.
+fn behind_the_back_of(frozen: BrowserTab, number: Int, steps: fn(BrowserTab)) {
+  other = open_tab("/?number={number}", browser: "other")
+  other.store(:local, "register", frozen.stored(:local, "register"))
+  steps(other)
+  frozen.store(:local, "register", other.stored(:local, "register"), is_heard: false)
+}
+
+fn approve_outage(tab: BrowserTab) {
+  tab.type("Site engineer", "Niamh")
+  tab.click("Approve")
+  tab.click("Approve the outage")
+}
+
+test "typing in a tab that missed an approval doesn't undo it" {
+  contractor = open_tab("/")
+  behind_the_back_of(contractor, 1043, approve_outage)
+  contractor.type("Company", "Lee Power")
+  contractor.visit("/?number=1043")
+  expect stage_in(contractor) == "Approved"
+}
+
+test "a customer can't sign in a tab that missed an approval in their hours" {
+  contractor = open_tab("/")
+  contractor.type("Length", "30 hours")
+  behind_the_back_of(contractor, 1043, approve_outage)
+  contractor.type("Name for Fiachra Health", "Anil")
+  expect contractor.count(css("#customer-fiachra .loss-power")) == 0
+
+  contractor.click("Acknowledge for Fiachra Health")
+  expect contractor.has_text(css("body"), "The exposure has just grown.")
+  expect contractor.count(css("#customer-fiachra .loss-power")) == 1
+  contractor.click("Acknowledge for Fiachra Health")
+  expect contractor.has_text(css("#signed"), "1 of 5")
+}
+
+test "a tab that missed a breaker being taken off the list can't finish the request" {
+  contractor = open_tab("/")
+  contractor.click("Open B7")
+  acknowledge_all(contractor)
+  behind_the_back_of(contractor, 1044, other => other.press_in("Breaker B7", "enter"))
+  contractor.click("Finish request")
+  expect contractor.is_visible("The request isn't ready to finish.")
+  expect contractor.texts(css("#obstacles li")) == ["Isolate Output board B"]
+}
+
+test "a request isn't approved if other approved work changes while the engineer is confirming" {
+  (engineer, colleague) = (open_tab("/?number=1043"), open_tab("/?number=1042"))
+  engineer.type("Site engineer", "Niamh")
+  engineer.click("Approve")
+  colleague.click("Revoke approval")
+  colleague.click("Revoke")
+
+  engineer.click("Approve the outage")
+  expect engineer.is_visible("That permit has changed since you last saw it.")
+  expect stage_in(engineer) == "Awaiting review"
+}
