@@ -1,6 +1,8 @@
 // Checks the rules against the site worked out by hand, with no graph and no search. This is what
 // catches a slip in the tables that the claims take as given.
 import json
+import ./assessment { Assessment }
+import ./findings { Totals, totals_of }
 import ./helpers { booked, plan_for, sign_all }
 import ./isolation { live_path }
 import ./plant { Breaker, Equipment, Rack }
@@ -38,6 +40,59 @@ fn plain_loss(rack: Rack, open: [Breaker]) -> Loss {
 test "every rack loses what the plain model says" (open: List<Breaker>) {
   traced = Supply(open)
   expect Rack.all.map(rack => traced.loss(rack)) == Rack.all.map(rack => plain_loss(rack, open))
+}
+
+// Whether one side's transformer, main board, UPS and output board are live. The last three are
+// joined in a ring, so power can go from one to another directly, or by way of the third.
+fn live_on_side(letter: Str, open: [Breaker], is_backfed: Bool) -> List<Bool> {
+  closed = List.filled_by(7, n => not open.any(it => it.tag == "{letter}{n}"))
+  main_to_ups = closed[3] or (closed[5] and closed[6])
+  ups_to_output = closed[5] or (closed[3] and closed[6])
+  main_to_output = closed[6] or (closed[3] and closed[5])
+
+  (has_mains, has_battery) = (closed[1] and closed[2], closed[4])
+  main = has_mains or (has_battery and main_to_ups) or (is_backfed and main_to_output)
+  ups = has_battery or (has_mains and main_to_ups) or (is_backfed and ups_to_output)
+  output = is_backfed or (has_mains and main_to_output) or (has_battery and ups_to_output)
+  [closed[1] or (closed[2] and main), main, ups, output]
+}
+
+fn plain_liveness(open: [Breaker]) -> List<(Equipment, Bool)> {
+  (tied_a, tied_b) = (not open.has(:a7), not open.has(:b7))
+  transfer =
+    (tied_a and live_on_side("A", open, false)[3]) or (tied_b and live_on_side("B", open, false)[3])
+  a = live_on_side("A", open, transfer and tied_a)
+  b = live_on_side("B", open, transfer and tied_b)
+  [
+    (:transformer_a, a[0]), (:main_board_a, a[1]), (:ups_a, a[2]), (:output_board_a, a[3]),
+    (:transformer_b, b[0]), (:main_board_b, b[1]), (:ups_b, b[2]), (:output_board_b, b[3]),
+    (:pdu_1a, a[3] and not open.has(:a8)), (:pdu_2a, a[3] and not open.has(:a9)),
+    (:pdu_1b, b[3] and not open.has(:b8)), (:pdu_2b, b[3] and not open.has(:b9)),
+    (:transfer_switch, transfer), (:pdu_3, transfer and not open.has(:t1)),
+  ]
+}
+
+test "equipment is live just when the plain model says" (open: List<Breaker>) {
+  for (equipment, is_live) in plain_liveness(open) {
+    expect (live_path(equipment, open) is not none) == is_live
+  }
+}
+
+// Any unit can be isolated with three, and generated lists try only a few of these choices.
+test "the site agrees with the plain model for every choice of up to three breakers" {
+  set_time_limit(120s)
+  var choices: List<List<Breaker>> = [[]]
+  for breaker in Breaker.all {
+    choices.append(choices.filter(it => it.size < 3).map(it => it + [breaker]))
+  }
+
+  for open in choices {
+    traced = Supply(open)
+    for rack in Rack.all { expect traced.loss(rack) == plain_loss(rack, open) }
+    for (equipment, is_live) in plain_liveness(open) {
+      expect (live_path(equipment, open) is not none) == is_live
+    }
+  }
 }
 
 const isolations: List<(Equipment, List<Breaker>)> = [
@@ -100,4 +155,44 @@ test "after any steps, every approved loss was accepted, and the register reads 
   }
 
   expect json.try_decode<Register>(json.encode(book)) == book
+}
+
+type Jobs = List<(Isolation, Few, Bool)> where it.size <= 4
+
+test "each permit's rows, timeline and totals are the plain model's, with no rack twice" (
+  jobs: Jobs,
+) {
+  set_time_limit(120s)
+  var book = Register()
+  for i, (choice, start, is_approved) in jobs {
+    take_step(edit book, :request(choice, start))
+    if is_approved { book.approve(1041 + i, "Niamh", 0) }
+  }
+
+  for shown in book.permits() {
+    assessed = Assessment(shown, book.approved)
+    own = shown.plan.booking
+    var lost = List<(Int, Rack, Loss)>()
+    for hour in own.period.start..own.period.start + 2 {
+      in_force = jobs.filter(((_, start, is_approved)) => is_approved and start <= hour < start + 2)
+      open = own.breakers + in_force.flat_map(((choice, _, _)) => isolations[choice].1)
+      expect Set.of(assessed.open_in(hour)) == Set.of(open)
+
+      for rack in Rack.all {
+        loss = plain_loss(rack, open)
+        rows = assessed.hourly.filter(it => it.start == hour and it.loss == loss)
+        expect rows.sum(row => row.racks.count(it => it == rack)) == Int(loss != :nothing)
+        expect assessed.loss_in(hour, rack) == loss
+        if loss != :nothing { lost.push((hour, rack, loss)) }
+      }
+    }
+
+    dark = Rack.all.count(rack => lost.any(it => it.1 == rack and it.2 == :power))
+    expect totals_of(assessed.hourly) == Totals {
+      racks_without_power: dark,
+      racks_without_backup: Rack.all.count(rack => lost.any(it => it.1 == rack)) - dark,
+      customers: Set.of(lost.map(it => it.1.customer)).size,
+      hours: Set.of(lost.map(it => it.0)).size,
+    }
+  }
 }
