@@ -115,6 +115,7 @@ pub proof fn page_agrees_with_register(book: Register, shown: Permit) {
     lists_exposures(assessed.exposures, shown.plan.booking, bookings_of(book.approved.permits))
   }
 
+  // The page leaves out an approved permit by its number, which no other permit has.
   prove book.approved.has_no_namesake_of(shown)
 }
 

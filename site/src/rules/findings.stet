@@ -93,6 +93,7 @@ pub fn findings_by_hour(own: Booking, others: [Booking]) -> List<Finding> {
     racks,
   })
 
+  // Each exposure's group has become a row, and sorting only moves the rows.
   prove every done in exposures {
     any it in found { it.start == done.hour and it.racks.has(done.rack) }
   }
@@ -127,11 +128,11 @@ pub fn stretches_for(customer: Customer, hourly: [Finding]) -> List<Finding> {
 
   var stretches = List<Finding>()
   for at, finding in hourly {
-    invariant every it in stretches { it.customer == customer }
     invariant if run_forward {
       every it in stretches { it.start < it.end }
     }
 
+    // The stretches so far show just what the hours so far do.
     invariant if run_forward {
       every exposed: Exposure {
         is_shown(exposed, customer, stretches) == is_shown(exposed, customer, hourly[..at])

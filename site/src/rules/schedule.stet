@@ -44,6 +44,8 @@ pub fn Schedule.of(permits: [Permit]) -> Schedule? {
     earlier = loaded.bookings()
     var approved = saved
     approved.signatures.clear_outgrown(saved.plan.booking, earlier)
+
+    // A permit that could have been approved in its turn has had nothing cleared.
     prove identical(saved, permits[loaded.permits.size])
     prove earlier == bookings_of(permits[..loaded.permits.size])
     prove if could_be_approved(permits) { saved.is_complete(earlier) }
