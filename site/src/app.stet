@@ -7,6 +7,7 @@ import widgets/tooltips
 import ./office
 import ./rules/assessment { count_outages }
 import ./rules/register { Register }
+import ./rules/schedule { Schedule }
 import ./views/permit_screen { PermitScreen }
 import ./views/register_screen { RegisterScreen }
 
@@ -15,9 +16,10 @@ claim before office.discard(_) { dialog.confirm returned true }
 claim before office.revoke(_) { dialog.confirm returned true }
 claim before office.reset() { dialog.confirm returned true }
 
-// Nor can a new control get round those by changing the register itself.
+// These hold for a new control, or a new method of the register, that goes round the office.
 claim before Register.discard(_, _) { dialog.confirm returned true }
 claim before Register.revoke(_, _, _) { dialog.confirm returned true }
+claim before Schedule.remove(_, _) { dialog.confirm returned true }
 
 // An outage is never approved without a yes.
 claim before office.approve(number, _, reviewed) {

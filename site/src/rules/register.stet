@@ -211,7 +211,7 @@ pub fn Register.revoke(edit self, number: Int, now: Int) {
 
   claim if fails { identical(self, old self) } else { @next_number == old @next_number }
 
-  // Just the permit that was named stops counting, and it's kept with its acknowledgments.
+  // Just the permit that was named stops counting, and it's judged as a draft from now on.
   claim if succeeds {
     every i, it in old @approved.permits {
       if it.number == number {
