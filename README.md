@@ -49,35 +49,73 @@ Where the brief is silent, the page decides as follows.
 ## What's proved
 
 These claims are in `site/src/rules/`. They take the site's tables as given, and are about calls that
-return.
+return, so they don't rule out a panic. Each stops at the value that a view is handed.
+
+**Isolation**
 
 - The search reaches a piece of equipment exactly when a path of closed breakers leads to it
   (`paths.stet`).
 - No finished or approved permit has a live path to its equipment, even one that's loaded from
   storage (`register.stet`, `schedule.stet`). While its own breakers are open, no other switching can
   make it live (`isolation.stet`).
-- A draft finishes exactly when it's filled in, on time, isolated and acknowledged (`register.stet`).
+- The verdict behind the ISOLATED tag is given exactly when the permit's own breakers leave no live
+  path. Otherwise the path that's reported is a real one (`assessment.stet`).
+
+**Exposures**
+
 - The exposures of a permit have every loss that it and the overlapping approved permits cause
-  together, and nothing else (`exposure.stet`, `assessment.stet`). A loss is an outage exactly when
-  neither feed has a path to the rack, and opening more breakers never makes a rack look safer
-  (`supply.stet`).
-- Changing a draft clears just the acknowledgments whose exposure has grown. No request that awaits
-  approval ever has an outgrown one, whatever else is approved (`register.stet`).
+  together, and nothing else. Counting all the approved permits, as the register does, gives the same
+  ones (`exposure.stet`, `assessment.stet`).
+- A loss is an outage exactly when neither feed has a path to the rack, and opening more breakers
+  never makes a rack look safer (`supply.stet`).
+- The engineer's rows have every one of those losses and no other, in order of time, each with its
+  rack's customer and its cause. A customer's rows have just that customer's exposures, and the count
+  of racks that lose power is exact (`findings.stet`, `assessment.stet`).
 - In any hour of approved work, no rack loses more than its customer accepted for that hour on an
   approved permit, whatever the order of approvals and revocations (`schedule.stet`).
 
-It's also proved, on Stet's experimental model of a page, that discarding, revoking and starting over
-each come after a yes in a dialog (`site/src/app.stet`).
+**The register** (`register.stet`)
+
+- No two permits have the same number, and the list of all permits has each of them once.
+- No request ever has an acknowledgment that's been outgrown, whatever else is approved.
+- Changing a draft clears just the acknowledgments whose exposure has grown. Signing or withdrawing
+  changes only that customer's.
+- A draft finishes exactly when it's filled in, on time, isolated and acknowledged.
+- Beginning, changing, signing, withdrawing, finishing, reopening and discarding each leave the
+  approved work and all other requests alone. A change that's refused changes nothing.
+- Approving adds just the named request to the approved work, and revoking takes out just the named
+  permit, which becomes a draft. Neither drops another request.
+- Approving clears just the acknowledgments that it outgrows, and sends back just the finished
+  requests that are no longer fully acknowledged. Revoking does neither to any other request.
+- Loading what the register saved is never refused, and keeps every permit, stage and standing
+  acknowledgment. This starts from the saved record, and not from its JSON.
+
+It's also proved, on Stet's experimental model of a page, that discarding, revoking, starting over
+and approving an outage each come after a yes in a dialog (`site/src/app.stet`). That doesn't cover
+what the dialog says, and the outage is judged on the register as it was when Approve was pressed.
+
+## What's checked as the page runs
+
+- An approval is refused if the request or the approved work has changed since Approve was pressed.
+- A saved register is judged again whenever it's loaded. A request that was changed by hand loses any
+  acknowledgments that it has outgrown. If the register breaks a rule that can't be mended so, none of
+  it is loaded, and the page says that it's showing the samples.
 
 ## What's only tested
 
-- The site's wiring, and which kind of backup a rack is said to lose. `model.tests` compares them with
-  a model that was worked out by hand.
-- Gathering exposures into the rows, causes and totals that people read.
+- The site's wiring, and which kind of backup a rack is said to lose. `model.tests` compares the
+  losses and what's live with a model that was worked out by hand, for every choice of up to three
+  breakers and for generated ones with more.
+- That no rack is in two of an hour's rows, the order within an hour, the totals other than racks
+  that lose power, and which breakers are named along a live path.
+- That the engineer can scroll to, print and download every row of a 72-hour permit, and that a
+  printout says if folded hours leave rows out. Printing is tested by the page's print styles, and
+  not through the Print button or on sheets of paper.
 - Irish time, including the nights when the clocks change.
-- That a saved register reads back the same.
-- All that the page draws, and the rest of what its controls do, including in two tabs at once. A
-  browser doesn't lock its storage, so if two tabs save within milliseconds, one change may be lost.
+- That a register reads back the same from its JSON, including one that the first version saved.
+- All that the page draws, and the rest of what its controls do, including in two tabs at once and in
+  a tab that has missed another's change. A browser doesn't lock its storage, so if two tabs save
+  within milliseconds, one change may be lost.
 
 ## The code
 
