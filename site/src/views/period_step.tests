@@ -1,4 +1,5 @@
-import test_tabs { css, open_blank_tab, open_tab, wait }
+import test_tabs { BrowserTab, css, open_blank_tab, open_tab, wait }
+import ./helpers { acknowledge_all }
 
 with test_tabs
 
@@ -57,4 +58,21 @@ test "a start that's chosen just after the date isn't undone when the pause ends
   tab.type("Start", "09:00")
   wait(2s)
   expect tab.texts(css("#period")) == ["Fri 5 Mar 2027, 09:00–15:00, Irish time"]
+}
+
+// A list that's closed moves to the next match at each key, and reports each move as a change.
+fn type_into_list(tab: BrowserTab, list: Str, keys: Str) {
+  _ = tab.bounding_box(list)  // Only Chromium does that, and this moves the test there.
+  tab.focus(list)
+  for key in keys.chars { tab.press("{key}") }
+}
+
+test "typing a shorter length clears nothing, though the list passes a longer one" {
+  tab = open_tab("/")
+  tab.type("Length", "12 hours")
+  acknowledge_all(tab)
+  type_into_list(tab, "Length", "10")
+  wait(2s)
+  expect tab.texts(css("#period")) == ["Tue 2 Mar 2027, 10:00–20:00, Irish time"]
+  expect tab.has_text(css("#signed"), "5 of 5")
 }
