@@ -76,3 +76,33 @@ test "typing a shorter length clears nothing, though the list passes a longer on
   expect tab.texts(css("#period")) == ["Tue 2 Mar 2027, 10:00–20:00, Irish time"]
   expect tab.has_text(css("#signed"), "5 of 5")
 }
+
+// The customers accept 10:00 to 06:00. Some of these pass outside that, and some end outside it.
+test "only the hours that the keys end on are judged, and those are always saved" {
+  set_time_limit(120s)
+  (list, keys) = each(
+    ("Start", "10"),
+    ("Start", "13"),
+    ("Start", "09"),
+    ("Length", "20"),
+    ("Length", "21"),
+    ("Length", "12"),
+  )
+  is_left = each(true, false)
+  tab = open_tab("/")
+  tab.type("Length", "20 hours")
+  acknowledge_all(tab)
+  signed_from = tab.value("Start").to_int() else panic("a start is a number")
+  tab.type("Length", "18 hours")
+  tab.type("Start", "12:00")
+
+  type_into_list(tab, list, keys)
+  start = tab.value("Start").to_int() else panic("a start is a number")
+  length = tab.value("Length").to_int() else panic("a length is a number")
+  if is_left { tab.focus("Company") } else { wait(2s) }
+
+  tab.reload()
+  expect tab.value("Start") == "{start}" and tab.value("Length") == "{length}"
+  is_accepted = signed_from <= start and start + length <= signed_from + 20
+  expect tab.count(css(".signature")) == if is_accepted { 5 } else { 0 }
+}
