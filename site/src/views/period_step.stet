@@ -4,7 +4,7 @@ import time { Date }
 import ../irish_time
 import ../office
 import ../rules/assessment { Assessment }
-import ../rules/booking { Period, max_length }
+import ../rules/booking { Period, Start, max_length }
 import ../wording { breaker_tags, period_text, reference }
 import ./step { Step }
 
@@ -61,27 +61,56 @@ view PeriodFields(number: Int, period: Period) {
         }
       />
     </label>
-    <label>
-      "Start"
-      <select value={period.start} on.change={office.move_start(number, value)}>
-        for hour in irish_time.hours_on(irish_time.date_of(period.start)) {
-          <option value={hour}>{irish_time.clock(hour)}</option>
-        }
-      </select>
-    </label>
-    <label>
-      "Length"
-      <select
-        value={period.length}
-        on.change={office.revise(number, plan => plan.booking.period.length = value)}
-      >
-        for hours in 1..=max_length {
-          <option value={hours}>{hours.with_noun("hour", "hours")}</option>
-        }
-      </select>
-    </label>
+    <HoursList label="Start" saved={period.start} on.choose={office.move_start(number, value)}>
+      for hour in irish_time.hours_on(irish_time.date_of(period.start))
+          .filter_map(it => Start.of(it)) {
+        <option value={hour}>{irish_time.clock(hour)}</option>
+      }
+    </HoursList>
+    <HoursList
+      label="Length"
+      saved={period.length}
+      on.choose={office.revise(number, plan => plan.booking.period.length = value)}
+    >
+      for hours in 1..=max_length {
+        <option value={hours}>{hours.with_noun("hour", "hours")}</option>
+      }
+    </HoursList>
   </div>
   <p id="period" class="muted">"{period_text(period)}, Irish time"</p>
+}
+
+// A list moves at each key, so typing 10 can pass through 13, which would clear acknowledgments.
+// A choice by the keys therefore waits until they stop, and one by the pointer counts at once.
+view HoursList(label: Str, saved: Int, on.choose: Int, children: view()) {
+  var unsaved: Int? = none
+
+  fn choose() {
+    if @unsaved.take() is some(chosen) { on.choose(chosen) }
+  }
+
+  // A browser takes keys that are less than a second apart as one word.
+  action choose_after_a_pause() {
+    restart if running
+
+    await sleep(1s)
+    choose()
+  }
+
+  <label>
+    {label}
+    <select
+      value={@unsaved else saved}
+      on.keydown={choose_after_a_pause()}
+      on.change={
+        @unsaved = value
+        if not choose_after_a_pause.running { choose() }
+      }
+      on.blur={choose()}
+    >
+      children()
+    </select>
+  </label>
 }
 
 // `children` is drawn only if there is other work.
