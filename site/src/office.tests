@@ -1,6 +1,6 @@
 // Several people at one register. A tab that's frozen in the background misses the others' saves,
 // and so may act on a register that's out of date.
-import test_tabs { BrowserTab, css, open_tab }
+import test_tabs { BrowserTab, css, open_tab, role }
 import ./views/helpers { acknowledge_all, stage_in }
 
 with test_tabs
@@ -61,4 +61,25 @@ test "a request isn't approved if other approved work changes while the engineer
   engineer.click("Approve the outage")
   expect engineer.is_visible("That permit has changed since you last saw it.")
   expect stage_in(engineer) == "Awaiting review"
+}
+
+fn add_to_crew(tab: BrowserTab, name: Str) {
+  tab.type("Rest of the crew", name)
+  tab.press("enter")
+}
+
+fn list_breaker(tab: BrowserTab, label: Str) {
+  tab.type("Breakers to open", label)
+  tab.click(role(:option, label))
+}
+
+test "a tab that missed a new breaker and crew member keeps them when it adds its own" {
+  tab = open_tab("/")
+  behind_the_back_of(tab, 1044, other => list_breaker(other, "A9 PDU 2A supply"))
+  list_breaker(tab, "T1 PDU 3 supply")
+  expect tab.texts(css(".breaker[aria-pressed=true]")) == ["A9", "B5", "B6", "T1"]
+
+  behind_the_back_of(tab, 1044, other => add_to_crew(other, "Seán"))
+  add_to_crew(tab, "Mary")
+  expect tab.is_visible("Seán") and tab.is_visible("Mary")
 }
