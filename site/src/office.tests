@@ -1,6 +1,9 @@
 // Several people at one register. A tab that's frozen in the background misses the others' saves,
 // and so may act on a register that's out of date.
-import test_tabs { BrowserTab, css, open_tab, role }
+import json
+import test_tabs { BrowserTab, css, open_tab, wait }
+import ./rules/permit { Plan }
+import ./rules/register { Register }
 import ./views/helpers { acknowledge_all, stage_in }
 
 with test_tabs
@@ -70,7 +73,8 @@ fn add_to_crew(tab: BrowserTab, name: Str) {
 
 fn list_breaker(tab: BrowserTab, label: Str) {
   tab.type("Breakers to open", label)
-  tab.click(role(:option, label))
+  tab.press("down")
+  tab.press("enter")
 }
 
 test "a tab that missed a new breaker and crew member keeps them when it adds its own" {
@@ -82,4 +86,48 @@ test "a tab that missed a new breaker and crew member keeps them when it adds it
   behind_the_back_of(tab, 1044, other => add_to_crew(other, "Seán"))
   add_to_crew(tab, "Mary")
   expect tab.is_visible("Seán") and tab.is_visible("Mary")
+}
+
+// One for each of the form's fields, and one for the diagram.
+type Edit = equipment | listed | flipped | date | start | length | title | company | lead | crew
+
+// The two tabs enter different values, so that either's loss would show.
+fn make_edit(tab: BrowserTab, kind: Edit, turn: Size) {
+  match kind {
+    :equipment => tab.type("Equipment to service", ["PDU 1B", "PDU 2B"][turn])
+    :listed => list_breaker(tab, ["A9 PDU 2A supply", "T1 PDU 3 supply"][turn])
+    :flipped => tab.press_in(["Breaker B3", "Breaker B4"][turn], "enter")
+    :date => {
+      tab.type("Date", ["2027-03-05", "2027-07-06"][turn])
+      wait(1s)
+    }
+    :start => tab.type("Start", ["07:00", "21:00"][turn])
+    :length => tab.type("Length", ["3 hours", "9 hours"][turn])
+    :title => tab.type("Work to be done", "Job {turn}")
+    :company => tab.type("Company", "Firm {turn}")
+    :lead => tab.type("Person in charge", "Lead {turn}")
+    :crew => add_to_crew(tab, "Fitter {turn}")
+  }
+}
+
+fn edit_everything(tab: BrowserTab) {
+  for kind in Edit.all { make_edit(tab, kind, 0) }
+}
+
+fn saved_plan(tab: BrowserTab) -> Plan {
+  saved = tab.stored(:local, "register") else panic("an edit was saved")
+  var plan = json.decode<Register>(saved).draft(1044).plan
+  plan.job.crew.sort()
+  plan
+}
+
+test "an edit gives the same plan, whether or not its tab heard of the edits before it" {
+  set_time_limit(120s)
+  last = each(Edit.all)
+  (informed, frozen) = (open_tab("/", browser: "informed"), open_tab("/"))
+  edit_everything(informed)
+  make_edit(informed, last, 1)
+  behind_the_back_of(frozen, 1044, edit_everything)
+  make_edit(frozen, last, 1)
+  expect saved_plan(frozen) == saved_plan(informed)
 }
