@@ -95,6 +95,20 @@ pub fn move_start(number: Int, start: Start) {
   revise(number, plan => plan.booking.period.start = start)
 }
 
+// Keeps the saved date, even if this tab offered the hours of another.
+pub fn move_to_hour(number: Int, offered: Int) {
+  revise(number, plan => {
+    date = irish_time.date_of(plan.booking.period.start)
+    hour = if date == irish_time.date_of(offered) {
+      offered
+    } else {
+      irish_time.hour_on(date, irish_time.hour_of_day(offered))
+    }
+
+    if Start.of(hour) is some(start) { plan.booking.period.start = start }
+  })
+}
+
 // Keeps the hour on the clock. A date that a period can't have changes nothing.
 pub fn move_to_date(number: Int, date: Date) {
   revise(number, plan => {

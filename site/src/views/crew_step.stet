@@ -1,10 +1,16 @@
 // What the work is, and who will do it.
 import widgets/combobox { MultiSelect, Option }
 import ../office
+import ../rules/lists { carry_over }
 import ../rules/permit { Job, is_blank }
 import ./step { Step }
 
 pub view CrewStep(number: Int, job: Job) {
+  fn choose_crew(names: [Text]) {
+    shown = copy job.crew
+    office.revise(number, plan => plan.job.crew = carry_over(plan.job.crew, shown, names))
+  }
+
   <Step
     position={3}
     title="Job and crew"
@@ -44,7 +50,7 @@ pub view CrewStep(number: Int, job: Job) {
         allows_custom={true}
         options={[]}
         chosen={job.crew.map(name => Option { value: name, label: name })}
-        on.change={office.revise(number, plan => plan.job.crew = value.map(it => it.label))}
+        on.change={choose_crew(value.map(it => it.label))}
       />
     </div>
   </Step>

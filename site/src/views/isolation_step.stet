@@ -4,6 +4,7 @@ import text_search
 import widgets/combobox { MultiSelect, Option }
 import ../office
 import ../rules/assessment { Assessment }
+import ../rules/lists { carry_over }
 import ../rules/plant { Breaker, Equipment, sources }
 import ../wording { breaker_tags }
 import ./step { Step }
@@ -45,7 +46,11 @@ view BreakerField(number: Int, listed: [Breaker]) {
 
   fn choose(chosen: [Option]) {
     breakers = Breaker.all.filter(breaker => chosen.any(it => it.value == breaker.name))
-    office.revise(number, plan => plan.booking.breakers = breakers)
+    shown = copy listed
+    office.revise(number, plan => {
+      open = carry_over(plan.booking.breakers, shown, breakers)
+      plan.booking.breakers = Breaker.all.filter(it => open.has(it))
+    })
   }
 
   <div class="labeled">

@@ -4,7 +4,7 @@ import time { Date }
 import ../irish_time
 import ../office
 import ../rules/assessment { Assessment }
-import ../rules/booking { Period, Start, max_length }
+import ../rules/booking { Period, max_length }
 import ../wording { breaker_tags, period_text, reference }
 import ./step { Step }
 
@@ -61,9 +61,8 @@ view PeriodFields(number: Int, period: Period) {
         }
       />
     </label>
-    <HoursList label="Start" saved={period.start} on.choose={office.move_start(number, value)}>
-      for hour in irish_time.hours_on(irish_time.date_of(period.start))
-          .filter_map(it => Start.of(it)) {
+    <HoursList label="Start" saved={period.start} on.choose={office.move_to_hour(number, value)}>
+      for hour in irish_time.hours_on(irish_time.date_of(period.start)) {
         <option value={hour}>{irish_time.clock(hour)}</option>
       }
     </HoursList>
