@@ -131,3 +131,11 @@ test "an edit gives the same plan, whether or not its tab heard of the edits bef
   make_edit(frozen, last, 1)
   expect saved_plan(frozen) == saved_plan(informed)
 }
+
+test "an edit isn't blamed for an acknowledgment that was withdrawn in another tab" {
+  tab = open_tab("/")
+  acknowledge_all(tab)
+  behind_the_back_of(tab, 1044, other => other.click("Withdraw for Tonn Media"))
+  tab.type("Company", "Lee Power")
+  expect not tab.has_text(css("body"), "The exposure grew")
+}
