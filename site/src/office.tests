@@ -139,3 +139,29 @@ test "an edit isn't blamed for an acknowledgment that was withdrawn in another t
   tab.type("Company", "Lee Power")
   expect not tab.has_text(css("body"), "The exposure grew")
 }
+
+type Missed = signing | withdrawal | growth | approval
+
+test "the warning names just those whom this edit cleared, whatever its tab missed" {
+  missed = each(Missed.all)
+  tab = open_tab("/")
+  tab.press_in("Breaker B7", "enter")
+  if missed != :signing { acknowledge_all(tab) }
+  behind_the_back_of(tab, 1044, other => match missed {
+    :signing => acknowledge_all(other)
+    :withdrawal => other.click("Withdraw for Púca Games")
+    :growth => other.type("Length", "7 hours")
+    :approval => {
+      other.click("Finish request")
+      approve_outage(other)
+    }
+  })
+
+  tab.press_in("Breaker T1", "enter")
+  expect match missed {
+    :signing =>
+      tab.has_text(css("body"), "The exposure grew, so Púca Games and Slaney Freight must")
+    :withdrawal => tab.has_text(css("body"), "The exposure grew, so Slaney Freight must")
+    :growth | :approval => not tab.has_text(css("body"), "The exposure grew")
+  }
+}
