@@ -36,10 +36,12 @@ table explanation(refusal: Refusal) -> Str {
   :already_ended => "The work period has already ended."
 }
 
+fn explain(refusal: Refusal) { toasts.show(explanation(refusal), kind: :error) }
+
 // Saves a change, or says why it was refused.
 fn attempt(change: pure fn(edit Register) fails Refusal) -> ignorable Bool {
   @store.change(change) catch refusal {
-    toasts.show(explanation(refusal), kind: :error)
+    explain(refusal)
     return false
   }
 
@@ -60,27 +62,25 @@ pub fn discard(number: Int) -> Bool { attempt(book => book.discard(number)) }
 pub fn reset() { @store.set(sample_register(irish_time.date_of(@now))) }
 
 pub fn revise(number: Int, change: pure fn(edit Plan)) {
-  had_signed = customers_signed(number)
-  attempt(book => {
-    var plan = book.draft(number).plan
+  cleared = @store.change(book => {
+    before = book.draft(number)
+    var plan = before.plan
     change(edit plan)
     book.revise(number, plan)
-  })
+    after = book.draft(number)
+    before.signatures.standing.keys().filter(it => not after.signatures.standing.has(it))
+  }) catch refusal {
+    explain(refusal)
+    return
+  }
 
   // The customers' sections may be far down the page from what was changed.
-  have_signed = customers_signed(number)
-  cleared = had_signed.filter(it => not have_signed.has(it))
   if not cleared.is_empty() {
     toasts.show(
       "The exposure grew, so {customer_names(cleared)} must acknowledge again.",
       kind: :warning,
     )
   }
-}
-
-fn customers_signed(number: Int) -> List<Customer> {
-  request = @book.requests.get(number) else return []
-  request.signatures.standing.keys()
 }
 
 pub fn set_breaker(number: Int, breaker: Breaker, is_open: Bool) {
