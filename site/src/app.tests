@@ -39,6 +39,14 @@ test "pressing New request twice makes one draft" {
   expect tab.address() == "/?number=1045"
 }
 
+test "a new request doesn't begin with another's acknowledgments" {
+  tab = open_tab("/")
+  tab.click("New request")
+  acknowledge_all(tab)
+  tab.click("New request")
+  expect tab.address() == "/?number=1046" and tab.has_text(css("#signed"), "0 of 3")
+}
+
 test "a discarded draft is gone from every tab, until the samples are put back" {
   (tab, other) = (open_tab("/"), open_tab("/"))
   tab.click("Discard draft")
