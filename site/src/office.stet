@@ -48,13 +48,11 @@ fn attempt(change: pure fn(edit Register) fails Refusal) -> ignorable Bool {
   true
 }
 
-// Returns the number of an empty draft for tomorrow morning. One that's still untouched is reused.
+// Returns the number of an empty draft for tomorrow morning.
 pub fn begin() -> Int {
   period = days_ahead(irish_time.date_of(@now), 1, 9, 4)
   empty = Plan { booking: Booking { period, breakers: [] } }
-  @store.change(
-    book => book.permits().first_where(it => it.plan == empty)?.number else book.begin(empty)
-  )
+  @store.change(book => book.begin_or_reuse(empty))
 }
 
 pub fn discard(number: Int) -> Bool { attempt(book => book.discard(number)) }

@@ -66,6 +66,15 @@ pub fn Register.begin(edit self, plan: Plan) -> Int {
   number
 }
 
+// Returns the number of a draft that has this plan and nothing else, adding one if there's none.
+pub fn Register.begin_or_reuse(edit self, plan: Plan) -> Int {
+  claim @requests.get(result) == Permit { number: result, plan }
+  claim identical(self, old self)
+    or (not (old @requests).has(result) and @differs_only_in(result, old self))
+
+  @permits().first_where(it => it.plan == plan)?.number else @begin(plan)
+}
+
 pub fn Register.revise(edit self, number: Int, plan: Plan) {
   claim succeeds == (old self).has_draft(number)
   claim if fails { identical(self, old self) } else { @differs_only_in(number, old self) }
