@@ -72,7 +72,11 @@ pub fn Register.begin_or_reuse(edit self, plan: Plan) -> Int {
   claim identical(self, old self)
     or (not (old @requests).has(result) and @differs_only_in(result, old self))
 
-  @permits().first_where(it => it.plan == plan)?.number else @begin(plan)
+  for number, request in @requests {
+    if request == (Permit { number, plan }) { return number }
+  }
+
+  @begin(plan)
 }
 
 pub fn Register.revise(edit self, number: Int, plan: Plan) {
