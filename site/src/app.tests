@@ -66,6 +66,13 @@ test "a draft that's marked finished by hand in storage isn't believed" {
   expect stage_in(tab) == "Draft" and tab.has_text(css(".alert"), "couldn't be read")
 }
 
+test "the warning about unreadable permits outlasts the next keystroke" {
+  tab = open_tab("/")
+  tab.store(:local, "register", "damaged")
+  tab.type("Company", "L")
+  expect tab.has_text(css("body"), "couldn't be read")
+}
+
 test "every screen fits a phone" {
   tab = open_tab(each("/", "/?number=1043", "/?all=true"))
   tab.resize(360, 740)
