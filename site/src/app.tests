@@ -73,6 +73,21 @@ test "the warning about unreadable permits outlasts the next keystroke" {
   expect tab.has_text(css("body"), "couldn't be read")
 }
 
+test "unreadable permits can be downloaded whole, whatever is saved afterward" {
+  tab = open_tab("/")
+  tab.type("Company", "Lee Power")
+  saved = tab.stored(:local, "register") else panic("the change was saved")
+  damaged = each("{saved.first_bytes(900)}", saved.replace("pdu_1a", "ups_a"))
+  (is_heard, is_saved_over) = each((true, false), (true, true), (false, true))
+  tab.store(:local, "register", damaged, is_heard: is_heard)
+  if is_saved_over { tab.type("Company", "Boyne") }
+  if each(false, true) { tab.reload() }
+
+  expect tab.has_text(css("body"), "couldn't be read")
+  tab.click("Download them")
+  expect tab.downloads()[0].text() == damaged
+}
+
 test "every screen fits a phone" {
   tab = open_tab(each("/", "/?number=1043", "/?all=true"))
   tab.resize(360, 740)
