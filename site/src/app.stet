@@ -10,11 +10,13 @@ import ./rules/register { Register }
 import ./rules/schedule { Schedule }
 import ./views/permit_screen { PermitScreen }
 import ./views/register_screen { RegisterScreen }
+import ./views/unreadable_notice { UnreadableNotice }
 
 // Nothing is deleted, and no approval is revoked, without a yes.
 claim before office.discard(_) { dialog.confirm returned true }
 claim before office.revoke(_) { dialog.confirm returned true }
 claim before office.reset() { dialog.confirm returned true }
+claim before office.delete_set_aside() { dialog.confirm returned true }
 
 // These hold for a new control, or a new method of the register, that goes round the office.
 claim before Register.discard(_, _) { dialog.confirm returned true }
@@ -43,9 +45,7 @@ view Frame(children: view()) {
         <Icon name={icons.plus}/>"New request"
       </button>
     </header>
-    if office.is_unreadable {
-      <p class="alert danger">"The saved permits couldn't be read, so these are the samples."</p>
-    }
+    if office.is_unreadable or office.has_set_aside { <UnreadableNotice/> }
     children()
   </div>
   <dialog.ConfirmDialog/>

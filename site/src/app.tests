@@ -88,6 +88,18 @@ test "unreadable permits can be downloaded whole, whatever is saved afterward" {
   expect tab.downloads()[0].text() == damaged
 }
 
+test "unreadable permits go when they're deleted, or when everything is" {
+  (tab, other) = (open_tab("/"), open_tab("/?all=true"))
+  tab.store(:local, "register", "damaged")
+  tab.type("Company", "Boyne")
+  (button, yes, company) =
+    each(("Delete them", "Delete", "Boyne"), ("Start over", "Delete all", "Dodder Switchgear"))
+  other.click(button)
+  other.click(yes)
+  expect other.count(css(".alert")) == 0 and tab.count(css(".alert")) == 0
+  expect tab.stored(:local, "register.unread") is none and tab.value("Company") == company
+}
+
 test "every screen fits a phone" {
   tab = open_tab(each("/", "/?number=1043", "/?all=true"))
   tab.resize(360, 740)

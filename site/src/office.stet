@@ -11,13 +11,38 @@ import ./rules/signatures { Acknowledgment }
 import ./samples { days_ahead, sample_register }
 import ./wording { customer_names }
 
+const register_key = "register"
+
+// The slot moves a register that it can't read to here, before it saves over it.
+const set_aside_key = "register.unread"
+
 pub var now = present_hour()
 
-live store = storage.slot("register", sample_register(irish_time.date_of(@now)))
+live store = storage.slot(register_key, sample_register(irish_time.date_of(@now)))
 
 pub live book = @store.value
 pub live permits = @book.permits()
 pub live is_unreadable = @store.is_unreadable
+
+pub var has_set_aside = false
+
+live watcher = storage.watch(set_aside_key, on.outside_change: look_for_set_aside())
+
+fn look_for_set_aside() { @has_set_aside = Storage.get(:local, set_aside_key) is not none }
+
+task notice_set_aside {
+  restart on @book, @is_unreadable
+
+  look_for_set_aside()
+}
+
+pub fn unreadable_text() -> Text? {
+  Storage.get(:local, if @is_unreadable { register_key } else { set_aside_key })
+}
+
+pub fn delete_set_aside() {
+  if Storage.set(:local, set_aside_key, none) { @has_set_aside = false }
+}
 
 fn present_hour() -> Int { irish_time.hour_of(Clock.now()) }
 
@@ -57,7 +82,10 @@ pub fn begin() -> Int {
 
 pub fn discard(number: Int) -> Bool { attempt(book => book.discard(number)) }
 
-pub fn reset() { @store.set(sample_register(irish_time.date_of(@now))) }
+pub fn reset() {
+  @store.set(sample_register(irish_time.date_of(@now)))
+  delete_set_aside()
+}
 
 pub fn revise(number: Int, change: pure fn(edit Plan)) {
   cleared = @store.change(book => {
