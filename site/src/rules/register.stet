@@ -72,8 +72,10 @@ pub fn Register.begin_or_reuse(edit self, plan: Plan) -> Int {
   claim identical(self, old self)
     or (not (old @requests).has(result) and @differs_only_in(result, old self))
 
+  var untouched = Permit { number: @next_number, plan }
   for number, request in @requests {
-    if request == (Permit { number, plan }) { return number }
+    untouched.number = number
+    if request == untouched { return number }
   }
 
   @begin(plan)
