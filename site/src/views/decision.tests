@@ -88,3 +88,11 @@ test "the engineer isn't warned of a request in other hours" {
   finish_sample(tab)
   expect stage_in(tab) == "Awaiting review" and tab.count(css("#rivals")) == 0
 }
+
+test "the engineer's reason is still there after a look at the other work" {
+  tab = open_tab("/?number=1043")
+  tab.type("Reason, if sending back", "Wait for UPS B.")
+  tab.click("WP-1042")
+  tab.back()
+  expect tab.value("Reason, if sending back") == "Wait for UPS B."
+}
