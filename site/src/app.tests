@@ -100,6 +100,22 @@ test "unreadable permits go when they're deleted, or when everything is" {
   expect tab.stored(:local, "register.unread") is none and tab.value("Company") == company
 }
 
+test "what's typed about a permit stays with that permit, through a reload or a visit elsewhere" {
+  (number, field) = each(
+    (1044, "Work to be done"),
+    (1044, "Company"),
+    (1044, "Person in charge"),
+    (1043, "Reason, if sending back"),
+  )
+  tab = open_tab("/?number={number}")
+  tab.type(field, "Púca's racks first")
+  tab.reload()
+  expect tab.value(field) == "Púca's racks first"
+  tab.click("New request")
+  tab.back()
+  expect tab.value(field) == "Púca's racks first"
+}
+
 test "every screen fits a phone" {
   tab = open_tab(each("/", "/?number=1043", "/?all=true"))
   tab.resize(360, 740)
