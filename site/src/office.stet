@@ -158,7 +158,7 @@ pub fn finish(number: Int) -> Bool {
   attempt(book => book.finish(number, hour))
 }
 
-pub fn reopen(number: Int, setback: Setback?) { attempt(book => book.reopen(number, setback)) }
+pub fn reopen(number: Int, setback: Setback?) -> ignorable Bool { attempt(book => book.reopen(number, setback)) }
 
 // `reviewed` is the register as the engineer saw it.
 pub fn approve(number: Int, engineer: Str, reviewed: Register) {

@@ -1,5 +1,6 @@
 // What can be done with a finished permit, and the notice on one that has come back.
 import icons { Icon }
+import storage
 import unicode
 import widgets/dialog
 import widgets/toasts
@@ -10,7 +11,9 @@ import ../wording { in_words, reference }
 
 pub view Review(request: Permit) {
   var engineer = ""
-  var reason = ""
+
+  // The engineer may look at other permits before sending this one back.
+  live reason = storage.slot("reason-{request.number}", "", area: :session)
 
   fn approve() {
     if not is_filled(@engineer, "engineer", "Enter your name first.") { return }
@@ -19,8 +22,9 @@ pub view Review(request: Permit) {
 
   fn send_back() {
     if not is_filled(@engineer, "engineer", "Enter your name first.") { return }
-    if not is_filled(@reason, "reason", "Tell the contractor what to change.") { return }
-    office.reopen(request.number, :sent_back(unicode.trim(@engineer), unicode.trim(@reason)))
+    if not is_filled(@reason.value, "reason", "Tell the contractor what to change.") { return }
+    setback = Setback.sent_back(unicode.trim(@engineer), unicode.trim(@reason.value))
+    if office.reopen(request.number, setback) { @reason.set("") }
   }
 
   <section class="card stack screen-only" aria-label="Site engineer's review">
@@ -30,7 +34,10 @@ pub view Review(request: Permit) {
       <label>
         "Site engineer" <input id="engineer" placeholder="Your name" value={edit @engineer}/>
       </label>
-      <label>"Reason, if sending back" <input id="reason" value={edit @reason}/></label>
+      <label>
+        "Reason, if sending back"
+        <input id="reason" value={@reason.value} on.input={@reason.set(value)}/>
+      </label>
     </div>
     <div class="row">
       <button type="button" class="primary" on.click={approve()}>"Approve"</button>

@@ -96,3 +96,17 @@ test "the engineer's reason is still there after a look at the other work" {
   tab.back()
   expect tab.value("Reason, if sending back") == "Wait for UPS B."
 }
+
+test "a reason isn't offered for another request, or again once it's been sent" {
+  tab = open_tab("/")
+  finish_sample(tab)
+  tab.type("Reason, if sending back", "Wait for PDU 1A.")
+  tab.visit("/?number=1043")
+  expect tab.value("Reason, if sending back") == ""
+
+  tab.back()
+  tab.type("Site engineer", "Niamh")
+  tab.click("Send back")
+  tab.click("Finish request")
+  expect tab.value("Reason, if sending back") == ""
+}
