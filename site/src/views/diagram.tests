@@ -1,4 +1,4 @@
-import test_tabs { css, open_tab }
+import test_tabs { css, open_tab, wait }
 
 with test_tabs
 
@@ -39,4 +39,14 @@ test "each wire and cord has the color of what it's connected to" {
 
   // Feed A still gets to three racks in row 2 and four in row 3.
   expect tab.count(css(".cord.from_a")) == 7 and tab.count(css(".cord.dead")) == 11
+}
+
+test "the engineer can find out what a breaker is with the keyboard, but can't change it" {
+  tab = open_tab("/?number=1043")
+  tab.press_in("Breaker A1", "tab")
+  expect tab.is_focused("Breaker A2")
+  wait(1s)
+  expect tab.is_visible("Main board A incomer")
+  tab.press("enter")
+  expect tab.texts(css(".breaker[aria-pressed=true]")) == ["A1", "A2"]
 }
