@@ -116,6 +116,13 @@ test "what's typed about a permit stays with that permit, through a reload or a 
   expect tab.value(field) == "Púca's racks first"
 }
 
+// An hour's stripes are left out, since picking that hour puts the same words on the diagram.
+test "Tab stops at everything that has a tooltip, on every screen" {
+  tab = open_tab(each("/", "/?number=1043", "/?number=1041", "/?all=true"))
+  stops = tab.count(css(`[data-tip]:is(a[href], button, [tabindex="0"]):not([tabindex="-1"])`))
+  expect stops > 0 and stops == tab.count(css("[data-tip]")) - tab.count(css(".hour [data-tip]"))
+}
+
 test "every screen fits a phone" {
   tab = open_tab(each("/", "/?number=1043", "/?all=true"))
   tab.resize(360, 740)
