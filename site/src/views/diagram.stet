@@ -106,7 +106,7 @@ view BreakerSwitch(breaker: Breaker, is_open: Bool, is_own: Bool, is_editable: B
     class.open={is_open}
     transform="translate({run.x} {run.y})"
     role="button"
-    tabindex={if is_editable { 0 } else { -1 }}
+    tabindex="0"
     aria-label="Breaker {breaker.tag}"
     aria-pressed={is_own}
     aria-disabled={not is_editable}
