@@ -110,3 +110,30 @@ test "a reason isn't offered for another request, or again once it's been sent" 
   tab.click("Finish request")
   expect tab.value("Reason, if sending back") == ""
 }
+
+// The sample draft, finished for just the hour that the clock is in.
+fn open_present_request() -> BrowserTab {
+  tab = open_tab("/")
+  tab.type("Date", "2027-03-01")
+  wait(1s)
+  tab.type("Start", "09:00")
+  tab.type("Length", "1 hour")
+  finish_sample(tab)
+  tab
+}
+
+test "a yes that comes after the work has ended neither approves it nor revokes it" {
+  set_time_limit(120s)
+  tab = open_present_request()
+  begin_approval(tab)
+  is_approved = each(false, true)
+  if is_approved {
+    tab.click("Approve the outage")
+    tab.click("Revoke approval")
+  }
+
+  wait(1h)
+  tab.click(if is_approved { "Revoke" } else { "Approve the outage" })
+  expect tab.is_visible("The work period has already ended.")
+  expect stage_in(tab) == if is_approved { "Approved" } else { "Awaiting review" }
+}
