@@ -137,3 +137,12 @@ test "a yes that comes after the work has ended neither approves it nor revokes 
   expect tab.is_visible("The work period has already ended.")
   expect stage_in(tab) == if is_approved { "Approved" } else { "Awaiting review" }
 }
+
+test "revoking work that's under way says which breakers may still be open" {
+  set_time_limit(120s)
+  tab = open_present_request()
+  begin_approval(tab)
+  tab.click("Approve the outage")
+  tab.click("Revoke approval")
+  expect tab.has_text(css("dialog"), "B5, B6 and B7 may still be open")
+}
