@@ -7,7 +7,8 @@ import widgets/toasts
 import ../office
 import ../rules/assessment { count_outages }
 import ../rules/permit { Permit, Setback, is_blank }
-import ../wording { in_words, reference }
+import ../rules/plant { Breaker }
+import ../wording { breaker_tags, in_words, reference }
 
 pub view Review(request: Permit) {
   var engineer = ""
@@ -84,11 +85,12 @@ view Rivals(request: Permit) {
   }
 }
 
-action confirm_revoking(number: Int) {
+action confirm_revoking(number: Int, breakers: List<Breaker>) {
   skip if running
 
   question = "Revoke {reference(number)}?"
-  detail = "It becomes a draft, and no longer counts in other permits' hours."
+  detail = "It becomes a draft, and no longer counts in other permits' hours. "
+    + "If its crew has begun, {breaker_tags(breakers)} may still be open, so wait until they've finished."
   is_sure = await dialog.confirm(question, detail: detail, accept: "Revoke", is_destructive: true)
   if is_sure { office.revoke(number) }
 }
@@ -100,7 +102,11 @@ pub view Approval(approved: Permit, engineer: Str) {
       <p>"The work period has ended."</p>
     } else {
       <p>"Every request that shares its hours is judged together with it."</p>
-      <button type="button" class="small screen-only" on.click={confirm_revoking(approved.number)}>
+      <button
+        type="button"
+        class="small screen-only"
+        on.click={confirm_revoking(approved.number, approved.plan.booking.breakers)}
+      >
         "Revoke approval"
       </button>
     }
