@@ -8,6 +8,7 @@ import ./office
 import ./rules/assessment { count_outages }
 import ./rules/register { Register }
 import ./rules/schedule { Schedule }
+import ./samples { sample_register }
 import ./views/permit_screen { PermitScreen }
 import ./views/register_screen { RegisterScreen }
 import ./views/unreadable_notice { UnreadableNotice }
@@ -27,6 +28,9 @@ claim before Schedule.remove(_, _) { dialog.confirm returned true }
 claim before office.approve(number, _, reviewed) {
   count_outages(reviewed, number) returned 0 or dialog.confirm returned true
 }
+
+// Only the samples are approved any other way.
+claim never uses Register.approve except [office.approve, sample_register]
 
 view Frame(children: view()) {
   live waiting = office.permits.count(it => it.stage == :submitted)

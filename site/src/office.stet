@@ -28,7 +28,9 @@ pub var has_set_aside = false
 
 live watcher = storage.watch(set_aside_key, on.outside_change: look_for_set_aside())
 
-fn look_for_set_aside() { @has_set_aside = Storage.get(:local, set_aside_key) is not none }
+fn look_for_set_aside() {
+  @has_set_aside = Storage.get(:local, set_aside_key) is not none
+}
 
 task notice_set_aside {
   restart on @book, @is_unreadable
@@ -158,7 +160,9 @@ pub fn finish(number: Int) -> Bool {
   attempt(book => book.finish(number, hour))
 }
 
-pub fn reopen(number: Int, setback: Setback?) -> ignorable Bool { attempt(book => book.reopen(number, setback)) }
+pub fn reopen(number: Int, setback: Setback?) -> ignorable Bool {
+  attempt(book => book.reopen(number, setback))
+}
 
 // `reviewed` is the register as the engineer saw it.
 pub fn approve(number: Int, engineer: Str, reviewed: Register) {
