@@ -12,6 +12,21 @@ electrical work with it.
     stet test           # some of the tests need Chromium
     stet prove
 
+## Questions for the owner
+
+The brief doesn't settle these. The first two could hurt someone, and every claim below permits them.
+
+1. **Should work that's under way be revocable?** It is, after a question that names its breakers. It
+   stops counting at once, so work on the other feed can then be approved with no outage shown, and
+   the draft can be discarded with its record. It could instead count until its hours end.
+2. **May overlapping permits rely on the same breaker?** They may. Each lists the other's breakers,
+   but nothing tells the first crew to leave a shared one open when they finish. The page could say
+   so on both permits, or refuse the second.
+3. **Should a change ask before it clears acknowledgments?** It doesn't, so one wrong click, or a
+   pause on a half-typed date or length, clears them for good.
+4. **Should the readable part of a damaged register be loaded?** None is, since leaving out one
+   approved permit would hide its breakers. It can be downloaded, but not loaded back.
+
 ## Using it
 
 The page opens on a draft with two mistakes in it: the board can still be backfed, and its hours
@@ -45,6 +60,10 @@ Where the brief is silent, the page decides as follows.
   acknowledgments for the overlap.
 - Work is booked in whole hours of Irish time, up to 72. A request can't finish once its first hour
   is over, and can't be approved or revoked once its last is.
+- A date, or a start or length that's chosen with the keys, counts after a pause of about a second or
+  on leaving the field. The values that it passes through on the way clear nothing.
+- A reason for sending a request back is kept in its tab until it's sent. A name that's typed to sign
+  with isn't kept.
 
 ## What's proved
 
@@ -77,6 +96,7 @@ return, so they don't rule out a panic. Each stops at the value that a view is h
 **The register** (`register.stet`)
 
 - No two permits have the same number, and the list of all permits has each of them once.
+- A new request has its plan and nothing else, even when an untouched draft is reused for it.
 - No request ever has an acknowledgment that's been outgrown, whatever else is approved.
 - Changing a draft clears just the acknowledgments whose exposure has grown. Signing or withdrawing
   changes only that customer's.
@@ -90,16 +110,22 @@ return, so they don't rule out a panic. Each stops at the value that a view is h
 - Loading what the register saved is never refused, and keeps every permit, stage and standing
   acknowledgment. This starts from the saved record, and not from its JSON.
 
-It's also proved, on Stet's experimental model of a page, that discarding, revoking, starting over
-and approving an outage each come after a yes in a dialog (`site/src/app.stet`). That doesn't cover
-what the dialog says, and the outage is judged on the register as it was when Approve was pressed.
+Carrying a change over to a list that another tab has saved adds and removes just the items that were
+changed (`lists.stet`). That the breakers and the crew are saved that way is only tested.
+
+It's also proved, on Stet's experimental model of a page, that discarding, revoking, starting over,
+deleting unreadable permits and approving an outage each come after a yes in a dialog
+(`site/src/app.stet`). Only the samples are approved any other way. That doesn't cover what the dialog
+says, or new code that writes over the storage itself, and the outage is judged on the register as it
+was when Approve was pressed.
 
 ## What's checked as the page runs
 
 - An approval is refused if the request or the approved work has changed since Approve was pressed.
 - A saved register is judged again whenever it's loaded. A request that was changed by hand loses any
   acknowledgments that it has outgrown. If the register breaks a rule that can't be mended so, none of
-  it is loaded, and the page says that it's showing the samples.
+  it is loaded. The page begins again from the samples, and says so and offers the old register as a
+  download until someone deletes it.
 
 ## What's only tested
 
@@ -111,11 +137,15 @@ what the dialog says, and the outage is judged on the register as it was when Ap
 - That the engineer can scroll to, print and download every row of a 72-hour permit, and that a
   printout says if folded hours leave rows out. Printing is tested by the page's print styles, and
   not through the Print button or on sheets of paper.
-- Irish time, including the nights when the clocks change.
+- Irish time, including the nights when the clocks change, and that the register is given the real
+  hour.
+- That a customer's form signs for no more than it shows. The register takes any acknowledgment that
+  covers the exposure, however much more it accepts.
 - That a register reads back the same from its JSON, including one that the first version saved.
 - All that the page draws, and the rest of what its controls do, including in two tabs at once and in
   a tab that has missed another's change. A browser doesn't lock its storage, so if two tabs save
-  within milliseconds, one change may be lost.
+  within milliseconds, one change may be lost. If the storage is full, the page says that it couldn't
+  save, but shows the change until it's reloaded.
 
 ## The code
 

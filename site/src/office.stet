@@ -26,6 +26,7 @@ pub live is_unreadable = @store.is_unreadable
 
 pub var has_set_aside = false
 
+// This hears another tab delete it, and the task below notices this tab's own saves.
 live watcher = storage.watch(set_aside_key, on.outside_change: look_for_set_aside())
 
 fn look_for_set_aside() {
