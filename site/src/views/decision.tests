@@ -1,5 +1,5 @@
 import test_tabs { BrowserTab, css, open_tab, wait }
-import ./helpers { acknowledge_all, finish_sample, stage_in }
+import ./helpers { acknowledge_all, finish_sample, open_saved_samples, stage_in }
 
 with test_tabs
 
@@ -145,4 +145,49 @@ test "revoking work that's under way says which breakers may still be open" {
   tab.click("Approve the outage")
   tab.click("Revoke approval")
   expect tab.has_text(css("dialog"), "B5, B6 and B7 may still be open")
+}
+
+test "a permit can be revoked in the last minute before its work begins" {
+  tab = open_saved_samples("/?number=1041", on_tuesday_at: "07:59")
+  tab.click("Revoke approval")
+  tab.click("Revoke")
+  tab.reload()
+  expect tab.texts(css("#setback")) == ["This permit's approval was revoked."]
+}
+
+test "a yes that comes as the work begins doesn't revoke it" {
+  tab = open_saved_samples("/?number=1041", on_tuesday_at: "07:59")
+  tab.click("Revoke approval")
+  wait(1m)
+  tab.click("Revoke")
+  expect tab.is_visible("The work period has already begun, so the permit can't be revoked.")
+  tab.reload()
+  expect stage_in(tab) == "Approved"
+}
+
+test "work that's under way can't be revoked, and counts against the other feed" {
+  tab = open_saved_samples("/?number=1041", on_tuesday_at: "09:00")
+  expect not tab.is_visible("Revoke approval")
+  expect tab.texts(css("#irrevocable")) == [
+    "It can't be revoked, as its work period has begun and A8 may be open. It counts for all its hours.",
+  ]
+
+  tab.click("New request")
+  tab.type("Equipment to service", "PDU 1B")
+  tab.click("Open B8")
+  tab.type("Date", "2027-03-02")
+  wait(1s)
+  tab.type("Start", "10:00")
+  tab.type("Length", "2 hours")
+  expect tab.texts(css(".customer h3")) == ["Carrig Mutual", "Púca Games", "Slaney Freight"]
+  for hour in ["10:00", "11:00"] {
+    tab.click("Tue 2 Mar, {hour}")
+    expect tab.texts(css(".loss-power .rack-number")) == ["101", "102", "103", "104"]
+  }
+}
+
+test "work that has ended can't be revoked, and its page says why" {
+  tab = open_saved_samples("/?number=1041", on_tuesday_at: "12:00")
+  expect not tab.is_visible("Revoke approval")
+  expect tab.texts(css("#irrevocable")) == ["It can't be revoked, as its work period has ended."]
 }
