@@ -22,6 +22,10 @@ pub type Register {
   claim every number, request in @requests { request.number == number and number < @next_number }
   claim every it in @approved.permits { not @requests.has(it.number) and it.number < @next_number }
   claim @approved.permits.all_distinct(it => it.number)
+  // Nothing else takes a permit out of the approved work.
+  claim every method except [revoke] {
+    every it in old @approved.permits { @approved.permits.has(it) }
+  }
 
 pub fn Register.new() -> Register {
   Register { approved: Schedule(), requests: Map(), next_number: first_number }
@@ -237,6 +241,11 @@ pub fn Register.revoke(edit self, number: Int, now: Int) {
   }
 
   claim if succeeds { @has_judged_all_but(number, old self) }
+
+  // A breaker that a crew may have opened by now goes on counting, in every hour of their permit.
+  claim every it in old @approved.permits {
+    if it.plan.booking.period.start <= now { @approved.permits.has(it) }
+  }
 
   // Nobody else has to ask their customers again because this work was called off.
   claim @keeps_requests_of(old self)
