@@ -14,18 +14,11 @@ electrical work with it.
 
 ## Questions for the owner
 
-The brief doesn't settle these. The first two could hurt someone, and every claim below permits them.
+The brief doesn't settle this. It could hurt someone, and every claim below permits it.
 
-1. **Should work that's under way be revocable?** It is, after a question that names its breakers. It
-   stops counting at once, so work on the other feed can then be approved with no outage shown, and
-   the draft can be discarded with its record. It could instead count until its hours end.
-2. **May overlapping permits rely on the same breaker?** They may. Each lists the other's breakers,
+1. **May overlapping permits rely on the same breaker?** They may. Each lists the other's breakers,
    but nothing tells the first crew to leave a shared one open when they finish. The page could say
    so on both permits, or refuse the second.
-3. **Should a change ask before it clears acknowledgments?** It doesn't, so one wrong click, or a
-   pause on a half-typed date or length, clears them for good.
-4. **Should the readable part of a damaged register be loaded?** None is, since leaving out one
-   approved permit would hide its breakers. It can be downloaded, but not loaded back.
 
 ## Using it
 
@@ -48,7 +41,10 @@ clash with work on the other feed. **New request** begins an empty one.
   finished one that's no longer fully acknowledged.
 - **An acknowledgment is cleared when its exposure grows.** That means a rack, an hour or a kind of
   loss that the customer didn't accept. Moving the work to other hours is growth, and shortening it
-  isn't. Undoing the change doesn't bring a cleared acknowledgment back.
+  isn't. A change doesn't ask first, and undoing it doesn't bring a cleared acknowledgment back.
+- **Once a permit's first hour has begun, only starting over takes it out of the approved work.** It
+  can be revoked only before then, judged by the device's clock when the yes is given. After that it
+  counts for all its hours, and its page says why it can't be revoked.
 
 Where the brief is silent, the page decides as follows.
 
@@ -59,11 +55,14 @@ Where the brief is silent, the page decides as follows.
 - An approved permit stays approved when a later one overlaps it. The later one carries the
   acknowledgments for the overlap.
 - Work is booked in whole hours of Irish time, up to 72. A request can't finish once its first hour
-  is over, and can't be approved or revoked once its last is.
+  is over, and can't be approved once its last is.
 - A date, or a start or length that's chosen with the keys, counts after a pause of about a second or
   on leaving the field. The values that it passes through on the way clear nothing.
 - A reason for sending a request back is kept in its tab until it's sent. A name that's typed to sign
   with isn't kept.
+- A damaged register loads whole or not at all, since leaving out one approved permit would hide its
+  breakers. It can be downloaded, but not loaded back.
+- A browser doesn't lock its storage, so if two tabs save in the same instant, one change may be lost.
 
 ## What's proved
 
@@ -105,6 +104,8 @@ return, so they don't rule out a panic. Each stops at the value that a view is h
   approved work and all other requests alone. A change that's refused changes nothing.
 - Approving adds just the named request to the approved work, and revoking takes out just the named
   permit, which becomes a draft. Neither drops another request.
+- A permit can be revoked exactly when its first hour hasn't begun, and no other method of the
+  register takes one out of the approved work.
 - Approving clears just the acknowledgments that it outgrows, and sends back just the finished
   requests that are no longer fully acknowledged. Revoking does neither to any other request.
 - Loading what the register saved is never refused, and keeps every permit, stage and standing
@@ -143,8 +144,7 @@ was when Approve was pressed.
   covers the exposure, however much more it accepts.
 - That a register reads back the same from its JSON, including one that the first version saved.
 - All that the page draws, and the rest of what its controls do, including in two tabs at once and in
-  a tab that has missed another's change. A browser doesn't lock its storage, so if two tabs save
-  within milliseconds, one change may be lost. If the storage is full, the page says that it couldn't
+  a tab that has missed another's change. If the storage is full, the page says that it couldn't
   save, but shows the change until it's reloaded.
 
 ## The code

@@ -61,6 +61,7 @@ table explanation(refusal: Refusal) -> Str {
   :incomplete    => "The request isn't ready to finish."
   :unnamed       => "Enter your name first."
   :exposure_grew => "The exposure has just grown. Read it again before you acknowledge it."
+  :already_begun => "The work period has already begun, so the permit can't be revoked."
   :already_ended => "The work period has already ended."
 }
 

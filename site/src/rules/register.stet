@@ -8,7 +8,7 @@ import ./signatures { Acknowledgment }
 
 const first_number = 1041
 
-pub type Refusal = moved_on | incomplete | unnamed | exposure_grew | already_ended
+pub type Refusal = moved_on | incomplete | unnamed | exposure_grew | already_begun | already_ended
 
 // `requests` has the drafts and those that await review, by number. However the register changes,
 // none has an acknowledgment that's been outgrown, and a finished one is isolated and acknowledged.
@@ -222,10 +222,10 @@ pub fn Register.approve(edit self, number: Int, engineer: Str, now: Int) {
   judge_all(edit @requests, @approved)
 }
 
-// Makes an approved permit a draft again. One that has ended stays as a record of what was done.
+// Makes an approved permit a draft again. One that has begun stays, as its breakers may be open.
 pub fn Register.revoke(edit self, number: Int, now: Int) {
   claim succeeds == any it in old @approved.permits {
-    it.number == number and now < it.plan.booking.period.end()
+    it.number == number and now < it.plan.booking.period.start
   }
 
   claim if fails { identical(self, old self) } else { @next_number == old @next_number }
@@ -251,7 +251,7 @@ pub fn Register.revoke(edit self, number: Int, now: Int) {
   claim @keeps_requests_of(old self)
 
   position = @approved.permits.find_where(it => it.number == number) else fail Refusal.moved_on
-  if @approved.permits[position].plan.booking.period.end() <= now { fail Refusal.already_ended }
+  if @approved.permits[position].plan.booking.period.start <= now { fail Refusal.already_begun }
 
   revoked = @approved.remove(position)
   prove every _, it in @requests { it.is_sound_request(bookings_of(@approved.permits)) } by {

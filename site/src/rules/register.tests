@@ -63,14 +63,14 @@ test "a finished request can't be changed until it's reopened" {
   book.finish(number, 0)
 }
 
-test "approval needs a name, and neither it nor revoking can come after the work" {
+test "approval needs a name, and can't come after the work, nor revoking once it has begun" {
   var book = Register()
   number = finished(edit book, plan_for(:pdu_1b, booked(8, 12, [:b8])))
   expect book.approve(number, " ", 0) fails :unnamed
   expect book.approve(number, "Niamh", 12) fails :already_ended
   book.approve(number, "Niamh", 11)
-  expect book.revoke(number, 12) fails :already_ended
-  book.revoke(number, 11)
+  expect book.revoke(number, each(8, 11, 12, 70_000_000)) fails :already_begun
+  book.revoke(number, 7)
   expect book.approved.permits.is_empty() and book.draft(number).stage == :draft(:revoked)
 }
 

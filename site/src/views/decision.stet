@@ -7,7 +7,6 @@ import widgets/toasts
 import ../office
 import ../rules/assessment { count_outages }
 import ../rules/permit { Permit, Setback, is_blank }
-import ../rules/plant { Breaker }
 import ../wording { breaker_tags, in_words, reference }
 
 pub view Review(request: Permit) {
@@ -85,28 +84,30 @@ view Rivals(request: Permit) {
   }
 }
 
-action confirm_revoking(number: Int, breakers: List<Breaker>) {
+action confirm_revoking(number: Int) {
   skip if running
 
   question = "Revoke {reference(number)}?"
-  detail = "It becomes a draft, and no longer counts in other permits' hours. "
-    + "If its crew has begun, {breaker_tags(breakers)} may still be open, so wait until they've finished."
+  detail = "It becomes a draft, and no longer counts in other permits' hours."
   is_sure = await dialog.confirm(question, detail: detail, accept: "Revoke", is_destructive: true)
   if is_sure { office.revoke(number) }
 }
 
 pub view Approval(approved: Permit, engineer: Str) {
+  booking = approved.plan.booking
+
   <div class="callout is-safe">
     <strong><Icon name={icons.badge_check}/>"Approved by {engineer}"</strong>
-    if approved.plan.booking.period.end() <= office.now {
-      <p>"The work period has ended."</p>
+    if booking.period.end() <= office.now {
+      <p id="irrevocable">"It can't be revoked, as its work period has ended."</p>
+    } else if booking.period.start <= office.now {
+      <p id="irrevocable">
+        "It can't be revoked, as its work period has begun and {breaker_tags(booking.breakers)} may be open. "
+        "It counts for all its hours."
+      </p>
     } else {
       <p>"Every request that shares its hours is judged together with it."</p>
-      <button
-        type="button"
-        class="small screen-only"
-        on.click={confirm_revoking(approved.number, approved.plan.booking.breakers)}
-      >
+      <button type="button" class="small screen-only" on.click={confirm_revoking(approved.number)}>
         "Revoke approval"
       </button>
     }

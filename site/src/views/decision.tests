@@ -122,29 +122,23 @@ fn open_present_request() -> BrowserTab {
   tab
 }
 
-test "a yes that comes after the work has ended neither approves it nor revokes it" {
+test "a yes that comes after the work has ended doesn't approve it" {
   set_time_limit(120s)
   tab = open_present_request()
   begin_approval(tab)
-  is_approved = each(false, true)
-  if is_approved {
-    tab.click("Approve the outage")
-    tab.click("Revoke approval")
-  }
-
   wait(1h)
-  tab.click(if is_approved { "Revoke" } else { "Approve the outage" })
+  tab.click("Approve the outage")
   expect tab.is_visible("The work period has already ended.")
-  expect stage_in(tab) == if is_approved { "Approved" } else { "Awaiting review" }
+  expect stage_in(tab) == "Awaiting review"
 }
 
-test "revoking work that's under way says which breakers may still be open" {
+test "a request can be approved in its last hour, and then can't be revoked" {
   set_time_limit(120s)
   tab = open_present_request()
   begin_approval(tab)
   tab.click("Approve the outage")
-  tab.click("Revoke approval")
-  expect tab.has_text(css("dialog"), "B5, B6 and B7 may still be open")
+  expect stage_in(tab) == "Approved" and not tab.is_visible("Revoke approval")
+  expect tab.has_text(css("#irrevocable"), "B5, B6 and B7 may be open")
 }
 
 test "a permit can be revoked in the last minute before its work begins" {
