@@ -1,0 +1,1 @@
+// The warning on a permit whose breakers another crew relies on too.
