@@ -1,0 +1,57 @@
+// Breakers that two crews rely on at once. That's allowed, but each has to know of the other.
+import ./booking { Period }
+import ./permit { Permit }
+import ./plant { Breaker }
+import ./register { Register }
+import ./schedule { Schedule }
+
+// Another approved permit, with just the breakers that it shares.
+pub data Sharing { key number: Int, period: Period, breakers: List<Breaker> }
+
+spec fn is_shared(breaker: Breaker, one: Permit, other: Permit) -> Bool {
+  one.number != other.number and any hour: Int {
+    one.plan.booking.opens(breaker, hour) and other.plan.booking.opens(breaker, hour)
+  }
+}
+
+spec fn Sharing.is_about(self, other: Permit) -> Bool {
+  @number == other.number and @period == other.plan.booking.period
+}
+
+spec fn warns_of(other: Permit, breaker: Breaker, warnings: [Sharing]) -> Bool {
+  any it in warnings { it.is_about(other) and it.breakers.has(breaker) }
+}
+
+pub fn sharings_of(shown: Permit, approved: Schedule) -> List<Sharing> {
+  // Every breaker that another approved permit has open in the same hour is warned of.
+  claim every other in approved.permits {
+    every breaker: Breaker {
+      if is_shared(breaker, shown, other) { warns_of(other, breaker, result) }
+    }
+  }
+
+  // No other permit or breaker is.
+  claim every it in result {
+    not it.breakers.is_empty() and any other in approved.permits {
+      it.is_about(other) and every breaker in it.breakers { is_shared(breaker, shown, other) }
+    }
+  }
+
+  []
+}
+
+// No crew closes a breaker in an hour when another is working behind it, unless both permits warn
+// of it.
+pub proof fn neither_crew_is_left_unwarned(
+  book: Register,
+  closing: Permit,
+  working: Permit,
+  breaker: Breaker,
+  hour: Int,
+) {
+  require book.approved.permits.has(closing) and book.approved.permits.has(working)
+  require closing != working
+  require closing.plan.booking.opens(breaker, hour) and working.plan.booking.opens(breaker, hour)
+  claim if sharings_of(closing, book.approved) returns shown { warns_of(working, breaker, shown) }
+  claim if sharings_of(working, book.approved) returns shown { warns_of(closing, breaker, shown) }
+}
