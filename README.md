@@ -12,14 +12,6 @@ electrical work with it.
     stet test           # some of the tests need Chromium
     stet prove
 
-## Questions for the owner
-
-The brief doesn't settle this. It could hurt someone, and every claim below permits it.
-
-1. **May overlapping permits rely on the same breaker?** They may. Each lists the other's breakers,
-   but nothing tells the first crew to leave a shared one open when they finish. The page could say
-   so on both permits, or refuse the second.
-
 ## Using it
 
 The page opens on a draft with two mistakes in it: the board can still be backfed, and its hours
@@ -45,6 +37,11 @@ clash with work on the other feed. **New request** begins an empty one.
 - **Once a permit's first hour has begun, only starting over takes it out of the approved work.** It
   can be revoked only before then, judged by the device's clock when the yes is given. After that it
   counts for all its hours, and its page says why it can't be revoked.
+- **Permits that share a breaker warn of each other.** Sharing is allowed. A permit at any stage that
+  has an hour and a breaker in common with another approved one says so at its top, on screen and in
+  print. It gives that permit's number and hours and the shared breakers, which neither crew may close
+  until both have finished. A request that awaits review also tells the engineer to inform the other
+  crew, whose printed copy won't have the warning.
 
 Where the brief is silent, the page decides as follows.
 
@@ -91,6 +88,13 @@ return, so they don't rule out a panic. Each stops at the value that a view is h
   of racks that lose power is exact (`findings.stet`, `assessment.stet`).
 - In any hour of approved work, no rack loses more than its customer accepted for that hour on an
   approved permit, whatever the order of approvals and revocations (`schedule.stet`).
+
+**Shared breakers** (`sharing.stet`)
+
+- A permit's warnings have every other approved permit that opens one of its breakers in one of its
+  hours, with that permit's hours and just those breakers, and no other permit.
+- Two approved permits that have a breaker open in the same hour each have a warning of the other.
+  That the warnings are drawn and printed is only tested.
 
 **The register** (`register.stet`)
 

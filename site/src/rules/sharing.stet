@@ -37,11 +37,22 @@ pub fn sharings_of(shown: Permit, approved: Schedule) -> List<Sharing> {
     }
   }
 
-  []
+  own = shown.plan.booking
+  var found = List<Sharing>()
+  for other in approved.permits {
+    theirs = other.plan.booking
+    if other.number == shown.number or not theirs.period.overlaps(own.period) { continue }
+    breakers = own.breakers.filter(it => theirs.breakers.has(it))
+    if not breakers.is_empty() {
+      found.push(Sharing { number: other.number, period: theirs.period, breakers })
+    }
+  }
+
+  found
 }
 
-// No crew closes a breaker in an hour when another is working behind it, unless both permits warn
-// of it.
+// A crew that closed a breaker could make live what another is working on. Wherever two approved
+// permits allow that, each warns of the other.
 pub proof fn neither_crew_is_left_unwarned(
   book: Register,
   closing: Permit,

@@ -10,6 +10,7 @@ import ./finish_step { FinishStep }
 import ./hourly_table { HourlyTable }
 import ./isolation_step { IsolationStep }
 import ./period_step { PeriodStep }
+import ./shared_breakers { SharedBreakers }
 import ./site_panel { SitePanel }
 import ./stage_badge { StageBadge }
 import ./summary { Summary }
@@ -25,6 +26,7 @@ pub view PermitScreen(shown: Permit) {
           <h1 id="heading" tabindex="-1">"Work permit {reference(shown.number)}"</h1>
           <StageBadge stage={shown.stage}/>
         </header>
+        <SharedBreakers shown={shown}/>
         match shown.stage {
           :draft(setback) => {
             if setback is some(why) { <SetbackNotice setback={why}/> }

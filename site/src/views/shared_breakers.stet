@@ -1,1 +1,34 @@
 // The warning on a permit whose breakers another crew relies on too.
+import icons { Icon }
+import ../office
+import ../rules/permit { Permit }
+import ../rules/sharing { Sharing, sharings_of }
+import ../wording { breaker_tags, in_words, period_text, reference }
+
+pub view SharedBreakers(shown: Permit) {
+  sharings = sharings_of(shown, office.book.approved)
+
+  if sharings.is_empty() { return }
+
+  <div id="shared-breakers" class="callout is-danger" role="alert">
+    <strong><Icon name={icons.triangle_alert}/>"Breakers shared with another crew"</strong>
+    for other in sharings {
+      them = if other.breakers.size == 1 { "it" } else { "them" }
+      <p>
+        <a href="?number={other.number}">{reference(other.number)}</a>
+        " also relies on "
+        <b>{breaker_tags(other.breakers)}</b>
+        ", on {period_text(other.period)}. "
+        <b>"Neither crew may close {them} until both have finished."</b>
+      </p>
+    }
+    if shown.stage == :submitted { <p>{reminder_for(sharings)}</p> }
+  </div>
+}
+
+fn reminder_for(sharings: [Sharing]) -> Text {
+  (crews, copies) = if sharings.size == 1 { ("crew", "copy") } else { ("crews", "copies") }
+  permits = in_words(sharings.map(it => reference(it.number)))
+  "Site engineer: if you approve this, inform the {crews} of {permits}, "
+    + "whose printed {copies} won't have this warning."
+}
