@@ -1,5 +1,5 @@
 import test_tabs { BrowserTab, css, open_blank_tab, open_tab, wait }
-import ./helpers { acknowledge_all }
+import ./helpers { acknowledge_all, open_saved_samples }
 
 with test_tabs
 
@@ -105,4 +105,37 @@ test "only the hours that the keys end on are judged, and those are always saved
   expect tab.value("Start") == "{start}" and tab.value("Length") == "{length}"
   is_accepted = signed_from <= start and start + length <= signed_from + 20
   expect tab.count(css(".signature")) == if is_accepted { 5 } else { 0 }
+}
+
+fn period_in(tab: BrowserTab) -> Text { tab.texts(css("#period")).join("") }
+
+test "a typed number gives those hours, and clears acknowledgments only if they grow" {
+  set_time_limit(120s)
+  tab = open_saved_samples("/")
+  tab.click("Open B7")
+  acknowledge_all(tab)
+  for (list, keys, hours, signed) in [
+    ("Length", "3", "10:00–13:00", 5),
+    ("Start", "11", "11:00–14:00", 5),
+    ("Length", "99", "11:00–14:00", 5),
+    ("Start", "9", "09:00–12:00", 0),
+  ] {
+    type_into_list(tab, list, keys)
+    wait(2s)
+    expect period_in(tab) == "Tue 2 Mar 2027, {hours}, Irish time"
+    expect tab.count(css(".signature")) == signed and tab.count(css(".cleared")) == 5 - signed
+  }
+}
+
+test "a number that's typed after a click on the list gives that length too" {
+  set_time_limit(120s)
+  (keys, length) = each(("3", "3"), ("11", "11"), ("99", "6"))
+  tab = open_tab("/")
+  _ = tab.bounding_box("Length")
+  tab.click("Length")
+  for key in keys.chars { tab.press("{key}") }
+  if each(true, false) { tab.press("enter") }
+  wait(2s)
+  tab.reload()
+  expect tab.value("Length") == length
 }
