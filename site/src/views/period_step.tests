@@ -139,3 +139,43 @@ test "a number that's typed after a click on the list gives that length too" {
   tab.reload()
   expect tab.value("Length") == length
 }
+
+// Every number below `limit`, in an order that jumps up and down. Every other one has two digits.
+fn scrambled_numbers(limit: Int) -> List<(Int, Text)> {
+  List.filled_by(limit, i => {
+    number = i * 31 % limit
+    (number, number.zero_pad(1 + i % 2))
+  })
+}
+
+test "any number that's typed in Length gives that length, or nothing if there's none" {
+  set_time_limit(120s)
+  tab = open_tab("/")
+  var expected = 6
+  for (number, keys) in scrambled_numbers(75) {
+    type_into_list(tab, "Length", keys)
+    tab.focus("Company")
+    if 1 <= number <= 72 { expected = number }
+    expect tab.count(css(".hour")) == expected and tab.value("Length") == "{expected}"
+  }
+}
+
+test "any number that's typed in Start gives that hour, even on a night when the clocks change" {
+  set_time_limit(120s)
+  (date, one_o_clock) =
+    each(("2027-03-02", some("01:00")), ("2027-03-28", none), ("2027-10-31", some("01:00 IST")))
+  tab = open_tab("/")
+  tab.type("Date", date)
+  var expected = "10:00"
+  for (number, keys) in scrambled_numbers(26) {
+    type_into_list(tab, "Start", keys)
+    tab.focus("Company")
+    if number == 1 {
+      expected = one_o_clock else expected
+    } else if number < 24 {
+      expected = "{number.zero_pad(2)}:00"
+    }
+
+    expect period_in(tab).contains("2027, {expected}") and tab.value("Date") == date
+  }
+}
