@@ -55,6 +55,10 @@ Where the brief is silent, the page decides as follows.
   is over, and can't be approved once its last is.
 - A date, or a start or length that's chosen with the keys, counts after a pause of about a second or
   on leaving the field. The values that it passes through on the way clear nothing.
+- A whole number that's typed in Start or Length gives just that hour or length. 9 and 09 are the
+  same, a repeated hour is the first, and a number that isn't on offer changes nothing. That includes
+  a list that's open, if the browser lets the page draw it, as Chromium does. A touch screen, or a
+  browser that doesn't, has its own open list, whose keys the page can't hear.
 - A reason for sending a request back is kept in its tab until it's sent. A name that's typed to sign
   with isn't kept.
 - A damaged register loads whole or not at all, since leaving out one approved permit would hide its
@@ -144,6 +148,7 @@ was when Approve was pressed.
   not through the Print button or on sheets of paper.
 - Irish time, including the nights when the clocks change, and that the register is given the real
   hour.
+- That a typed start or length gives that number, for each one on offer, with real keys in Chromium.
 - That a customer's form signs for no more than it shows. The register takes any acknowledgment that
   covers the exposure, however much more it accepts.
 - That a register reads back the same from its JSON, including one that the first version saved.
@@ -158,5 +163,6 @@ was when Approve was pressed.
 
 The page uses Stet's look, icons, data_table, zoomable, dialog, toasts, tooltips and MultiSelect. It
 leaves out tabs, because the form's steps affect each other and need to be seen together, and panes,
-because the diagram's width follows the window's height and the two columns stack on a phone. The
-timeline and the week are charts, for which Stet has no part.
+because the diagram's width follows the window's height and the two columns stack on a phone. Start
+and Length aren't comboboxes, since their arrow keys step the value and a phone should offer its own
+list. The timeline and the week are charts, for which Stet has no part.

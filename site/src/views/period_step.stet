@@ -6,6 +6,7 @@ import ../office
 import ../rules/assessment { Assessment }
 import ../rules/booking { Period, max_length }
 import ../wording { breaker_tags, period_text, reference }
+import ./hours_list { Choice, HoursList }
 import ./step { Step }
 
 pub view PeriodStep(number: Int, assessed: Assessment) {
@@ -22,6 +23,15 @@ pub view PeriodStep(number: Int, assessed: Assessment) {
       }
     </OtherWork>
   </Step>
+}
+
+const lengths = List.filled_by(max_length, i => Choice {
+  value: i + 1,
+  label: (i + 1).with_noun("hour", "hours"),
+})
+
+fn starts_on(date: Date) -> List<Choice> {
+  irish_time.hours_on(date).map(hour => Choice { value: hour, label: irish_time.clock(hour) })
 }
 
 view PeriodFields(number: Int, period: Period) {
@@ -61,55 +71,22 @@ view PeriodFields(number: Int, period: Period) {
         }
       />
     </label>
-    <HoursList label="Start" saved={period.start} on.choose={office.move_to_hour(number, value)}>
-      for hour in irish_time.hours_on(irish_time.date_of(period.start)) {
-        <option value={hour}>{irish_time.clock(hour)}</option>
-      }
-    </HoursList>
     <HoursList
+      id="start"
+      label="Start"
+      choices={starts_on(irish_time.date_of(period.start))}
+      saved={period.start}
+      on.choose={office.move_to_hour(number, value)}
+    />
+    <HoursList
+      id="length"
       label="Length"
+      choices={lengths}
       saved={period.length}
       on.choose={office.revise(number, plan => plan.booking.period.length = value)}
-    >
-      for hours in 1..=max_length {
-        <option value={hours}>{hours.with_noun("hour", "hours")}</option>
-      }
-    </HoursList>
+    />
   </div>
   <p id="period" class="muted">"{period_text(period)}, Irish time"</p>
-}
-
-// A list moves at each key, so typing 10 can pass through 13, which would clear acknowledgments.
-// A choice by the keys therefore waits until they stop, and one by the pointer counts at once.
-view HoursList(label: Str, saved: Int, on.choose: Int, children: view()) {
-  var unsaved: Int? = none
-
-  fn choose() {
-    if @unsaved.take() is some(chosen) { on.choose(chosen) }
-  }
-
-  // A browser takes keys that are less than a second apart as one word.
-  action choose_after_a_pause() {
-    restart if running
-
-    await sleep(1s)
-    choose()
-  }
-
-  <label>
-    {label}
-    <select
-      value={@unsaved else saved}
-      on.keydown={choose_after_a_pause()}
-      on.change={
-        @unsaved = value
-        if not choose_after_a_pause.running { choose() }
-      }
-      on.blur={choose()}
-    >
-      children()
-    </select>
-  </label>
 }
 
 // `children` is drawn only if there is other work.

@@ -60,9 +60,8 @@ test "a start that's chosen just after the date isn't undone when the pause ends
   expect tab.texts(css("#period")) == ["Fri 5 Mar 2027, 09:00–15:00, Irish time"]
 }
 
-// A list that's closed moves to the next match at each key, and reports each move as a change.
 fn type_into_list(tab: BrowserTab, list: Str, keys: Str) {
-  _ = tab.bounding_box(list)  // Only Chromium does that, and this moves the test there.
+  _ = tab.bounding_box(list)  // This moves the test to Chromium, whose lists act on keys.
   tab.focus(list)
   for key in keys.chars { tab.press("{key}") }
 }
@@ -134,6 +133,7 @@ test "a number that's typed after a click on the list gives that length too" {
   _ = tab.bounding_box("Length")
   tab.click("Length")
   for key in keys.chars { tab.press("{key}") }
+  expect tab.count(css("select:open")) == 0 and tab.is_focused("Length")
   if each(true, false) { tab.press("enter") }
   wait(2s)
   tab.reload()
@@ -178,4 +178,45 @@ test "any number that's typed in Start gives that hour, even on a night when the
 
     expect period_in(tab).contains("2027, {expected}") and tab.value("Date") == date
   }
+}
+
+test "each run of keys is read by itself, and counts only once they stop" {
+  set_time_limit(120s)
+  tab = open_tab("/")
+  _ = tab.bounding_box("Length")
+  for (list, keys, hours) in [
+    ("Length", "1", "10:00–11:00"),
+    ("Length", "2", "10:00–12:00"),
+    ("Length", "down down up", "10:00–13:00"),
+    ("Length", "4 space h", "10:00–14:00"),
+    ("Length", "1 . 5", "10:00–14:00"),
+    ("Length", "- 2", "10:00–14:00"),
+    ("Length", "1 backspace 5", "10:00–15:00"),
+    ("Length", "end home up right", "10:00–12:00"),
+    ("Start", "9 : 0 0", "09:00–11:00"),
+    ("Start", "8 : 3 0", "09:00–11:00"),
+    ("Start", "1 4 down", "15:00–17:00"),
+    ("Start", "up 7", "07:00–09:00"),
+  ] {
+    before = period_in(tab)
+    for key in keys.words() { tab.press_in(list, key) }
+    expect period_in(tab) == before
+    wait(2s)
+    expect period_in(tab) == "Tue 2 Mar 2027, {hours}, Irish time"
+  }
+}
+
+test "a length that's picked from the open list counts at once" {
+  set_time_limit(120s)
+  tab = open_tab("/")
+  _ = tab.bounding_box("Length")
+  if each(true, false) {
+    tab.click("Length")
+    tab.click(css("#length option", text: "4 hours"))
+  } else {
+    tab.focus("Length")
+    for key in ["space", "up", "up", "enter"] { tab.press(key) }
+  }
+
+  expect period_in(tab) == "Tue 2 Mar 2027, 10:00–14:00, Irish time"
 }
