@@ -4,7 +4,7 @@ import json
 import test_tabs { BrowserTab, css, open_tab, wait }
 import ./rules/permit { Plan }
 import ./rules/register { Register }
-import ./views/helpers { acknowledge_all, stage_in }
+import ./views/helpers { acknowledge_all, open_saved_samples, stage_in }
 
 with test_tabs
 
@@ -164,4 +164,34 @@ test "the warning names just those whom this edit cleared, whatever its tab miss
     :withdrawal => tab.has_text(css("body"), "The exposure grew, so Slaney Freight must")
     :growth | :approval => not tab.has_text(css("body"), "The exposure grew")
   }
+}
+
+fn revoke_approval(tab: BrowserTab) {
+  tab.click("Revoke approval")
+  tab.click("Revoke")
+}
+
+test "an approval that can't be saved doesn't happen, until it can be" {
+  set_time_limit(120s)
+  tab = open_saved_samples("/?number=1043")
+  tab.set_storage_full(true)
+  approve_outage(tab)
+  expect stage_in(tab) == "Awaiting review" and tab.has_text(css("body"), "WP-1043 wasn't approved")
+  if each(true, false) { tab.reload() }
+  expect stage_in(tab) == "Awaiting review"
+
+  tab.set_storage_full(false)
+  approve_outage(tab)
+  expect stage_in(tab) == "Approved"
+  tab.reload()
+  expect stage_in(tab) == "Approved"
+}
+
+test "a revocation that can't be saved doesn't happen" {
+  tab = open_saved_samples("/?number=1041")
+  tab.set_storage_full(true)
+  revoke_approval(tab)
+  expect stage_in(tab) == "Approved" and tab.has_text(css("body"), "WP-1041 wasn't revoked")
+  tab.reload()
+  expect stage_in(tab) == "Approved"
 }
