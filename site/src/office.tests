@@ -1,10 +1,10 @@
 // Several people at one register. A tab that's frozen in the background misses the others' saves,
 // and so may act on a register that's out of date.
 import json
-import test_tabs { BrowserTab, css, open_tab, wait }
+import test_tabs { BrowserTab, css, open_blank_tab, open_tab, wait }
 import ./rules/permit { Plan }
 import ./rules/register { Register }
-import ./views/helpers { acknowledge_all, open_saved_samples, stage_in }
+import ./views/helpers { acknowledge_all, finish_sample, open_saved_samples, stage_in }
 
 with test_tabs
 
@@ -194,4 +194,75 @@ test "a revocation that can't be saved doesn't happen" {
   expect stage_in(tab) == "Approved" and tab.has_text(css("body"), "WP-1041 wasn't revoked")
   tab.reload()
   expect stage_in(tab) == "Approved"
+}
+
+// Each way of changing the approved work, and each state that the storage can be in beforehand.
+type Decision = approval | revocation | starting_over
+type Earlier = nothing_saved | saved | unsaved_edit | missed_save | damaged
+
+// These follow links, since a reload would lose what wasn't saved.
+fn rows_in(tab: BrowserTab) -> List<Text> {
+  tab.click(css("nav a"))
+  tab.texts(css("tbody tr"))
+}
+
+fn go_to(tab: BrowserTab, number: Int) {
+  tab.click(css("nav a"))
+  tab.click("WP-{number}")
+}
+
+fn decide_in(tab: BrowserTab, decision: Decision) {
+  match decision {
+    :approval => {
+      go_to(tab, 1043)
+      approve_outage(tab)
+    }
+    :revocation => {
+      go_to(tab, 1041)
+      revoke_approval(tab)
+    }
+    :starting_over => {
+      tab.click(css("nav a"))
+      tab.click("Start over")
+      tab.click("Delete all")
+    }
+  }
+}
+
+test "a decision that can't be saved changes no permit, then or at a later save" {
+  set_time_limit(120s)
+  (decision, earlier) = (each(Decision.all), each(Earlier.all))
+  tab = open_blank_tab()
+  if earlier == :damaged { tab.store(:local, "register", "damaged") }
+  tab.visit("/")
+
+  // Approving WP-1043 would send this back, and starting over would lose it.
+  if earlier is :saved | :unsaved_edit | :missed_save {
+    tab.type("Length", "30 hours")
+    finish_sample(tab)
+  }
+
+  tab.set_storage_full(true)
+  if earlier == :unsaved_edit { tab.click("New request") }
+  before = rows_in(tab)
+  if earlier == :missed_save {
+    behind_the_back_of(tab, 1044, other => {
+      other.click("Reopen to edit")
+      other.type("Company", "Lee Power")
+      other.click("Finish request")
+    })
+  }
+
+  stored = tab.stored(:local, "register")
+  decide_in(tab, decision)
+  expect rows_in(tab) == before and tab.stored(:local, "register") == stored
+  expect tab.has_text(css("body"), "couldn't save")
+
+  tab.set_storage_full(false)
+  tab.click("New request")
+  tab.type("Company", "Boyne")
+  tab.reload()
+  expect rows_in(tab)[1..] == before[before.size - 4..]
+  go_to(tab, 1044)
+  expect tab.has_text(css("#facts"), "Lee Power") == (earlier == :missed_save)
 }
