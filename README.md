@@ -42,6 +42,10 @@ clash with work on the other feed. **New request** begins an empty one.
   print. It gives that permit's number and hours and the shared breakers, which neither crew may close
   until both have finished. A request that awaits review also tells the engineer to inform the other
   crew, whose printed copy won't have the warning.
+- **No approval or revocation is shown unless it was saved.** One that the browser can't save doesn't
+  happen, and nor does starting over. The page says so, and every permit stays as it was. Any other
+  change that can't be saved shows, beside a notice, until a reload. The samples on a first visit,
+  two of which are approved, aren't saved until something is changed.
 
 Where the brief is silent, the page decides as follows.
 
@@ -153,8 +157,9 @@ was when Approve was pressed.
   covers the exposure, however much more it accepts.
 - That a register reads back the same from its JSON, including one that the first version saved.
 - All that the page draws, and the rest of what its controls do, including in two tabs at once and in
-  a tab that has missed another's change. If the storage is full, the page says that it couldn't
-  save, but shows the change until it's reloaded.
+  a tab that has missed another's change.
+- That an approval, a revocation or starting over that can't be saved changes no permit, then or at a
+  later save.
 
 ## The code
 

@@ -100,6 +100,14 @@ test "unreadable permits go when they're deleted, or when everything is" {
   expect tab.stored(:local, "register.unread") is none and tab.value("Company") == company
 }
 
+test "starting over deletes unreadable permits that haven't been set aside yet" {
+  tab = open_tab("/?all=true")
+  tab.store(:local, "register", "damaged", is_heard: each(true, false))
+  tab.click("Start over")
+  tab.click("Delete all")
+  expect tab.count(css(".alert")) == 0 and tab.stored_keys(:local) == ["register"]
+}
+
 test "what's typed about a permit stays with that permit, through a reload or a visit elsewhere" {
   (number, field) = each(
     (1044, "Work to be done"),

@@ -1,4 +1,5 @@
 // The page's state: the register, which is saved in the browser, and the present hour.
+import json
 import storage
 import time { Date }
 import widgets/toasts
@@ -9,7 +10,7 @@ import ./rules/plant { Breaker, Customer }
 import ./rules/register { Refusal, Register }
 import ./rules/signatures { Acknowledgment }
 import ./samples { days_ahead, sample_register }
-import ./wording { customer_names }
+import ./wording { customer_names, reference }
 
 const register_key = "register"
 
@@ -77,6 +78,44 @@ fn attempt(change: pure fn(edit Register) fails Refusal) -> ignorable Bool {
   true
 }
 
+fn say_unsaved(outcome: Str) {
+  toasts.show(
+    "{outcome}, as the browser couldn't save that. Its storage may be full, or this tab may need reloading.",
+    kind: :error,
+  )
+}
+
+// The slot would show this even if it couldn't save it, so it's saved first.
+fn save_whole(book: Register) -> Bool {
+  is_saved = Storage.set(:local, register_key, json.encode(book))
+  if is_saved { @store.set(book) }
+  is_saved
+}
+
+// Saves a change to the approved work, or leaves every permit as it was and says `otherwise`.
+fn decide(otherwise: Str, change: pure fn(edit Register) fails Refusal) {
+  // After a failure, the slot ignores other tabs unless it can go back to something that's saved.
+  if Storage.get(:local, register_key) is none and not save_whole(copy @book) {
+    say_unsaved(otherwise)
+    return
+  }
+
+  before = @store.change(book => {
+    was = copy book
+    change(edit book)
+    was
+  }) catch refusal {
+    explain(refusal)
+    return
+  }
+
+  // The slot would go on showing the change, and include it in its next save.
+  if @store.has_failed {
+    @store.change(book => book = before)
+    say_unsaved(otherwise)
+  }
+}
+
 // Returns the number of an empty draft for tomorrow morning.
 pub fn begin() -> Int {
   period = days_ahead(irish_time.date_of(@now), 1, 9, 4)
@@ -87,8 +126,11 @@ pub fn begin() -> Int {
 pub fn discard(number: Int) -> Bool { attempt(book => book.discard(number)) }
 
 pub fn reset() {
-  @store.set(sample_register(irish_time.date_of(@now)))
+  // This comes first, as it may free the room that the samples need.
   delete_set_aside()
+  if not save_whole(sample_register(irish_time.date_of(@now))) {
+    say_unsaved("The samples weren't put back")
+  }
 }
 
 pub fn revise(number: Int, change: pure fn(edit Plan)) {
@@ -169,7 +211,7 @@ pub fn reopen(number: Int, setback: Setback?) -> ignorable Bool {
 // `reviewed` is the register as the engineer saw it.
 pub fn approve(number: Int, engineer: Str, reviewed: Register) {
   hour = present_hour()
-  attempt(book => {
+  decide("{reference(number)} wasn't approved", book => {
     is_as_reviewed = book.requests.get(number) == reviewed.requests.get(number)
       and book.approved == reviewed.approved
     if not is_as_reviewed { fail Refusal.moved_on }
@@ -179,5 +221,5 @@ pub fn approve(number: Int, engineer: Str, reviewed: Register) {
 
 pub fn revoke(number: Int) {
   hour = present_hour()
-  attempt(book => book.revoke(number, hour))
+  decide("{reference(number)} wasn't revoked", book => book.revoke(number, hour))
 }

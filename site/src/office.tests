@@ -264,5 +264,52 @@ test "a decision that can't be saved changes no permit, then or at a later save"
   tab.reload()
   expect rows_in(tab)[1..] == before[before.size - 4..]
   go_to(tab, 1044)
-  expect tab.has_text(css("#facts"), "Lee Power") == (earlier == :missed_save)
+  expect tab.count(css("#facts"), showing: "Lee Power")
+    == if earlier == :missed_save { 1 } else { 0 }
+}
+
+test "a tab with an unsaved edit can't approve over what another tab has saved since" {
+  set_time_limit(120s)
+  tab = open_saved_samples("/")
+  tab.set_storage_full(true)
+  tab.type("Company", "Lee Power")
+  tab.set_storage_full(false)
+  revoke_approval(open_tab("/?number=1041"))
+  stored = tab.stored(:local, "register")
+
+  decide_in(tab, :approval)
+  expect stage_in(tab) == "Awaiting review" and tab.has_text(css("body"), "WP-1043 wasn't approved")
+  expect tab.stored(:local, "register") == stored
+  tab.reload()
+  approve_outage(tab)
+  expect stage_in(tab) == "Approved"
+}
+
+test "a tab whose approval wasn't saved still follows the other tabs" {
+  set_time_limit(120s)
+  tab = if each(true, false) {
+    open_saved_samples("/?number=1043")
+  } else {
+    open_tab("/?number=1043")
+  }
+
+  tab.set_storage_full(true)
+  approve_outage(tab)
+  tab.set_storage_full(false)
+  approve_outage(open_tab("/?number=1043"))
+  expect stage_in(tab) == "Approved"
+}
+
+test "an edit that couldn't be saved is kept by the next approval that can be" {
+  set_time_limit(120s)
+  tab = if each(true, false) { open_saved_samples("/") } else { open_tab("/") }
+  tab.set_storage_full(true)
+  tab.type("Company", "Lee Power")
+  decide_in(tab, :approval)
+  tab.set_storage_full(false)
+  approve_outage(tab)
+  tab.reload()
+  expect stage_in(tab) == "Approved"
+  go_to(tab, 1044)
+  expect tab.value("Company") == "Lee Power"
 }
