@@ -128,9 +128,17 @@ changed (`lists.stet`). That the breakers and the crew are saved that way is onl
 
 It's also proved, on Stet's experimental model of a page, that discarding, revoking, starting over,
 deleting unreadable permits and approving an outage each come after a yes in a dialog
-(`site/src/app.stet`). Only the samples are approved any other way. That doesn't cover what the dialog
-says, or new code that writes over the storage itself, and the outage is judged on the register as it
-was when Approve was pressed.
+(`site/src/app.stet`). Only the samples are approved any other way. No code writes to the storage but
+the eleven functions of `office.stet` that are listed there, and the one that keeps the engineer's
+reason. So a new control that saves over the register by another route doesn't compile. That leaves
+out:
+
+- An edit to one of those functions, or a new name on the list. A test catches that if a button on
+  one of the four screens (a draft, a request, an approved permit and the list) then changes the saved
+  approved work at one press. It doesn't try other controls, or buttons that show only later.
+- A script that isn't Stet's, and anything outside the page, such as clearing the browser's data.
+- What a dialog says. Any yes will do, and an outage is judged on the register as it was when Approve
+  was pressed.
 
 ## What's checked as the page runs
 

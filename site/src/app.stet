@@ -9,6 +9,7 @@ import ./rules/assessment { count_outages }
 import ./rules/register { Register }
 import ./rules/schedule { Schedule }
 import ./samples { sample_register }
+import ./views/decision
 import ./views/permit_screen { PermitScreen }
 import ./views/register_screen { RegisterScreen }
 import ./views/unreadable_notice { UnreadableNotice }
@@ -31,6 +32,14 @@ claim before office.approve(number, _, reviewed) {
 
 // Only the samples are approved any other way.
 claim never uses Register.approve except [office.approve, sample_register]
+
+// No other code can write to the storage, and so none can save over the register. Apart from the
+// three that ask first, each of these leaves the approved work in it.
+claim never uses Storage.set except [
+  office.revoke, office.reset, office.delete_set_aside,
+  office.begin, office.revise, office.discard, office.acknowledge, office.withdraw_acknowledgment,
+  office.finish, office.reopen, office.approve, decision.keep_reason,
+]
 
 view Frame(children: view()) {
   live waiting = office.permits.count(it => it.stage == :submitted)

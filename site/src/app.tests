@@ -1,5 +1,7 @@
-import test_tabs { css, open_tab }
-import ./views/helpers { acknowledge_all, stage_in }
+import json
+import test_tabs { BrowserTab, css, open_tab, wait }
+import ./rules/register { Register }
+import ./views/helpers { acknowledge_all, open_saved_samples, stage_in }
 
 with test_tabs
 
@@ -129,6 +131,40 @@ test "Tab stops at everything that has a tooltip, on every screen" {
   tab = open_tab(each("/", "/?number=1043", "/?number=1041", "/?all=true"))
   stops = tab.count(css(`[data-tip]:is(a[href], button, [tabindex="0"]):not([tabindex="-1"])`))
   expect stops > 0 and stops == tab.count(css("[data-tip]")) - tab.count(css(".hour [data-tip]"))
+}
+
+// A selector for each button at or below `path`, whatever its label.
+fn buttons_in(tab: BrowserTab, path: Str) -> List<Text> {
+  if tab.count(css("{path}:is(button)")) > 0 { return [path] }
+  if tab.count(css("{path}:has(button)")) == 0 { return [] }
+
+  var found = List<Text>()
+  var position = 1
+  while tab.count(css("{path} > :nth-child(n + {position}):is(button, :has(button))")) > 0 {
+    found.append(buttons_in(tab, "{path} > :nth-child({position})"))
+    position += 1
+  }
+
+  found
+}
+
+test "no button takes approved work out of the register without a yes" {
+  set_time_limit(240s)
+  address = each("/?number=1044", "/?number=1043", "/?number=1041", "/?all=true")
+  tab = open_saved_samples(address)
+  samples = tab.stored(:local, "register") else panic("the samples were saved")
+  approved = json.decode<Register>(samples).approved
+  buttons = buttons_in(tab, "body").filter(it => tab.is_enabled(css(it)))
+  expect approved.permits.size == 2 and buttons.size > 1
+
+  for button in buttons {
+    tab.click(css(button))
+    tab.press("escape")
+    wait(2s)
+    expect json.try_decode<Register>(tab.stored(:local, "register") else "")?.approved == approved
+    tab.store(:local, "register", samples)
+    tab.visit(address)
+  }
 }
 
 test "every screen fits a phone" {

@@ -24,7 +24,7 @@ pub view Review(request: Permit) {
     if not is_filled(@engineer, "engineer", "Enter your name first.") { return }
     if not is_filled(@reason.value, "reason", "Tell the contractor what to change.") { return }
     setback = Setback.sent_back(unicode.trim(@engineer), unicode.trim(@reason.value))
-    if office.reopen(request.number, setback) { @reason.set("") }
+    if office.reopen(request.number, setback) { keep_reason(@reason, "") }
   }
 
   <section class="card stack screen-only" aria-label="Site engineer's review">
@@ -36,7 +36,7 @@ pub view Review(request: Permit) {
       </label>
       <label>
         "Reason, if sending back"
-        <input id="reason" value={@reason.value} on.input={@reason.set(value)}/>
+        <input id="reason" value={@reason.value} on.input={keep_reason(@reason, value)}/>
       </label>
     </div>
     <div class="row">
@@ -48,6 +48,8 @@ pub view Review(request: Permit) {
     </div>
   </section>
 }
+
+fn keep_reason(reason: storage.slot<Text>, text: Str) { reason.set(text) }
 
 fn is_filled(text: Str, id: Str, complaint: Str) -> Bool {
   if not is_blank(text) { return true }
