@@ -114,7 +114,12 @@ test "each unit is isolated by its nearest breakers, and needs every one of them
 
 type Few = u8 where it < 4
 type Isolation = u8 where it < 14
-type Step = request(Isolation, Few) | approve(Few) | revoke(Few) | resubmit(Few)
+
+type Step =
+  | request(Isolation, Few)
+  | approve(Few)
+  | revoke(Few, hours_before_two: Few)
+  | resubmit(Few)
 
 fn take_step(edit book: Register, step: Step) {
   match step {
@@ -123,7 +128,16 @@ fn take_step(edit book: Register, step: Step) {
       submit(edit book, book.begin(plan_for(equipment, booked(start, start + 2, open))))
     }
     :approve(which) => book.approve(1041 + Int(which), "Niamh", 0)
-    :revoke(which) => book.revoke(1041 + Int(which), 0)
+    :revoke(which, hours_before_two) => {
+      (number, now) = (1041 + Int(which), 2 - Int(hours_before_two))
+      if book.approved.permits.any(
+        it => it.number == number and it.plan.booking.period.start <= now
+      ) {
+        expect book.revoke(number, now) fails :already_begun
+      } else {
+        book.revoke(number, now)
+      }
+    }
     :resubmit(which) => submit(edit book, 1041 + Int(which))
   }
 }
