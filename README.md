@@ -58,7 +58,8 @@ Where the brief is silent, the page decides as follows.
 - Work is booked in whole hours of Irish time, up to 72. A request can't finish once its first hour
   is over, and can't be approved once its last is.
 - A date, or a start or length that's chosen with the keys, counts after a pause of about a second or
-  on leaving the field. The values that it passes through on the way clear nothing.
+  on leaving the field, and a typed number counts on Enter too. The values that it passes through on
+  the way clear nothing.
 - A whole number that's typed in Start or Length gives just that hour or length. 9 and 09 are the
   same, a repeated hour is the first, and a number that isn't on offer changes nothing. That includes
   a list that's open, if the browser lets the page draw it, as Chromium does. A touch screen, or a

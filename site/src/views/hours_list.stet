@@ -53,6 +53,11 @@ pub view HoursList(id: HtmlName, label: Str, choices: [Choice], saved: Int, on.c
     if @unsaved.take() is some(chosen) { on.choose(chosen) }
   }
 
+  fn pick(chosen: Int) {
+    @unsaved = chosen
+    choose()
+  }
+
   action choose_after_a_pause() {
     restart if running
 
@@ -79,6 +84,8 @@ pub view HoursList(id: HtmlName, label: Str, choices: [Choice], saved: Int, on.c
     if step_for(event.key, choices.size) is some(step) {
       if is_open { return }
       move_by(step)
+    } else if event.key == "Enter" and not @typed.is_empty() {
+      choose()
     } else {
       @typed = typed_after(@typed, event.key) else return
       @unsaved = choice_for(@typed, choices)
@@ -96,13 +103,12 @@ pub view HoursList(id: HtmlName, label: Str, choices: [Choice], saved: Int, on.c
       key={@times_closed}
       value={@unsaved else saved}
       on.keydown={press(event)}
-      on.change={
-        @unsaved = value
-        choose()
-      }
+      on.change={pick(value)}
       on.blur={choose()}
     >
-      for choice in choices { <option value={choice.value}>{choice.label}</option> }
+      for choice in choices {
+        <option value={choice.value} on.keydown.tab={pick(choice.value)}>{choice.label}</option>
+      }
     </select>
   </label>
 }

@@ -133,9 +133,8 @@ test "a number that's typed after a click on the list gives that length too" {
   _ = tab.bounding_box("Length")
   tab.click("Length")
   for key in keys.chars { tab.press("{key}") }
+  if each(true, false) { tab.press("enter") } else { wait(2s) }
   expect tab.count(css("select:open")) == 0 and tab.is_focused("Length")
-  if each(true, false) { tab.press("enter") }
-  wait(2s)
   tab.reload()
   expect tab.value("Length") == length
 }
@@ -215,7 +214,7 @@ test "a length that's picked from the open list counts at once" {
     tab.click(css("#length option", text: "4 hours"))
   } else {
     tab.focus("Length")
-    for key in ["space", "up", "up", "enter"] { tab.press(key) }
+    for key in ["space", "up", "up", each("enter", "tab")] { tab.press(key) }
   }
 
   expect period_in(tab) == "Tue 2 Mar 2027, 10:00–14:00, Irish time"
