@@ -36,16 +36,35 @@ clash with work on the other feed. **New request** begins an empty one.
   isn't. A change doesn't ask first, and undoing it doesn't bring a cleared acknowledgment back.
 - **Once a permit's first hour has begun, only starting over takes it out of the approved work.** It
   can be revoked only before then, judged by the device's clock when the yes is given. After that it
-  counts for all its hours, and its page says why it can't be revoked.
+  counts for all its hours unless it's closed, and its page says why it can't be revoked. One that has
+  been started or closed can never be revoked, whatever the clock says.
+- **An approved permit can be started once, during its hours.** It's then In progress, and has a lock
+  on each of its breakers. Its page says which to open and lock, and which are locked already.
+- **A start never worsens a rack's loss to more than its customer accepted for that hour.** It's
+  refused if its breakers, with all that are locked, would worsen a rack's loss to more than its
+  exposures show for the present hour. The refusal names those racks and the overdue permits.
+- **A lock comes off only when its own permit is handed back, or by starting over.** A permit that
+  holds locks can be handed back at any time, and is then Closed. If its hours end first it's Overdue,
+  and every screen has a notice of it, since exposures count only booked hours. More time takes a new
+  request. The question before starting over names the permits that hold locks.
+- **The page never calls a breaker free to close while any permit has a lock on it.** A permit that
+  was handed back marks each of its breakers as free, or to be left open, by the locks as they are now.
+- **A permit that hasn't been started can be closed as unused, during its hours.** After them it's
+  Expired, and can't be started or closed.
+- **A closed permit counts until the end of the hour in which it was closed,** or its booked end if
+  that's sooner. It keeps its approved period and acknowledgments as a record. Closing clears no
+  acknowledgment and sends nothing back.
+- **Starting, handing back and closing as unused each take a name and a yes,** and are judged when the
+  yes is given. The permit shows who did each and when, on screen and in print.
 - **Permits that share a breaker warn of each other.** Sharing is allowed. A permit at any stage that
   has an hour and a breaker in common with another approved one says so at its top, on screen and in
   print. It gives that permit's number and hours and the shared breakers, which neither crew may close
-  until both have finished. A request that awaits review also tells the engineer to inform the other
-  crew, whose printed copy won't have the warning.
-- **No approval or revocation is shown unless it was saved.** One that the browser can't save doesn't
-  happen, and nor does starting over. The page says so, and every permit stays as it was. Any other
-  change that can't be saved shows, beside a notice, until a reload. The samples on a first visit,
-  two of which are approved, aren't saved until something is changed.
+  while the other's lock is on. A request that awaits review also tells the engineer to inform the
+  other crew, whose printed copy won't have the warning. A closed permit neither has nor causes one.
+- **No approval, revocation, start or closing is shown unless it was saved.** One that the browser
+  can't save doesn't happen, and nor does starting over. The page says so, and every permit stays as
+  it was. Any other change that can't be saved shows, beside a notice, until a reload. The samples on
+  a first visit, two of which are approved, aren't saved until something is changed.
 
 Where the brief is silent, the page decides as follows.
 
