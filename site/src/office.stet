@@ -10,7 +10,7 @@ import ./rules/plant { Breaker, Customer }
 import ./rules/register { Refusal, Register }
 import ./rules/signatures { Acknowledgment }
 import ./samples { days_ahead, sample_register }
-import ./wording { customer_names, reference }
+import ./wording { customer_names, reference, worsening_text }
 
 const register_key = "register"
 
@@ -57,13 +57,17 @@ task keep_time {
   }
 }
 
-table explanation(refusal: Refusal) -> Str {
-  :moved_on      => "That permit has changed since you last saw it."
-  :incomplete    => "The request isn't ready to finish."
-  :unnamed       => "Enter your name first."
-  :exposure_grew => "The exposure has just grown. Read it again before you acknowledge it."
-  :already_begun => "The work period has already begun, so the permit can't be revoked."
-  :already_ended => "The work period has already ended."
+fn explanation(refusal: Refusal) -> Text {
+  match refusal {
+    :moved_on => "That permit has changed since you last saw it."
+    :incomplete => "The request isn't ready to finish."
+    :unnamed => "Enter your name first."
+    :exposure_grew => "The exposure has just grown. Read it again before you acknowledge it."
+    :not_yet_begun => "The work period hasn't begun yet."
+    :already_begun => "The work period has already begun, so the permit can't be revoked."
+    :already_ended => "The work period has already ended."
+    :would_worsen(racks, overdue) => worsening_text(racks, overdue)
+  }
 }
 
 fn explain(refusal: Refusal) { toasts.show(explanation(refusal), kind: :error) }

@@ -1,9 +1,13 @@
 // Phrases that several views use.
 import ./irish_time
 import ./rules/booking { Period }
+import ./rules/locks { Surprise }
 import ./rules/plant { Breaker, Customer, Rack }
+import ./rules/supply { Loss }
 
 pub fn reference(number: Int) -> Text { "WP-{number}" }
+
+pub fn references(numbers: [Int]) -> Text { in_words(numbers.map(reference)) }
 
 pub fn period_text(period: Period) -> Text {
   irish_time.span(period.start, period.end(), has_year: true)
@@ -18,6 +22,22 @@ pub fn rack_numbers(racks: [Rack]) -> Text {
   "{noun} {in_words(racks.map(it => "{it.number}"))}"
 }
 
+pub fn worsening_text(racks: [Surprise], overdue: [Int]) -> Text {
+  var text = "The work can't start. With the breakers that are locked now, it would take more than "
+    + "its exposures show for this hour."
+  for loss in Loss.all.reversed() {
+    losing = racks.filter(it => it.loss == loss).map(it => it.rack)
+    if losing.is_empty() { continue }
+    text.add(" {rack_numbers(losing)} would have {loss.label.lower_ascii().replace(",", " and")}.")
+  }
+
+  if not overdue.is_empty() {
+    text.add(" {references(overdue)} {if overdue.size == 1 { "is" } else { "are" }} overdue.")
+  }
+
+  text
+}
+
 pub fn in_words(items: [Text]) -> Text {
   if items.size < 2 { return items.join("") }
   "{items[..items.size - 1].join(", ")} and {items[items.size - 1]}"
@@ -25,3 +45,10 @@ pub fn in_words(items: [Text]) -> Text {
 
 expect breaker_tags([:a1]) == "A1"
 expect breaker_tags([:a1, :b2, :t1]) == "A1, B2 and T1"
+
+test "a refused start names each kind of loss, worst first, and every overdue permit" {
+  racks = [Surprise { rack: :r102, loss: :both }, Surprise { rack: :r204, loss: :power }]
+  expect worsening_text(racks, [1041, 1042]).ends_with(
+    "hour. Rack 204 would have no power. Rack 102 would have one feed and no battery. WP-1041 and WP-1042 are overdue."
+  )
+}

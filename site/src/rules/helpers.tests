@@ -1,6 +1,6 @@
 import ./booking { Booking, Period }
 import ./exposure { exposures_of, of_customer }
-import ./permit { Job, Plan }
+import ./permit { Job, Plan, Signoff }
 import ./plant { Breaker, Equipment }
 import ./register { Register }
 import ./signatures { Acknowledgment }
@@ -20,4 +20,18 @@ pub fn sign_all(edit book: Register, number: Int) {
     accepted = of_customer(exposures_of(own, others), customer)
     book.acknowledge(number, customer, Acknowledgment { signer: "Orla", accepted })
   }
+}
+
+// Takes a plan all the way to approval, and returns its number.
+pub fn approve_plan(edit book: Register, plan: Plan) -> Int {
+  number = book.begin(plan)
+  sign_all(edit book, number)
+  book.finish(number, 0)
+  book.approve(number, "Niamh", 0)
+  number
+}
+
+pub fn signed_at(hour: u8, minute: u8 = 0) -> Signoff {
+  at = Moment.checked_from_ms((Int(hour) * 60 + minute) * 60_000) else panic("it's in 1970")
+  Signoff { name: "Donal", at }
 }

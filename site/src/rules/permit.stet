@@ -1,10 +1,11 @@
 // One permit, and what stands between it and the site engineer.
 import json { Json }
 import unicode
+import ../irish_time { hour_of }
 import ./booking { Booking }
 import ./exposure { less_work_loses_no_more }
 import ./isolation { is_isolated, live_path }
-import ./plant { Customer, Equipment }
+import ./plant { Breaker, Customer, Equipment }
 import ./signatures { Acknowledgment, Signatures }
 
 // `crew` has those who work under the `lead`, who may also work alone.
@@ -20,7 +21,22 @@ pub data Plan is Json { job: Job = Job {}, equipment: Equipment? = none, booking
 
 // Why a permit is a draft again.
 pub type Setback = sent_back(engineer: Text, reason: Text) | overtaken | revoked
-pub type Stage = draft(Setback?) | submitted | approved(engineer: Text)
+
+// Who took a step on site, and when.
+pub data Signoff is Json { name: Text, at: Moment }
+
+pub fn Signoff.hour(self) -> Int { hour_of(@at) }
+
+// `engineer` gave the approval. `joined` has the numbers of the permits that had a lock on one of
+// this one's breakers as it started.
+pub type Stage =
+  | draft(Setback?)
+  | submitted
+  | approved(engineer: Text)
+  | started(engineer: Text, start: Signoff, joined: List<Int>)
+
+// A permit stays in the approved work as it goes through the later stages.
+pub fn Stage.was_approved(self) -> Bool { self is not (:draft(_) | :submitted) }
 
 pub Setback is Json
 pub Stage is Json
@@ -30,6 +46,16 @@ pub data Permit is Json {
   plan: Plan,
   stage: Stage = :draft(none),
   signatures: Signatures = Signatures {},
+}
+
+pub fn Permit.holds_locks(self) -> Bool { @stage is :started(_, _, _) }
+
+pub fn Permit.has_lock_on(self, breaker: Breaker) -> Bool {
+  @holds_locks() and @plan.booking.breakers.has(breaker)
+}
+
+pub fn Permit.is_overdue(self, now: Int) -> Bool {
+  @holds_locks() and @plan.booking.period.end() <= now
 }
 
 pub type Obstacle =
@@ -61,7 +87,7 @@ pub spec fn Permit.is_complete(self, others: [Booking]) -> Bool {
 
 // What is always true of a permit that hasn't been approved, given the bookings that have been.
 pub spec fn Permit.is_sound_request(self, others: [Booking]) -> Bool {
-  @stage is not :approved(_)
+  not @stage.was_approved()
     and @signatures.are_current(@plan.booking, others)
     and (@stage != :submitted or @is_complete(others))
 }

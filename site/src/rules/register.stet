@@ -1,14 +1,23 @@
 // All of the site's permits, and every way in which they can change.
 import json { Json }
 import unicode
-import ./permit { Permit, Plan, Setback, is_blank, less_work_keeps_it_sound }
-import ./plant { Customer }
+import ./locks { Surprise, holders_of, overdue_permits, surprises_of, would_surprise }
+import ./permit { Permit, Plan, Setback, Signoff, Stage, is_blank, less_work_keeps_it_sound }
+import ./plant { Customer, Rack }
 import ./schedule { Schedule, bookings_of, could_be_approved }
 import ./signatures { Acknowledgment }
 
 const first_number = 1041
 
-pub type Refusal = moved_on | incomplete | unnamed | exposure_grew | already_begun | already_ended
+pub type Refusal =
+  | moved_on
+  | incomplete
+  | unnamed
+  | exposure_grew
+  | not_yet_begun
+  | already_begun
+  | already_ended
+  | would_worsen(racks: List<Surprise>, overdue: List<Int>)
 
 // `requests` has the drafts and those that await review, by number. However the register changes,
 // none has an acknowledgment that's been outgrown, and a finished one is isolated and acknowledged.
@@ -24,7 +33,19 @@ pub type Register {
   claim @approved.permits.all_distinct(it => it.number)
   // Nothing else takes a permit out of the approved work.
   claim every method except [revoke] {
+    every was in old @approved.permits {
+      any it in @approved.permits { it == Permit { ..was, stage: it.stage } }
+    }
+  }
+  // Nothing else changes an approved permit's stage.
+  claim every method except [revoke, start] {
     every it in old @approved.permits { @approved.permits.has(it) }
+  }
+  // Nothing takes a lock off.
+  claim every method {
+    every it in old @approved.permits {
+      if it.holds_locks() { @approved.permits.has(it) }
+    }
   }
 
 pub fn Register.new() -> Register {
@@ -225,7 +246,7 @@ pub fn Register.approve(edit self, number: Int, engineer: Str, now: Int) {
 // Makes an approved permit a draft again. One that has begun stays, as its breakers may be open.
 pub fn Register.revoke(edit self, number: Int, now: Int) {
   claim succeeds == any it in old @approved.permits {
-    it.number == number and now < it.plan.booking.period.start
+    it.number == number and it.stage is :approved(_) and now < it.plan.booking.period.start
   }
 
   claim if fails { identical(self, old self) } else { @next_number == old @next_number }
@@ -250,8 +271,11 @@ pub fn Register.revoke(edit self, number: Int, now: Int) {
   // Nobody else has to ask their customers again because this work was called off.
   claim @keeps_requests_of(old self)
 
-  position = @approved.permits.find_where(it => it.number == number) else fail Refusal.moved_on
-  if @approved.permits[position].plan.booking.period.start <= now { fail Refusal.already_begun }
+  position = @position_of(number)
+  named = @approved.permits[position]
+  if named.stage is not :approved(_) or named.plan.booking.period.start <= now {
+    fail Refusal.already_begun
+  }
 
   revoked = @approved.remove(position)
   prove every _, it in @requests { it.is_sound_request(bookings_of(@approved.permits)) } by {
@@ -260,6 +284,60 @@ pub fn Register.revoke(edit self, number: Int, now: Int) {
 
   @requests[number] = Permit { ..revoked, stage: :draft(:revoked) }
   judge_all(edit @requests, @approved)
+}
+
+// The permit with this number is approved, unstarted and in its hours, and the step has a name.
+spec fn is_due(it: Permit, number: Int, signoff: Signoff) -> Bool {
+  it.number == number
+    and it.stage is :approved(_)
+    and it.plan.booking.period.has(signoff.hour())
+    and not is_blank(signoff.name)
+}
+
+// Puts a permit's lock on each of its breakers.
+pub fn Register.start(edit self, number: Int, signoff: Signoff) {
+  claim succeeds == any it in old @approved.permits {
+    is_due(it, number, signoff)
+      and every rack: Rack { not would_surprise(rack, it, old @approved, signoff.hour()) }
+  }
+
+  claim if fails { identical(self, old self) }
+  claim identical(@requests, old @requests) and @next_number == old @next_number
+  claim if succeeds {
+    any i, was in old @approved.permits {
+      was.number == number
+        and @approved.permits[i].stage is :started(engineer, start, _)
+        and was.stage == :approved(engineer)
+        and start == signoff
+        and @approved.differs_only_in(i, @approved.permits[i].stage, old @approved)
+    }
+  }
+
+  (position, engineer) = @due(number, signoff)
+  starting = @approved.permits[position]
+  racks = surprises_of(starting, @approved, signoff.hour())
+  if not racks.is_empty() {
+    overdue = overdue_permits(@approved, signoff.hour()).map(it => it.number)
+    fail Refusal.would_worsen(racks, overdue)
+  }
+
+  joined = holders_of(starting.plan.booking.breakers, @approved)
+  @approved.advance(position, :started(engineer, signoff, joined))
+}
+
+// The position of an unstarted permit that's in its hours, and who approved it.
+fn Register.due(self, number: Int, signoff: Signoff) -> (Size, Text) {
+  position = @position_of(number)
+  named = @approved.permits[position]
+  :approved(engineer) = named.stage else fail Refusal.moved_on
+  if is_blank(signoff.name) { fail Refusal.unnamed }
+  if signoff.hour() < named.plan.booking.period.start { fail Refusal.not_yet_begun }
+  if named.plan.booking.period.end() <= signoff.hour() { fail Refusal.already_ended }
+  (position, engineer)
+}
+
+fn Register.position_of(self, number: Int) -> Size {
+  @approved.permits.find_where(it => it.number == number) else fail Refusal.moved_on
 }
 
 // No request has been dropped or made up, and one that was there has only been judged again.

@@ -1,14 +1,14 @@
 // The approved permits, in the order in which they were approved.
 import ./booking { Booking, open_at }
 import ./exposure { less_work_loses_no_more, loss_at }
-import ./permit { Permit }
+import ./permit { Permit, Stage }
 import ./plant { Breaker, Rack }
 import ./supply { loss_with, opening_never_helps }
 
 // Each permit is isolated, and its customers accepted it together with all the earlier ones.
 pub type Schedule { pub readonly permits: List<Permit> }
   claim every i in 0..@permits.size {
-    @permits[i].stage is :approved(_) and @permits[i].is_complete(bookings_of(@permits[..i]))
+    @permits[i].stage.was_approved() and @permits[i].is_complete(bookings_of(@permits[..i]))
   }
 
 pub spec fn bookings_of(permits: [Permit]) -> [Booking] { permits.map(it => it.plan.booking) }
@@ -28,7 +28,7 @@ pub spec fn Schedule.has_no_namesake_of(self, judged: Permit) -> Bool {
 
 pub spec fn could_be_approved(permits: [Permit]) -> Bool {
   every i in 0..permits.size {
-    permits[i].stage is :approved(_) and permits[i].is_complete(bookings_of(permits[..i]))
+    permits[i].stage.was_approved() and permits[i].is_complete(bookings_of(permits[..i]))
   }
 }
 
@@ -39,7 +39,7 @@ pub fn Schedule.of(permits: [Permit]) -> Schedule? {
 
   var loaded = Schedule()
   for saved in permits {
-    if saved.stage is not :approved(_) or saved.plan.danger() is not none { return none }
+    if not saved.stage.was_approved() or saved.plan.danger() is not none { return none }
 
     earlier = loaded.bookings()
     var approved = saved
@@ -68,10 +68,25 @@ pub fn Schedule.bookings(self) -> List<Booking> {
 }
 
 pub fn Schedule.add(edit self, approved: Permit) {
-  proved require approved.stage is :approved(_) and approved.is_complete(bookings_of(@permits))
+  proved require approved.stage.was_approved() and approved.is_complete(bookings_of(@permits))
   claim identical(@permits, old @permits + [approved])
 
   @permits.push(approved)
+}
+
+// Moves a permit on to a later stage.
+pub fn Schedule.advance(edit self, position: Size, stage: Stage) {
+  proved require position < @permits.size and stage.was_approved()
+  claim @differs_only_in(position, stage, old self)
+
+  @permits[position].stage = stage
+}
+
+// One permit is now at this stage, and nothing else has changed.
+pub spec fn Schedule.differs_only_in(self, position: Int, stage: Stage, before: Schedule) -> Bool {
+  @permits.size == before.permits.size and every i, was in before.permits {
+    identical(@permits[i], if i == position { Permit { ..was, stage } } else { was })
+  }
 }
 
 pub fn Schedule.remove(edit self, position: Size) -> Permit {

@@ -36,7 +36,7 @@ pub view PermitScreen(shown: Permit) {
             <Summary shown={shown} assessed={@assessed}/>
             <Review request={shown}/>
           }
-          :approved(engineer) => {
+          :approved(engineer) | :started(engineer, _, _) => {
             <Summary shown={shown} assessed={@assessed}/>
             <Approval approved={shown} engineer={engineer}/>
           }

@@ -4,7 +4,7 @@ pub table stage_label(stage: Stage) -> Str {
   :draft(none)    => "Draft"
   :draft(some(_)) => "Sent back"
   :submitted      => "Awaiting review"
-  :approved(_)    => "Approved"
+  else            => "Approved"
 }
 
 pub view StageBadge(stage: Stage) {
@@ -12,7 +12,7 @@ pub view StageBadge(stage: Stage) {
     class="badge"
     class.danger={stage is :draft(some(_))}
     class.warning={stage == :submitted}
-    class.success={stage is :approved(_)}
+    class.success={stage.was_approved()}
   >
     {stage_label(stage)}
   </span>

@@ -31,7 +31,7 @@ view Day(hours: [Int], permits: [Permit]) {
         last = booked.last() else continue
         <a
           href="?number={shown.number}"
-          class.approved={shown.stage is :approved(_)}
+          class.approved={shown.stage.was_approved()}
           class.submitted={shown.stage == :submitted}
           style.grid-column="{first + 1} / {last + 2}"
           data-tip="{reference(shown.number)} · {stage_label(shown.stage)} · {period_text(period)}"

@@ -1,0 +1,64 @@
+// The locks that are on the breakers now, whatever the bookings say.
+import ./booking { open_at }
+import ./exposure { loss_at }
+import ./permit { Permit }
+import ./plant { Breaker, Rack }
+import ./schedule { Schedule, bookings_of }
+import ./supply { Loss, Supply, loss_with }
+
+pub spec fn is_locked(breaker: Breaker, approved: Schedule) -> Bool {
+  any it in approved.permits {
+    it.stage is :started(_, _, _) and it.plan.booking.breakers.has(breaker)
+  }
+}
+
+pub fn locked_breakers(approved: Schedule) -> List<Breaker> {
+  claim every breaker: Breaker { result.has(breaker) == is_locked(breaker, approved) }
+
+  Breaker.all.filter(breaker => approved.permits.any(it => it.has_lock_on(breaker)))
+}
+
+// The numbers of the permits that have a lock on any of these breakers.
+pub fn holders_of(breakers: [Breaker], approved: Schedule) -> List<Int> {
+  claim every number: Int {
+    result.has(number) == any it in approved.permits {
+      it.number == number and any breaker in breakers { it.has_lock_on(breaker) }
+    }
+  }
+
+  approved.permits
+    .filter(it => breakers.any(breaker => it.has_lock_on(breaker)))
+    .map(it => it.number)
+}
+
+pub fn overdue_permits(approved: Schedule, now: Int) -> List<Permit> {
+  claim result == approved.permits.filter(it => {
+    it.stage is :started(_, _, _) and now >= it.plan.booking.period.end()
+  })
+
+  approved.permits.filter(it => it.is_overdue(now))
+}
+
+// A loss that a start would bring, and that the permit's exposures don't show.
+pub data Surprise { rack: Rack, loss: Loss }
+
+pub spec fn would_surprise(rack: Rack, starting: Permit, approved: Schedule, now: Int) -> Bool {
+  locked = Breaker.all.filter(it => is_locked(it, approved))
+  after = loss_with(rack, locked + starting.plan.booking.breakers)
+  shown = loss_at(now, rack, starting.plan.booking, bookings_of(approved.permits))
+  after != loss_with(rack, locked) and not after.is_within(shown)
+}
+
+pub fn surprises_of(starting: Permit, approved: Schedule, now: Int) -> List<Surprise> {
+  claim every rack: Rack {
+    (any it in result { it.rack == rack }) == would_surprise(rack, starting, approved, now)
+  }
+
+  own = starting.plan.booking
+  locked = locked_breakers(approved)
+  (before, after) = (Supply(locked), Supply(locked + own.breakers))
+  shown = Supply(open_at(now, own, approved.bookings()))
+  Rack.all
+    .map(rack => Surprise { rack, loss: after.loss(rack) })
+    .filter(it => it.loss != before.loss(it.rack) and not it.loss.is_within(shown.loss(it.rack)))
+}

@@ -1,0 +1,76 @@
+import json
+import ./helpers { approve_plan, booked, plan_for, signed_at }
+import ./permit { Signoff }
+import ./register { Refusal, Register }
+
+fn losing(loss: Loss, racks: [Rack]) -> List<Surprise> {
+  racks.map(rack => Surprise { rack, loss })
+}
+
+test "a permit starts once, with a name, from its first hour until its last is over" {
+  var book = Register()
+  number = approve_plan(edit book, plan_for(:ups_a, booked(8, 12, [:a3, :a4, :a5])))
+  expect book.start(number, signed_at(7, minute: 59)) fails :not_yet_begun
+  expect book.start(number, signed_at(12)) fails :already_ended
+  expect book.start(number, Signoff { ..signed_at(8), name: " " }) fails :unnamed
+  expect locked_breakers(book.approved) == []
+
+  book.start(number, each(signed_at(8), signed_at(11, minute: 59)))
+  expect locked_breakers(book.approved) == [:a3, :a4, :a5]
+  expect book.start(number, signed_at(9)) fails :moved_on
+  expect json.try_decode<Register>(json.encode(book)) == book
+}
+
+test "a request that isn't approved can't be started" {
+  var book = Register()
+  number = book.begin(plan_for(:pdu_1a, booked(8, 12, [:a8])))
+  expect book.start(number, signed_at(8)) fails :moved_on
+}
+
+test "a permit that has been started can't be revoked, even if the clock goes back" {
+  var book = Register()
+  number = approve_plan(edit book, plan_for(:pdu_1a, booked(8, 12, [:a8])))
+  book.start(number, signed_at(8))
+  expect book.revoke(number, 7) fails :already_begun
+}
+
+test "an overdue lock stops a start that would darken racks, until that's been accepted" {
+  var book = Register()
+  late = approve_plan(edit book, plan_for(:pdu_1a, booked(8, 12, [:a8])))
+  other_feed = approve_plan(edit book, plan_for(:pdu_1b, booked(12, 14, [:b8])))
+  other_row = approve_plan(edit book, plan_for(:pdu_2a, booked(12, 14, [:a9])))
+  book.start(late, signed_at(8))
+  expect overdue_permits(book.approved, 11).is_empty()
+
+  // Rack 101 has no power already, so neither start worsens it.
+  expect refusal_to_start(book, other_feed, 12)
+    == :would_worsen(losing(:power, [:r102, :r103, :r104]), [late])
+  book.start(other_row, signed_at(12))
+
+  _ = approve_plan(edit book, plan_for(:pdu_1a, booked(12, 14, [:a8])))
+  book.start(other_feed, signed_at(12))
+  expect locked_breakers(book.approved) == [:a8, :a9, :b8]
+}
+
+test "losing a battery too is more than losing a feed" {
+  var book = Register()
+  late = approve_plan(edit book, plan_for(:ups_b, booked(8, 16, [:b3, :b4, :b5])))
+  next = approve_plan(edit book, plan_for(:pdu_1a, booked(16, 18, [:a8])))
+  book.start(late, signed_at(8))
+  expect refusal_to_start(book, next, 16)
+    == :would_worsen(losing(:both, [:r102, :r103, :r104]), [late])
+}
+
+test "what was accepted for another hour doesn't allow a start in this one" {
+  var book = Register()
+  late = approve_plan(edit book, plan_for(:pdu_1a, booked(8, 12, [:a8])))
+  next = approve_plan(edit book, plan_for(:pdu_1b, booked(11, 14, [:b8])))
+  book.start(late, signed_at(8))
+  expect refusal_to_start(book, next, 11) is none
+  expect refusal_to_start(book, next, 12) is some(:would_worsen(_, _))
+}
+
+fn refusal_to_start(take book: Register, number: Int, hour: u8) -> Refusal? {
+  book.start(number, signed_at(hour)) catch refusal { return refusal }
+  none
+}
