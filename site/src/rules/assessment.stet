@@ -25,18 +25,18 @@ pub data Assessment {
 pub fn Assessment.new(judged: Permit, approved: Schedule) -> Assessment {
   // The exposures count every other approved permit that shares an hour with this one, and no more.
   claim result.overlapping == approved.permits.filter(other => {
-    other.number != judged.number and other.plan.booking.period.overlaps(judged.plan.booking.period)
+    other.number != judged.number and other.counted_period().overlaps(judged.counted_period())
   })
 
-  claim lists_exposures(result.exposures, judged.plan.booking, bookings_of(result.overlapping))
+  claim lists_exposures(result.exposures, judged.counted_booking(), bookings_of(result.overlapping))
 
   // They're the same as the register finds, which counts all of the approved work.
   claim if approved.has_no_namesake_of(judged) {
-    lists_exposures(result.exposures, judged.plan.booking, bookings_of(approved.permits))
+    lists_exposures(result.exposures, judged.counted_booking(), bookings_of(approved.permits))
   }
 
-  claim shows_losses(result.hourly, judged.plan.booking, bookings_of(result.overlapping))
-  claim identical(result.own, judged.plan.booking)
+  claim shows_losses(result.hourly, judged.counted_booking(), bookings_of(result.overlapping))
+  claim identical(result.own, judged.counted_booking())
 
   // Equipment is called isolated just when the permit's own breakers leave it no live path.
   claim match judged.plan.equipment {
@@ -48,11 +48,11 @@ pub fn Assessment.new(judged: Permit, approved: Schedule) -> Assessment {
     is_path(path, sources, it, judged.plan.booking.breakers, :either_way)
   }
 
-  own = judged.plan.booking
+  own = judged.counted_booking()
   overlapping = approved.permits.filter(
-    it => it.number != judged.number and it.plan.booking.period.overlaps(own.period)
+    it => it.number != judged.number and it.counted_period().overlaps(own.period)
   )
-  others = overlapping.map(it => it.plan.booking)
+  others = overlapping.map(it => it.counted_booking())
   proof if approved.has_no_namesake_of(judged) {
     only_overlaps_matter(own, others, bookings_of(approved.permits))
   }
@@ -71,7 +71,7 @@ pub fn Assessment.new(judged: Permit, approved: Schedule) -> Assessment {
 }
 
 pub fn Assessment.open_in(self, hour: Int) -> List<Breaker> {
-  open_at(hour, @own, @overlapping.map(it => it.plan.booking))
+  open_at(hour, @own, @overlapping.map(it => it.counted_booking()))
 }
 
 pub fn Assessment.live_breakers(self) -> List<Breaker> {
@@ -112,7 +112,7 @@ pub fn count_outages(book: Register, number: Int) -> Int {
 pub proof fn page_agrees_with_register(book: Register, shown: Permit) {
   require book.permits() returns _ and book.permits().has(shown)
   claim if Assessment(shown, book.approved) returns assessed {
-    lists_exposures(assessed.exposures, shown.plan.booking, bookings_of(book.approved.permits))
+    lists_exposures(assessed.exposures, shown.counted_booking(), bookings_of(book.approved.permits))
   }
 
   // The page leaves out an approved permit by its number, which no other permit has.

@@ -12,7 +12,7 @@ pub type Length = Int where 1 <= it <= max_length
 
 pub data Period is Json { start: Start, length: Length }
 
-// The breakers are closed again as this hour begins.
+// The breakers are due to be closed again as this hour begins.
 pub fn Period.end(self) -> Int { @start + @length }
 
 pub fn Period.has(self, hour: Int) -> Bool { @start <= hour < @end() }
@@ -28,6 +28,17 @@ pub data Booking is Json { period: Period, breakers: List<Breaker> }
 
 pub fn Booking.opens(self, breaker: Breaker, hour: Int) -> Bool {
   @period.has(hour) and @breakers.has(breaker)
+}
+
+// Some bookings may have been dropped or cut short, but none has been added or has grown.
+pub spec fn is_less_work(less: [Booking], more: [Booking]) -> Bool {
+  every it in less {
+    any other in more { it.is_part_of(other) }
+  }
+}
+
+pub spec fn Booking.is_part_of(self, whole: Booking) -> Bool {
+  @breakers == whole.breakers and whole.period.start <= @period.start and @period.end() <= whole.period.end()
 }
 
 // The breakers that are open in an hour, under one booking and the others together.

@@ -1,6 +1,6 @@
 // What a booking exposes racks to, hour by hour, together with the other work in those hours.
 import json { Json }
-import ./booking { Booking, open_at }
+import ./booking { Booking, is_less_work, open_at }
 import ./plant { Customer, Rack }
 import ./supply { Loss, Supply, loss_with, opening_never_helps }
 
@@ -73,7 +73,7 @@ pub fn affected_customers(exposures: [Exposure]) -> List<Customer> {
 
 // Taking other work away never grows an exposure.
 pub proof fn less_work_loses_no_more(own: Booking, less: [Booking], more: [Booking]) {
-  require every it in less { more.has(it) }
+  require is_less_work(less, more)
   claim every hour in own.period.start..own.period.end() {
     every rack: Rack {
       loss_at(hour, rack, own, less).is_within(loss_at(hour, rack, own, more))

@@ -74,3 +74,53 @@ fn refusal_to_start(take book: Register, number: Int, hour: u8) -> Refusal? {
   book.start(number, signed_at(hour)) catch refusal { return refusal }
   none
 }
+
+test "handing back takes off just that permit's locks, once" {
+  var book = Register()
+  first = approve_plan(edit book, plan_for(:pdu_1a, booked(8, 12, [:a8, :a9])))
+  second = approve_plan(edit book, plan_for(:pdu_1a, booked(8, 12, [:a8])))
+  expect book.hand_back(first, signed_at(8)) fails :moved_on
+  book.start(first, signed_at(8))
+  book.start(second, signed_at(8))
+  expect book.hand_back(first, Signoff { ..signed_at(9), name: "" }) fails :unnamed
+  expect book.close_unused(first, signed_at(9)) fails :moved_on
+
+  book.hand_back(first, signed_at(9))
+  expect locked_breakers(book.approved) == [:a8] and holders_of([:a8], book.approved) == [second]
+  expect book.hand_back(first, signed_at(10)) fails :moved_on
+  expect book.start(first, signed_at(10)) fails :moved_on
+  expect book.revoke(first, 7) fails :already_begun
+}
+
+test "a closed permit counts to the end of that hour, within its booked ones" {
+  var book = Register()
+  number = approve_plan(edit book, plan_for(:pdu_1a, booked(8, 12, [:a8])))
+  book.start(number, signed_at(8))
+  (hour, minute, end) =
+    each((8, 0, 9), (9, 59, 10), (10, 0, 11), (12, 20, 12), (200, 0, 12), (3, 0, 9))
+  book.hand_back(number, signed_at(u8(hour), minute: u8(minute)))
+  expect book.approved.bookings() == [booked(8, u8(end), [:a8])]
+  expect book.approved.permits[0].plan.booking == booked(8, 12, [:a8])
+}
+
+test "a permit is closed as unused only in its hours, and then can't be started or revoked" {
+  var book = Register()
+  number = approve_plan(edit book, plan_for(:pdu_1a, booked(8, 12, [:a8])))
+  expect book.close_unused(number, signed_at(7, minute: 59)) fails :not_yet_begun
+  expect book.close_unused(number, signed_at(12)) fails :already_ended
+  expect book.close_unused(number, Signoff { ..signed_at(9), name: "" }) fails :unnamed
+
+  book.close_unused(number, signed_at(9, minute: 15))
+  expect book.approved.bookings() == [booked(8, 10, [:a8])]
+  expect book.start(number, signed_at(9, minute: 16)) fails :moved_on
+  expect book.revoke(number, 7) fails :already_begun
+}
+
+test "work that was approved in a closed permit's freed hours is still there after a reload" {
+  var book = Register()
+  early = approve_plan(edit book, plan_for(:pdu_1a, booked(8, 12, [:a8])))
+  book.close_unused(early, signed_at(8))
+  _ = approve_plan(edit book, plan_for(:pdu_1b, booked(9, 12, [:b8])))
+  expect book.approved.permits[1].signatures.standing.keys() == [:carrig, :slaney]
+  expect json.try_decode<Register>(json.encode(book)) == book
+}

@@ -3,8 +3,9 @@
 import json
 import ./assessment { Assessment }
 import ./findings { Totals, totals_of }
-import ./helpers { booked, plan_for, sign_all }
+import ./helpers { approve_plan, booked, plan_for, sign_all, signed_at }
 import ./isolation { live_path }
+import ./locks { locked_breakers }
 import ./plant { Breaker, Equipment, Rack }
 import ./register { Register }
 import ./supply { Loss, Supply }
@@ -209,4 +210,92 @@ test "each permit's rows, timeline and totals are the plain model's, with no rac
       hours: Set.of(lost.map(it => it.0)).size,
     }
   }
+}
+
+// A permit for two hours, as the engineer would keep it on paper. It counts until `end`.
+data Card {
+  start: Int,
+  end: Int,
+  breakers: List<Breaker>,
+  has_locks: Bool = false,
+  is_closed: Bool = false,
+}
+
+type OnSite = start | hand_back | close_unused
+type Bookings = List<(Isolation, Few)> where 2 <= it.size <= 4
+
+fn booked_in(hour: Int, cards: [Card]) -> List<Breaker> {
+  cards.filter(it => it.start <= hour < it.end).flat_map(it => it.breakers)
+}
+
+fn locked_on(cards: [Card]) -> List<Breaker> {
+  cards.filter(it => it.has_locks).flat_map(it => it.breakers)
+}
+
+// Returns whether the ticket allows the step.
+fn take_plain_step(edit cards: List<Card>, which: Int, step: OnSite, hour: Int) -> Bool {
+  card = copy cards[which]
+  is_due = not card.has_locks and not card.is_closed and card.start <= hour < card.end
+  if step == :start {
+    locked = locked_on(cards)
+    is_safe = Rack.all.all(rack => {
+      after = plain_loss(rack, locked + card.breakers)
+      after == plain_loss(rack, locked) or after.is_within(plain_loss(rack, booked_in(hour, cards)))
+    })
+
+    if is_due and is_safe { cards[which].has_locks = true }
+    return is_due and is_safe
+  }
+
+  if not (if step == :hand_back { card.has_locks } else { is_due }) { return false }
+  end = min(card.end, max(hour, card.start) + 1)
+  cards[which] = Card { ..card, end, has_locks: false, is_closed: true }
+  true
+}
+
+fn take_real_step(edit book: Register, number: Int, step: OnSite, hour: u8) -> Bool {
+  {
+    match step {
+      :start => book.start(number, signed_at(hour))
+      :hand_back => book.hand_back(number, signed_at(hour))
+      :close_unused => book.close_unused(number, signed_at(hour))
+    }
+  } catch _ {
+    return false
+  }
+
+  true
+}
+
+// The hours come in any order, as they would from a clock that's put back.
+test "starts, locks and counted hours are the plain model's" (
+  jobs: Bookings,
+  steps: List<(OnSite, Few, Few)>,
+) {
+  set_time_limit(120s)
+  var book = Register(), cards = List<Card>()
+  for (choice, start) in jobs {
+    (equipment, breakers) = isolations[choice]
+    _ = approve_plan(edit book, plan_for(equipment, booked(start, start + 2, breakers)))
+    cards.push(Card { start, end: Int(start) + 2, breakers })
+  }
+
+  // Each crew then tries to start on time, among whatever locks the steps have left on.
+  on_time = List.filled_by(jobs.size, i => (OnSite.start, Few(i), jobs[i].1))
+  for (step, choice, hour) in steps + on_time {
+    which = Int(choice) % cards.size
+    is_allowed = take_plain_step(edit cards, which, step, hour)
+    expect take_real_step(edit book, 1041 + which, step, hour) == is_allowed
+    expect Set.of(locked_breakers(book.approved)) == Set.of(locked_on(cards))
+  }
+
+  for i, card in cards {
+    assessed = Assessment(book.approved.permits[i], book.approved)
+    for hour in 0..6 {
+      open = if card.start <= hour < card.end { booked_in(hour, cards) } else { List<Breaker>() }
+      expect Rack.all.all(rack => assessed.loss_in(hour, rack) == plain_loss(rack, open))
+    }
+  }
+
+  expect json.try_decode<Register>(json.encode(book)) == book
 }

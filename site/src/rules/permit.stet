@@ -2,7 +2,7 @@
 import json { Json }
 import unicode
 import ../irish_time { hour_of }
-import ./booking { Booking }
+import ./booking { Booking, Period, is_less_work }
 import ./exposure { less_work_loses_no_more }
 import ./isolation { is_isolated, live_path }
 import ./plant { Breaker, Customer, Equipment }
@@ -34,9 +34,18 @@ pub type Stage =
   | submitted
   | approved(engineer: Text)
   | started(engineer: Text, start: Signoff, joined: List<Int>)
+  | handed_back(engineer: Text, start: Signoff, end: Signoff)
+  | unused(engineer: Text, end: Signoff)
 
 // A permit stays in the approved work as it goes through the later stages.
 pub fn Stage.was_approved(self) -> Bool { self is not (:draft(_) | :submitted) }
+
+pub fn Stage.closing(self) -> read Signoff? {
+  match self {
+    :handed_back(_, _, end) | :unused(_, end) => end
+    else => none
+  }
+}
 
 pub Setback is Json
 pub Stage is Json
@@ -46,6 +55,28 @@ pub data Permit is Json {
   plan: Plan,
   stage: Stage = :draft(none),
   signatures: Signatures = Signatures {},
+}
+
+pub fn Permit.is_closed(self) -> Bool { @stage.closing() is not none }
+
+// The hours in which this counts. They're its booked ones, up to the end of the hour in which it was
+// closed. The first always counts, even if the clock had been put back before it.
+pub fn Permit.counted_period(self) -> Period {
+  claim every hour: Int {
+    result.has(hour) == (@plan.booking.period.has(hour) and match @stage {
+      :handed_back(_, _, end) | :unused(_, end) =>
+        hour <= end.hour() or hour == @plan.booking.period.start
+      else => true
+    })
+  }
+
+  booked = @plan.booking.period
+  end = @stage.closing() else return booked
+  Period { ..booked, length: (end.hour() + 1 - booked.start).clamp(1, booked.length) }
+}
+
+pub fn Permit.counted_booking(self) -> Booking {
+  Booking { ..@plan.booking, period: @counted_period() }
 }
 
 pub fn Permit.holds_locks(self) -> Bool { @stage is :started(_, _, _) }
@@ -171,7 +202,7 @@ pub fn Permit.judge_again(edit self, others: [Booking]) {
 // Taking other work away clears none of a request's acknowledgments, and doesn't send it back.
 pub proof fn less_work_keeps_it_sound(request: Permit, less: [Booking], more: [Booking]) {
   require request.is_sound_request(more)
-  require every it in less { more.has(it) }
+  require is_less_work(less, more)
   claim request.is_sound_request(less)
 
   less_work_loses_no_more(request.plan.booking, less, more)

@@ -38,11 +38,17 @@ pub type Register {
     }
   }
   // Nothing else changes an approved permit's stage.
-  claim every method except [revoke, start] {
+  claim every method except [revoke, start, hand_back, close_unused] {
     every it in old @approved.permits { @approved.permits.has(it) }
   }
-  // Nothing takes a lock off.
+  // A closed permit stays just as it is.
   claim every method {
+    every it in old @approved.permits {
+      if it.is_closed() { @approved.permits.has(it) }
+    }
+  }
+  // Only handing back takes a lock off.
+  claim every method except [hand_back] {
     every it in old @approved.permits {
       if it.holds_locks() { @approved.permits.has(it) }
     }
@@ -323,6 +329,50 @@ pub fn Register.start(edit self, number: Int, signoff: Signoff) {
 
   joined = holders_of(starting.plan.booking.breakers, @approved)
   @approved.advance(position, :started(engineer, signoff, joined))
+}
+
+// Closes a permit that holds locks, and so takes them off. The clock doesn't matter.
+pub fn Register.hand_back(edit self, number: Int, signoff: Signoff) {
+  claim succeeds == any it in old @approved.permits {
+    it.number == number and it.holds_locks() and not is_blank(signoff.name)
+  }
+
+  claim if fails { identical(self, old self) }
+  claim identical(@requests, old @requests) and @next_number == old @next_number
+  claim if succeeds {
+    any i, was in old @approved.permits {
+      was.number == number
+        and was.stage is :started(engineer, start, _)
+        and @approved.differs_only_in(i, :handed_back(engineer, start, signoff), old @approved)
+    }
+  }
+
+  // Every other crew keeps its locks.
+  claim every it in old @approved.permits {
+    if it.number != number { @approved.permits.has(it) }
+  }
+
+  position = @position_of(number)
+  :started(engineer, start, _) = @approved.permits[position].stage else fail Refusal.moved_on
+  if is_blank(signoff.name) { fail Refusal.unnamed }
+  @approved.advance(position, :handed_back(engineer, start, signoff))
+}
+
+// Closes a permit whose crew opened nothing.
+pub fn Register.close_unused(edit self, number: Int, signoff: Signoff) {
+  claim succeeds == any it in old @approved.permits { is_due(it, number, signoff) }
+  claim if fails { identical(self, old self) }
+  claim identical(@requests, old @requests) and @next_number == old @next_number
+  claim if succeeds {
+    any i, was in old @approved.permits {
+      was.number == number
+        and was.stage is :approved(engineer)
+        and @approved.differs_only_in(i, :unused(engineer, signoff), old @approved)
+    }
+  }
+
+  (position, engineer) = @due(number, signoff)
+  @approved.advance(position, :unused(engineer, signoff))
 }
 
 // The position of an unstarted permit that's in its hours, and who approved it.

@@ -1,5 +1,5 @@
 // The approved permits, in the order in which they were approved.
-import ./booking { Booking, open_at }
+import ./booking { Booking, is_less_work, open_at }
 import ./exposure { less_work_loses_no_more, loss_at }
 import ./permit { Permit, Stage }
 import ./plant { Breaker, Rack }
@@ -11,7 +11,7 @@ pub type Schedule { pub readonly permits: List<Permit> }
     @permits[i].stage.was_approved() and @permits[i].is_complete(bookings_of(@permits[..i]))
   }
 
-pub spec fn bookings_of(permits: [Permit]) -> [Booking] { permits.map(it => it.plan.booking) }
+pub spec fn bookings_of(permits: [Permit]) -> [Booking] { permits.map(it => it.counted_booking()) }
 
 pub fn Schedule.new() -> Schedule { Schedule { permits: [] } }
 
@@ -22,7 +22,7 @@ pub spec fn Schedule.stands_as(self, before: [Permit]) -> Bool {
 // If an approved permit has this one's number, it's for the same work.
 pub spec fn Schedule.has_no_namesake_of(self, judged: Permit) -> Bool {
   every it in @permits {
-    it.number != judged.number or it.plan.booking == judged.plan.booking
+    it.number != judged.number or it.counted_booking() == judged.counted_booking()
   }
 }
 
@@ -64,7 +64,7 @@ pub fn Schedule.of(permits: [Permit]) -> Schedule? {
 pub fn Schedule.bookings(self) -> List<Booking> {
   claim result == bookings_of(@permits)
 
-  @permits.map(it => it.plan.booking)
+  @permits.map(it => it.counted_booking())
 }
 
 pub fn Schedule.add(edit self, approved: Permit) {
@@ -77,6 +77,7 @@ pub fn Schedule.add(edit self, approved: Permit) {
 // Moves a permit on to a later stage.
 pub fn Schedule.advance(edit self, position: Size, stage: Stage) {
   proved require position < @permits.size and stage.was_approved()
+  proved require not @permits[position].is_closed()
   claim @differs_only_in(position, stage, old self)
 
   @permits[position].stage = stage
@@ -106,7 +107,7 @@ pub fn Schedule.remove(edit self, position: Size) -> Permit {
 
 proof fn less_work_is_covered(approved: Permit, less: [Booking], more: [Booking]) {
   require approved.is_complete(more)
-  require every it in less { more.has(it) }
+  require is_less_work(less, more)
   claim approved.is_complete(less)
 
   less_work_loses_no_more(approved.plan.booking, less, more)
@@ -114,17 +115,19 @@ proof fn less_work_is_covered(approved: Permit, less: [Booking], more: [Booking]
 
 // The harm that must never happen is a loss that the customer wasn't asked about. In any hour of
 // approved work, whichever of the approved breakers the crews have open, a rack loses no more than
-// its customer accepted for that hour on some approved permit.
+// its customer accepted for that hour on some approved permit that still counts in it.
 pub proof fn no_customer_is_surprised(schedule: Schedule, hour: Int, rack: Rack, open: [Breaker]) {
-  require any it in schedule.permits { it.plan.booking.period.has(hour) }
+  require any it in schedule.permits { it.counted_period().has(hour) }
   require every breaker in open {
-    any it in schedule.permits { it.plan.booking.opens(breaker, hour) }
+    any it in schedule.permits { it.counted_booking().opens(breaker, hour) }
   }
 
-  claim any it in schedule.permits { it.signatures.accept(hour, rack, loss_with(rack, open)) }
+  claim any it in schedule.permits {
+    it.counted_period().has(hour) and it.signatures.accept(hour, rack, loss_with(rack, open))
+  }
 
   // The last permit that was approved for this hour was judged with all the rest.
-  if schedule.permits.find_last_where(it => it.plan.booking.period.has(hour)) is some(last) {
+  if schedule.permits.find_last_where(it => it.counted_period().has(hour)) is some(last) {
     own = schedule.permits[last].plan.booking
     earlier = bookings_of(schedule.permits[..last])
     opening_never_helps(rack, open, open_at(hour, own, earlier))

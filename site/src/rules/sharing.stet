@@ -9,7 +9,7 @@ import ./schedule { Schedule }
 pub data Sharing { key number: Int, period: Period, breakers: List<Breaker> }
 
 spec fn is_shared(breaker: Breaker, one: Permit, other: Permit) -> Bool {
-  one.number != other.number and any hour: Int {
+  one.number != other.number and not one.is_closed() and not other.is_closed() and any hour: Int {
     one.plan.booking.opens(breaker, hour) and other.plan.booking.opens(breaker, hour)
   }
 }
@@ -23,7 +23,8 @@ spec fn warns_of(other: Permit, breaker: Breaker, warnings: [Sharing]) -> Bool {
 }
 
 pub fn sharings_of(shown: Permit, approved: Schedule) -> List<Sharing> {
-  // Every breaker that another approved permit has open in the same hour is warned of.
+  // Every breaker that another approved permit has open in the same hour is warned of, until one of
+  // the two is closed.
   claim every other in approved.permits {
     every breaker: Breaker {
       if is_shared(breaker, shown, other) { warns_of(other, breaker, result) }
@@ -37,11 +38,14 @@ pub fn sharings_of(shown: Permit, approved: Schedule) -> List<Sharing> {
     }
   }
 
+  if shown.is_closed() { return [] }
+
   own = shown.plan.booking
   var found = List<Sharing>()
   for other in approved.permits {
     theirs = other.plan.booking
-    if other.number == shown.number or not theirs.period.overlaps(own.period) { continue }
+    if other.number == shown.number or other.is_closed() { continue }
+    if not theirs.period.overlaps(own.period) { continue }
     breakers = own.breakers.filter(it => theirs.breakers.has(it))
     if not breakers.is_empty() {
       found.push(Sharing { number: other.number, period: theirs.period, breakers })
@@ -61,7 +65,7 @@ pub proof fn neither_crew_is_left_unwarned(
   hour: Int,
 ) {
   require book.approved.permits.has(closing) and book.approved.permits.has(working)
-  require closing != working
+  require closing != working and not closing.is_closed() and not working.is_closed()
   require closing.plan.booking.opens(breaker, hour) and working.plan.booking.opens(breaker, hour)
   claim if sharings_of(closing, book.approved) returns shown { warns_of(working, breaker, shown) }
   claim if sharings_of(working, book.approved) returns shown { warns_of(closing, breaker, shown) }

@@ -36,7 +36,7 @@ pub view PermitScreen(shown: Permit) {
             <Summary shown={shown} assessed={@assessed}/>
             <Review request={shown}/>
           }
-          :approved(engineer) | :started(engineer, _, _) => {
+          :approved(engineer) | :started(engineer, _, _) | :handed_back(engineer, _, _) | :unused(engineer, _) => {
             <Summary shown={shown} assessed={@assessed}/>
             <Approval approved={shown} engineer={engineer}/>
           }
