@@ -25,6 +25,11 @@ claim before Register.discard(_, _) { dialog.confirm returned true }
 claim before Register.revoke(_, _, _) { dialog.confirm returned true }
 claim before Schedule.remove(_, _) { dialog.confirm returned true }
 
+// Work isn't started without a yes.
+claim before office.start_work(_, _) { dialog.confirm returned true }
+claim before Register.start(_, _, _) { dialog.confirm returned true }
+claim before Schedule.advance(_, _, _) { dialog.confirm returned true }
+
 // An outage is never approved without a yes.
 claim before office.approve(number, _, reviewed) {
   count_outages(reviewed, number) returned 0 or dialog.confirm returned true
@@ -38,7 +43,7 @@ claim never uses Register.approve except [office.approve, sample_register]
 claim never uses Storage.set except [
   office.revoke, office.reset, office.delete_set_aside,
   office.begin, office.revise, office.discard, office.acknowledge, office.withdraw_acknowledgment,
-  office.finish, office.reopen, office.approve, decision.keep_reason,
+  office.finish, office.reopen, office.approve, office.start_work, decision.keep_reason,
 ]
 
 view Frame(children: view()) {

@@ -29,8 +29,9 @@ pub fn hours_on(date: Date) -> List<Int> {
   List.filled_by(25, i => midnight + i).filter(hour => date_of(hour) == date)
 }
 
-pub fn clock(hour: Int) -> Text {
-  moment = moment_of(hour)
+pub fn clock(hour: Int) -> Text { clock_at(moment_of(hour)) }
+
+fn clock_at(moment: Moment) -> Text {
   is_repeated = dublin.to_moment(dublin.to_local(moment)) is :ambiguous(_, _)
   dublin.format(if is_repeated { "%H:%M %Z" } else { "%H:%M" }, moment)
 }
@@ -38,6 +39,10 @@ pub fn clock(hour: Int) -> Text {
 pub fn day(hour: Int) -> Text { dublin.format("%a %-d %b", moment_of(hour)) }
 
 pub fn day_and_clock(hour: Int) -> Text { "{day(hour)}, {clock(hour)}" }
+
+pub fn to_the_minute(moment: Moment) -> Text {
+  "{dublin.format("%a %-d %b %Y", moment)}, {clock_at(moment)}"
+}
 
 pub fn span(start: Int, end: Int, has_year: Bool = false) -> Text {
   year = if has_year { " {date_of(start).year}" } else { "" }

@@ -22,3 +22,8 @@ test "a span names its second day only if it runs into it" {
   expect span(evening, evening + 4) == "Sat 9 Jan, 20:00–24:00"
   expect span(evening, evening + 5) == "Sat 9 Jan, 20:00 to Sun 10 Jan, 01:00"
 }
+
+test "a moment is given to the minute that it's in, in summer and in the repeated hour" {
+  expect to_the_minute(moment_of(on("2027-07-01", 0)) + 5m + 59s) == "Thu 1 Jul 2027, 00:05"
+  expect to_the_minute(moment_of(on("2027-10-31", 1)) + 90m) == "Sun 31 Oct 2027, 01:30 GMT"
+}

@@ -2,10 +2,11 @@
 import json
 import storage
 import time { Date }
+import unicode
 import widgets/toasts
 import ./irish_time
 import ./rules/booking { Booking, Start }
-import ./rules/permit { Plan, Setback }
+import ./rules/permit { Permit, Plan, Setback, Signoff }
 import ./rules/plant { Breaker, Customer }
 import ./rules/register { Refusal, Register }
 import ./rules/signatures { Acknowledgment }
@@ -52,7 +53,9 @@ fn present_hour() -> Int { irish_time.hour_of(Clock.now()) }
 
 task keep_time {
   loop {
-    await sleep(10s)
+    // A permit is overdue as soon as the hour turns.
+    moment = Clock.now()
+    await sleep(min(10s, irish_time.moment_of(irish_time.hour_of(moment) + 1) - moment))
     @now = present_hour()
   }
 }
@@ -70,7 +73,10 @@ fn explanation(refusal: Refusal) -> Text {
   }
 }
 
-fn explain(refusal: Refusal) { toasts.show(explanation(refusal), kind: :error) }
+fn explain(refusal: Refusal) {
+  duration = if refusal is :would_worsen(_, _) { 30s } else { 5s }
+  toasts.show(explanation(refusal), kind: :error, duration: duration)
+}
 
 // Saves a change, or says why it was refused.
 fn attempt(change: pure fn(edit Register) fails Refusal) -> ignorable Bool {
@@ -226,4 +232,19 @@ pub fn approve(number: Int, engineer: Str, reviewed: Register) {
 pub fn revoke(number: Int) {
   hour = present_hour()
   decide("{reference(number)} wasn't revoked", book => book.revoke(number, hour))
+}
+
+fn signed_now(name: Str) -> Signoff { Signoff { name: unicode.trim(name), at: Clock.now() } }
+
+// Another tab may have changed a permit, or given its number to another, since it was asked about.
+fn check_unchanged(book: Register, seen: Permit) {
+  if not book.approved.permits.has(seen) { fail Refusal.moved_on }
+}
+
+pub fn start_work(seen: Permit, name: Str) {
+  signoff = signed_now(name)
+  decide("{reference(seen.number)} wasn't started", book => {
+    check_unchanged(book, seen)
+    book.start(seen.number, signoff)
+  })
 }

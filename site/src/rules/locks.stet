@@ -12,6 +12,12 @@ pub spec fn is_locked(breaker: Breaker, approved: Schedule) -> Bool {
   }
 }
 
+pub spec fn is_held(breaker: Breaker, number: Int, approved: Schedule) -> Bool {
+  any it in approved.permits {
+    it.number == number and it.stage is :started(_, _, _) and it.plan.booking.breakers.has(breaker)
+  }
+}
+
 pub fn locked_breakers(approved: Schedule) -> List<Breaker> {
   claim every breaker: Breaker { result.has(breaker) == is_locked(breaker, approved) }
 
@@ -21,14 +27,31 @@ pub fn locked_breakers(approved: Schedule) -> List<Breaker> {
 // The numbers of the permits that have a lock on any of these breakers.
 pub fn holders_of(breakers: [Breaker], approved: Schedule) -> List<Int> {
   claim every number: Int {
-    result.has(number) == any it in approved.permits {
-      it.number == number and any breaker in breakers { it.has_lock_on(breaker) }
-    }
+    result.has(number) == any breaker in breakers { is_held(breaker, number, approved) }
   }
 
   approved.permits
     .filter(it => breakers.any(breaker => it.has_lock_on(breaker)))
     .map(it => it.number)
+}
+
+// A breaker, and the numbers of some permits that have a lock on it.
+pub data Locks { key breaker: Breaker, holders: List<Int> }
+
+// Each of a started permit's breakers, with the locks that it found there and that are still on.
+// A later crew's are left out, or each of two crews could be told that the other had opened it.
+pub fn earlier_locks(started: Permit, joined: [Int], approved: Schedule) -> List<Locks> {
+  claim result.map(it => it.breaker) == started.plan.booking.breakers
+  claim every it in result {
+    every number: Int {
+      it.holders.has(number) == (joined.has(number) and is_held(it.breaker, number, approved))
+    }
+  }
+
+  started.plan.booking.breakers.map(breaker => Locks {
+    breaker,
+    holders: holders_of([breaker], approved).filter(it => joined.has(it)),
+  })
 }
 
 pub fn overdue_permits(approved: Schedule, now: Int) -> List<Permit> {

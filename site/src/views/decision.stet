@@ -4,9 +4,10 @@ import storage
 import unicode
 import widgets/dialog
 import widgets/toasts
+import ../irish_time
 import ../office
 import ../rules/assessment { count_outages }
-import ../rules/permit { Permit, Setback, is_blank }
+import ../rules/permit { Permit, Setback, Signoff, is_blank }
 import ../wording { breaker_tags, in_words, reference }
 
 pub view Review(request: Permit) {
@@ -51,7 +52,7 @@ pub view Review(request: Permit) {
 
 fn keep_reason(reason: storage.slot<Text>, text: Str) { reason.set(text) }
 
-fn is_filled(text: Str, id: Str, complaint: Str) -> Bool {
+pub fn is_filled(text: Str, id: Str, complaint: Str) -> Bool {
   if not is_blank(text) { return true }
   toasts.show(complaint, kind: :error)
   Window.focus(id)
@@ -100,7 +101,10 @@ pub view Approval(approved: Permit, engineer: Str) {
 
   <div class="callout is-safe">
     <strong><Icon name={icons.badge_check}/>"Approved by {engineer}"</strong>
-    if booking.period.end() <= office.now {
+    if approved.stage is :started(_, start, _) {
+      <Signed step="Started" signoff={start}/>
+      <p id="irrevocable">"It can't be revoked, as it has been started."</p>
+    } else if booking.period.end() <= office.now {
       <p id="irrevocable">"It can't be revoked, as its work period has ended."</p>
     } else if booking.period.start <= office.now {
       <p id="irrevocable">
@@ -114,6 +118,10 @@ pub view Approval(approved: Permit, engineer: Str) {
       </button>
     }
   </div>
+}
+
+view Signed(step: Str, signoff: Signoff) {
+  <p class="signoff">"{step} by {signoff.name} on {irish_time.to_the_minute(signoff.at)}."</p>
 }
 
 pub view SetbackNotice(setback: Setback) {

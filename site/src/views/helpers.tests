@@ -22,9 +22,48 @@ pub fn open_saved_samples(address: Str, on_tuesday_at: Str? = none) -> BrowserTa
   first = open_tab("/")
   first.type("Company", "Dodder")
   first.close()
-  if on_tuesday_at is some(clock) {
-    wait((time.parse("2027-03-02T{clock}:01Z") else panic("a time")) - Clock.now())
-  }
-
+  if on_tuesday_at is some(clock) { wait_until(tuesday, clock) }
   open_tab(address)
 }
+
+pub const tuesday = "2027-03-02"
+pub const wednesday = "2027-03-03"
+
+pub fn wait_until(date: Str, clock: Str) {
+  wait((time.parse("{date}T{clock}:01Z") else panic("a time")) - Clock.now())
+}
+
+// Comes back to a permit later. The tab is closed meanwhile, as its clock would slow the test.
+pub fn return_at(tab: BrowserTab, date: Str, clock: Str, number: Int) -> BrowserTab {
+  tab.close()
+  wait_until(date, clock)
+  open_tab("/?number={number}")
+}
+
+// Finishes and approves a new request for a unit that one breaker isolates.
+pub fn approve_new(tab: BrowserTab, unit: Str, breaker: Str, date: Str, start: Str, length: Str) {
+  tab.click("New request")
+  tab.type("Equipment to service", unit)
+  tab.click("Open {breaker}")
+  tab.type("Date", date)
+  wait(1s)
+  tab.type("Start", start)
+  tab.type("Length", length)
+  tab.type("Work to be done", "Service")
+  tab.type("Company", "Lee Power")
+  tab.type("Person in charge", "Donal Hurley")
+  acknowledge_all(tab)
+  tab.click("Finish request")
+  tab.type("Site engineer", "Niamh")
+  tab.click("Approve")
+  if tab.is_visible("Approve the outage") { tab.click("Approve the outage") }
+  expect stage_in(tab) == "Approved"
+}
+
+pub fn start_work(tab: BrowserTab) {
+  tab.type("Site engineer", "Niamh Costello")
+  tab.click("Start work")
+  tab.click("Start")
+}
+
+pub fn locks_in(tab: BrowserTab) -> List<Text> { tab.texts(css("#locks li")) }

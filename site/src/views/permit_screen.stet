@@ -2,6 +2,7 @@
 import ../office
 import ../rules/assessment { Assessment }
 import ../rules/permit { Permit }
+import ../rules/status { status_of }
 import ../wording { reference }
 import ./crew_step { CrewStep }
 import ./customers_step { CustomersStep }
@@ -9,10 +10,11 @@ import ./decision { Approval, Review, SetbackNotice }
 import ./finish_step { FinishStep }
 import ./hourly_table { HourlyTable }
 import ./isolation_step { IsolationStep }
+import ./on_site { OnSite }
 import ./period_step { PeriodStep }
 import ./shared_breakers { SharedBreakers }
 import ./site_panel { SitePanel }
-import ./stage_badge { StageBadge }
+import ./status_badge { StatusBadge }
 import ./summary { Summary }
 
 pub view PermitScreen(shown: Permit) {
@@ -24,7 +26,7 @@ pub view PermitScreen(shown: Permit) {
       <div class="paper">
         <header class="row">
           <h1 id="heading" tabindex="-1">"Work permit {reference(shown.number)}"</h1>
-          <StageBadge stage={shown.stage}/>
+          <StatusBadge status={status_of(shown, office.now)}/>
         </header>
         <SharedBreakers shown={shown}/>
         match shown.stage {
@@ -37,6 +39,7 @@ pub view PermitScreen(shown: Permit) {
             <Review request={shown}/>
           }
           :approved(engineer) | :started(engineer, _, _) | :handed_back(engineer, _, _) | :unused(engineer, _) => {
+            <OnSite shown={shown}/>
             <Summary shown={shown} assessed={@assessed}/>
             <Approval approved={shown} engineer={engineer}/>
           }

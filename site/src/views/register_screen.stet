@@ -5,11 +5,12 @@ import widgets/dialog
 import ../irish_time
 import ../office
 import ../rules/assessment { Assessment }
-import ../rules/permit { Permit, Stage, is_blank }
+import ../rules/permit { Permit, is_blank }
 import ../rules/schedule { Schedule }
+import ../rules/status { Status, status_of }
 import ../rules/supply { Loss }
 import ../wording { period_text, reference }
-import ./stage_badge { StageBadge }
+import ./status_badge { StatusBadge }
 import ./week { Week }
 
 pub data Entry {
@@ -20,12 +21,12 @@ pub data Entry {
   start: Moment,
   period: Text,
   worst: Loss,
-  stage: Stage,
+  status: Status,
 }
 
 pub Entry is fields.Fields
 
-fn entry_for(listed: Permit, approved: Schedule) -> Entry {
+fn entry_for(listed: Permit, approved: Schedule, now: Int) -> Entry {
   plan = listed.plan
   Entry {
     number: listed.number,
@@ -35,7 +36,7 @@ fn entry_for(listed: Permit, approved: Schedule) -> Entry {
     start: irish_time.moment_of(plan.booking.period.start),
     period: period_text(plan.booking.period),
     worst: Assessment(listed, approved).worst()?.loss else :nothing,
-    stage: listed.stage,
+    status: status_of(listed, now),
   }
 }
 
@@ -60,20 +61,20 @@ pub view RegisterScreen() {
       </hgroup>
       <button type="button" class="ghost" on.click={confirm_reset()}>"Start over"</button>
     </header>
-    <Week today={irish_time.date_of(office.now)} permits={office.permits}/>
+    <Week now={office.now} permits={office.permits}/>
     <PermitTable/>
   </main>
 }
 
 view PermitTable() {
-  live entries = office.permits.map(it => entry_for(it, office.book.approved))
+  live entries = office.permits.map(it => entry_for(it, office.book.approved, office.now))
   live columns = [
     column("reference", "Permit", width: 100),
     column("title", "Work", cell_class: "wrap"),
     column("equipment", "Equipment", width: 150),
     column("start", "Period", width: 250, cell_class: "wrap"),
     column("worst", "Worst hour", width: 170),
-    column("stage", "Status", width: 140),
+    column("status", "Status", width: 140),
   ]
   live table = data_table.table(
     @entries,
@@ -93,7 +94,7 @@ view PermitTable() {
         "reference" => <a class="row-link" href="?number={entry.number}">{entry.reference}</a>
         "start" => "{entry.period}"
         "worst" => <span class="loss loss-{entry.worst.name}">{entry.worst.label}</span>
-        "stage" => <StageBadge stage={entry.stage}/>
+        "status" => <StatusBadge status={entry.status}/>
         else => "{@table.cell_text(entry, field)}"
       }
     }

@@ -38,6 +38,9 @@ a {
   text-overflow: ellipsis;
   white-space: nowrap;
 }
-.submitted, .approved { border-color: transparent; color: var(--panel); }
+.submitted, .approved, .in_progress, .overdue, .closed, .expired { border-color: transparent; color: var(--panel); }
 .submitted { background: var(--lock); }
 .approved { background: var(--safe); }
+.in_progress { background: var(--feed-a); }
+.overdue { background: var(--live); }
+.closed, .expired { background: var(--stray); }

@@ -1,11 +1,10 @@
 // The next seven days, with a bar for each permit's hours, to show where there's room.
-import time { Date }
 import ../irish_time
 import ../rules/permit { Permit }
+import ../rules/status { status_of }
 import ../wording { period_text, reference }
-import ./stage_badge { stage_label }
 
-pub view Week(today: Date, permits: [Permit]) {
+pub view Week(now: Int, permits: [Permit]) {
   <div class="week" role="group" aria-label="The next seven days">
     <div class="day">
       <strong>"Next 7 days"</strong>
@@ -14,13 +13,13 @@ pub view Week(today: Date, permits: [Permit]) {
       </div>
     </div>
     for ahead in 0..7 {
-      date = today.plus_days(ahead) else continue
-      <Day hours={irish_time.hours_on(date)} permits={permits}/>
+      date = irish_time.date_of(now).plus_days(ahead) else continue
+      <Day hours={irish_time.hours_on(date)} now={now} permits={permits}/>
     }
   </div>
 }
 
-view Day(hours: [Int], permits: [Permit]) {
+view Day(hours: [Int], now: Int, permits: [Permit]) {
   <div class="day">
     <span>{irish_time.day(hours[0])}</span>
     <div class="lanes">
@@ -29,12 +28,12 @@ view Day(hours: [Int], permits: [Permit]) {
         booked = hours.filter(hour => period.has(hour)).map(irish_time.hour_of_day)
         first = booked.first() else continue
         last = booked.last() else continue
+        status = status_of(shown, now)
         <a
           href="?number={shown.number}"
-          class.approved={shown.stage.was_approved()}
-          class.submitted={shown.stage == :submitted}
+          class={status.name}
           style.grid-column="{first + 1} / {last + 2}"
-          data-tip="{reference(shown.number)} · {stage_label(shown.stage)} · {period_text(period)}"
+          data-tip="{reference(shown.number)} · {status.label} · {period_text(period)}"
         >
           "{shown.number} {shown.plan.equipment?.tag else ""}"
         </a>

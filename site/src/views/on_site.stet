@@ -1,0 +1,75 @@
+// What happens on site once a permit is approved, and what to do with its breakers.
+import icons { Icon }
+import widgets/dialog
+import ../irish_time
+import ../office
+import ../rules/locks { earlier_locks }
+import ../rules/permit { Permit }
+import ../wording { breaker_tags, reference, references }
+import ./decision { is_filled }
+
+pub view OnSite(shown: Permit) {
+  period = shown.plan.booking.period
+
+  match shown.stage {
+    :approved(_) if office.now < period.start => <p id="on-site" class="callout screen-only">
+      "It can be started from {irish_time.day_and_clock(period.start)}."
+    </p>
+    :approved(_) if period.has(office.now) => <StartForm due={shown}/>
+    :approved(_) => <p id="on-site" class="callout">
+      "Its hours ended before it was started, so it can't be started or closed."
+    </p>
+    :started(_, _, joined) => <Locking started={shown} joined={joined}/>
+    else => {}
+  }
+}
+
+fn is_named(engineer: Str) -> Bool { is_filled(engineer, "engineer", "Enter your name first.") }
+
+view EngineerField(edit name: Text) {
+  <label>"Site engineer" <input id="engineer" placeholder="Your name" value={edit @name}/></label>
+}
+
+action confirm_starting(seen: Permit, engineer: Text) {
+  skip if running
+
+  if not is_named(engineer) { return }
+  question = "Start {reference(seen.number)}?"
+  detail =
+    "It will have a lock on {breaker_tags(seen.plan.booking.breakers)} until it's handed back."
+  if await dialog.confirm(question, detail: detail, accept: "Start") {
+    office.start_work(seen, engineer)
+    Window.focus("heading")
+  }
+}
+
+view StartForm(due: Permit) {
+  var engineer = ""
+
+  <section class="card stack screen-only" aria-label="Starting the work">
+    <EngineerField name={edit @engineer}/>
+    <div class="row">
+      <button type="button" class="primary" on.click={confirm_starting(due, @engineer)}>
+        "Start work"
+      </button>
+    </div>
+  </section>
+}
+
+view Locking(started: Permit, joined: [Int]) {
+  <div id="locks" class="callout is-warning">
+    <strong><Icon name={icons.lock}/>"This permit's locks"</strong>
+    <ul>
+      for it in earlier_locks(started, joined, office.book.approved) {
+        <li>
+          if it.holders.is_empty() {
+            "Open and lock " <b>{it.breaker.tag}</b> "."
+          } else {
+            <b>{it.breaker.tag}</b>
+            " is already locked for {references(it.holders)}, and only needs this permit's lock too."
+          }
+        </li>
+      }
+    </ul>
+  </div>
+}
