@@ -25,9 +25,13 @@ claim before Register.discard(_, _) { dialog.confirm returned true }
 claim before Register.revoke(_, _, _) { dialog.confirm returned true }
 claim before Schedule.remove(_, _) { dialog.confirm returned true }
 
-// Work isn't started without a yes.
+// No work is started, handed back or closed without a yes.
 claim before office.start_work(_, _) { dialog.confirm returned true }
+claim before office.hand_back(_, _) { dialog.confirm returned true }
+claim before office.close_unused(_, _) { dialog.confirm returned true }
 claim before Register.start(_, _, _) { dialog.confirm returned true }
+claim before Register.hand_back(_, _, _) { dialog.confirm returned true }
+claim before Register.close_unused(_, _, _) { dialog.confirm returned true }
 claim before Schedule.advance(_, _, _) { dialog.confirm returned true }
 
 // An outage is never approved without a yes.
@@ -39,11 +43,11 @@ claim before office.approve(number, _, reviewed) {
 claim never uses Register.approve except [office.approve, sample_register]
 
 // No other code can write to the storage, and so none can save over the register. Apart from the
-// three that ask first, each of these leaves the approved work in it.
+// first three, each of these leaves the approved work in it.
 claim never uses Storage.set except [
   office.revoke, office.reset, office.delete_set_aside,
   office.begin, office.revise, office.discard, office.acknowledge, office.withdraw_acknowledgment,
-  office.finish, office.reopen, office.approve, office.start_work, decision.keep_reason,
+  office.finish, office.reopen, office.approve, office.start_work, office.hand_back, office.close_unused, decision.keep_reason,
 ]
 
 view Frame(children: view()) {

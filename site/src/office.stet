@@ -248,3 +248,19 @@ pub fn start_work(seen: Permit, name: Str) {
     book.start(seen.number, signoff)
   })
 }
+
+pub fn hand_back(seen: Permit, name: Str) {
+  signoff = signed_now(name)
+  decide("{reference(seen.number)} wasn't handed back", book => {
+    check_unchanged(book, seen)
+    book.hand_back(seen.number, signoff)
+  })
+}
+
+pub fn close_unused(seen: Permit, name: Str) {
+  signoff = signed_now(name)
+  decide("{reference(seen.number)} wasn't closed", book => {
+    check_unchanged(book, seen)
+    book.close_unused(seen.number, signoff)
+  })
+}

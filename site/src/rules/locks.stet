@@ -38,6 +38,19 @@ pub fn holders_of(breakers: [Breaker], approved: Schedule) -> List<Int> {
 // A breaker, and the numbers of some permits that have a lock on it.
 pub data Locks { key breaker: Breaker, holders: List<Int> }
 
+// Each of these breakers, with all the locks that are on it.
+pub fn locks_on(breakers: [Breaker], approved: Schedule) -> List<Locks> {
+  claim result.map(it => it.breaker) == breakers
+  claim every it in result {
+    every number: Int { it.holders.has(number) == is_held(it.breaker, number, approved) }
+  }
+
+  // A breaker is free to close only if no crew has a lock on it.
+  claim every it in result { it.holders.is_empty() == not is_locked(it.breaker, approved) }
+
+  breakers.map(breaker => Locks { breaker, holders: holders_of([breaker], approved) })
+}
+
 // Each of a started permit's breakers, with the locks that it found there and that are still on.
 // A later crew's are left out, or each of two crews could be told that the other had opened it.
 pub fn earlier_locks(started: Permit, joined: [Int], approved: Schedule) -> List<Locks> {

@@ -97,27 +97,44 @@ action confirm_revoking(number: Int) {
 }
 
 pub view Approval(approved: Permit, engineer: Str) {
-  booking = approved.plan.booking
-
   <div class="callout is-safe">
     <strong><Icon name={icons.badge_check}/>"Approved by {engineer}"</strong>
-    if approved.stage is :started(_, start, _) {
-      <Signed step="Started" signoff={start}/>
-      <p id="irrevocable">"It can't be revoked, as it has been started."</p>
-    } else if booking.period.end() <= office.now {
-      <p id="irrevocable">"It can't be revoked, as its work period has ended."</p>
-    } else if booking.period.start <= office.now {
-      <p id="irrevocable">
-        "It can't be revoked, as its work period has begun and {breaker_tags(booking.breakers)} may be open. "
-        "It counts for all its hours."
-      </p>
-    } else {
-      <p>"Every request that shares its hours is judged together with it."</p>
-      <button type="button" class="small screen-only" on.click={confirm_revoking(approved.number)}>
-        "Revoke approval"
-      </button>
+    match approved.stage {
+      :started(_, start, _) => <Signed step="Started" signoff={start}/>
+      :handed_back(_, start, end) => {
+        <Signed step="Started" signoff={start}/>
+        <Signed step="Handed back" signoff={end}/>
+      }
+      :unused(_, end) => <Signed step="Closed as unused" signoff={end}/>
+      else => {}
     }
+    <Revoking approved={approved}/>
   </div>
+}
+
+view Revoking(approved: Permit) {
+  booking = approved.plan.booking
+
+  if approved.is_closed() {
+    <p id="irrevocable">
+      "It can't be revoked, as it has been closed. "
+      "It counts until {irish_time.day_and_clock(approved.counted_period().end())}."
+    </p>
+  } else if approved.holds_locks() {
+    <p id="irrevocable">"It can't be revoked, as it has been started."</p>
+  } else if booking.period.end() <= office.now {
+    <p id="irrevocable">"It can't be revoked, as its work period has ended."</p>
+  } else if booking.period.start <= office.now {
+    <p id="irrevocable">
+      "It can't be revoked, as its work period has begun and {breaker_tags(booking.breakers)} may be open. "
+      "It counts for all its hours, unless it's closed."
+    </p>
+  } else {
+    <p>"Every request that shares its hours is judged together with it."</p>
+    <button type="button" class="small screen-only" on.click={confirm_revoking(approved.number)}>
+      "Revoke approval"
+    </button>
+  }
 }
 
 view Signed(step: Str, signoff: Signoff) {

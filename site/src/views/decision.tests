@@ -163,7 +163,7 @@ test "work that's under way can't be revoked, and counts against the other feed"
   tab = open_saved_samples("/?number=1041", on_tuesday_at: "09:00")
   expect not tab.is_visible("Revoke approval")
   expect tab.texts(css("#irrevocable")) == [
-    "It can't be revoked, as its work period has begun and A8 may be open. It counts for all its hours.",
+    "It can't be revoked, as its work period has begun and A8 may be open. It counts for all its hours, unless it's closed.",
   ]
 
   tab.click("New request")

@@ -67,3 +67,15 @@ pub fn start_work(tab: BrowserTab) {
 }
 
 pub fn locks_in(tab: BrowserTab) -> List<Text> { tab.texts(css("#locks li")) }
+
+pub fn hand_back(tab: BrowserTab) {
+  tab.type("Site engineer", "Donal Hurley")
+  tab.click("Hand back")
+  tab.click("The crew is clear")
+}
+
+pub fn close_unused(tab: BrowserTab) {
+  tab.type("Site engineer", "Donal Hurley")
+  tab.click("Close as unused")
+  tab.click("The crew opened nothing")
+}

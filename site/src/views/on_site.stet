@@ -3,7 +3,7 @@ import icons { Icon }
 import widgets/dialog
 import ../irish_time
 import ../office
-import ../rules/locks { earlier_locks }
+import ../rules/locks { earlier_locks, locks_on }
 import ../rules/permit { Permit }
 import ../wording { breaker_tags, reference, references }
 import ./decision { is_filled }
@@ -19,7 +19,11 @@ pub view OnSite(shown: Permit) {
     :approved(_) => <p id="on-site" class="callout">
       "Its hours ended before it was started, so it can't be started or closed."
     </p>
-    :started(_, _, joined) => <Locking started={shown} joined={joined}/>
+    :started(_, _, joined) => {
+      <Locking started={shown} joined={joined}/>
+      <HandBackForm started={shown}/>
+    }
+    :handed_back(_, _, _) => <Unlocking closed={shown}/>
     else => {}
   }
 }
@@ -43,6 +47,18 @@ action confirm_starting(seen: Permit, engineer: Text) {
   }
 }
 
+action confirm_unused(seen: Permit, engineer: Text) {
+  skip if running
+
+  if not is_named(engineer) { return }
+  question = "Close {reference(seen.number)} as unused?"
+  detail = "Confirm that its crew opened nothing. It can't be started afterward."
+  if await dialog.confirm(question, detail: detail, accept: "The crew opened nothing") {
+    office.close_unused(seen, engineer)
+    Window.focus("heading")
+  }
+}
+
 view StartForm(due: Permit) {
   var engineer = ""
 
@@ -51,6 +67,9 @@ view StartForm(due: Permit) {
     <div class="row">
       <button type="button" class="primary" on.click={confirm_starting(due, @engineer)}>
         "Start work"
+      </button>
+      <button type="button" class="ghost end" on.click={confirm_unused(due, @engineer)}>
+        "Close as unused"
       </button>
     </div>
   </section>
@@ -71,5 +90,52 @@ view Locking(started: Permit, joined: [Int]) {
         </li>
       }
     </ul>
+  </div>
+}
+
+action confirm_handing_back(seen: Permit, engineer: Text) {
+  skip if running
+
+  if not is_named(engineer) { return }
+  question = "Hand back {reference(seen.number)}?"
+  detail = "Confirm that its crew is clear. Its locks then come off, and it can't be started again."
+  if await dialog.confirm(question, detail: detail, accept: "The crew is clear") {
+    office.hand_back(seen, engineer)
+    Window.focus("heading")
+  }
+}
+
+view HandBackForm(started: Permit) {
+  var engineer = ""
+
+  <section class="card stack screen-only" aria-label="Handing back">
+    <EngineerField name={edit @engineer}/>
+    <div class="row">
+      <button type="button" class="primary" on.click={confirm_handing_back(started, @engineer)}>
+        "Hand back"
+      </button>
+    </div>
+  </section>
+}
+
+view Unlocking(closed: Permit) {
+  marks = locks_on(closed.plan.booking.breakers, office.book.approved)
+
+  <div id="locks" class="callout" class.is-danger={marks.any(it => not it.holders.is_empty())}>
+    <strong><Icon name={icons.lock_open}/>"This permit's locks are off"</strong>
+    <ul aria-live="polite">
+      for it in marks {
+        <li>
+          if it.holders.is_empty() {
+            <b>{it.breaker.tag}</b> " is free to close."
+          } else {
+            "Leave " <b>{it.breaker.tag}</b> " open for {references(it.holders)}."
+          }
+        </li>
+      }
+    </ul>
+    <p class="muted">
+      "Another permit may lock a breaker later, so go by the screen and not a printout."
+    </p>
   </div>
 }

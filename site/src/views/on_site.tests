@@ -1,12 +1,13 @@
 import test_tabs { BrowserTab, css, open_tab, wait }
 import ./helpers {
-  approve_new, locks_in, open_saved_samples, return_at, stage_in, start_work, tuesday, wait_until,
-  wednesday,
+  acknowledge_all, approve_new, close_unused, hand_back, locks_in, open_saved_samples, return_at,
+  stage_in, start_work, tuesday, wait_until, wednesday,
 }
 
 with test_tabs
 
 const open_a8 = "Open and lock A8."
+const a8_is_free = "A8 is free to close."
 const refused = "The work can't start. With the breakers that are locked now, it would take more than its exposures show for this hour."
 
 test "a permit starts in its hours, with a name and a yes, and shows who started it and when" {
@@ -92,4 +93,145 @@ test "of two engineers who are asked at once, only the first to say yes starts t
   second.click("Start")
   expect second.is_visible("That permit has changed since you last saw it.")
   expect second.texts(css(".signoff")) == ["Started by Niamh Costello on Tue 2 Mar 2027, 08:05."]
+}
+
+test "a permit that's handed back early frees its later hours, and clears no acknowledgment" {
+  set_time_limit(120s)
+  (clock, end, still_shared) = each(("09:20", "10:00", List<Text>()), ("10:00", "11:00", ["10"]))
+  var tab = open_saved_samples("/")
+  tab.click("Open B7")
+  acknowledge_all(tab)
+  expect tab.count(css(".rack.loss-power")) == 5
+
+  tab = return_at(tab, tuesday, "08:00", 1041)
+  start_work(tab)
+  tab = return_at(tab, tuesday, clock, 1041)
+  hand_back(tab)
+  tab.set_printing(true)
+  expect stage_in(tab) == "Closed" and locks_in(tab) == [a8_is_free]
+  expect tab.texts(css(".signoff")) == [
+    "Started by Niamh Costello on Tue 2 Mar 2027, 08:00.",
+    "Handed back by Donal Hurley on Tue 2 Mar 2027, {clock}.",
+  ]
+  expect tab.has_text(css("#facts"), "08:00–12:00") and tab.count(css("#signers dd")) == 3
+  expect tab.has_text(css("#irrevocable"), "It counts until Tue 2 Mar, {end}.")
+  expect tab.texts(css(".hour")) == ["08", "09"] + still_shared
+  expect tab.has_text(css("#hourly"), "09:00–10:00") and not tab.has_text(css("#hourly"), "{end}–")
+
+  tab.set_printing(false)
+  tab.visit("/?number=1044")
+  expect tab.has_text(css("#signed"), "5 of 5")
+  expect tab.texts(css(".hour:has(.other-work)")) == still_shared
+  for rack in 101..=104 {
+    expect tab.texts(css(`.hour:has([data-tip="Rack ` + "{rack}" + `: No power"])`)) == still_shared
+  }
+
+  if still_shared.is_empty() {
+    expect tab.texts(css(".loss-power .rack-number")) == ["204"]
+  } else {
+    expect tab.has_text(css("#other-work"), "WP-1041 opens A8 on Tue 2 Mar, 08:00–11:00.")
+  }
+}
+
+// Starts WP-1041 at 08:00, with WP-1045 approved for the same breaker from 10:00 to 16:00.
+fn start_first_of_two_on_a8() -> BrowserTab {
+  monday = open_saved_samples("/")
+  approve_new(monday, "PDU 1A", "A8", tuesday, "10:00", "6 hours")
+  tab = return_at(monday, tuesday, "08:00", 1041)
+  start_work(tab)
+  tab
+}
+
+test "a shared breaker stays open until both permits have been handed back" {
+  set_time_limit(120s)
+  var tab = return_at(start_first_of_two_on_a8(), tuesday, "10:00", 1045)
+  start_work(tab)
+  expect locks_in(tab)
+    == ["A8 is already locked for WP-1041, and only needs this permit's lock too."]
+  expect tab.count(css("#shared-breakers")) == 1
+
+  tab = return_at(tab, tuesday, "11:30", 1041)
+  hand_back(tab)
+  expect locks_in(tab) == ["Leave A8 open for WP-1045."] and tab.count(css("#shared-breakers")) == 0
+  tab.visit("/?number=1045")
+  expect stage_in(tab) == "In progress" and tab.count(css("#shared-breakers")) == 0
+
+  tab = return_at(tab, tuesday, "15:00", 1045)
+  first = open_tab("/?number=1041")
+  hand_back(tab)
+  expect locks_in(tab) == [a8_is_free] and locks_in(first) == [a8_is_free]
+}
+
+test "a breaker that was free to close has to stay open once another permit starts" {
+  set_time_limit(120s)
+  var first = return_at(start_first_of_two_on_a8(), tuesday, "09:30", 1041)
+  hand_back(first)
+  first = return_at(first, tuesday, "10:00", 1041)
+  expect locks_in(first) == [a8_is_free]
+
+  second = open_tab("/?number=1045")
+  start_work(second)
+  expect locks_in(second) == [open_a8] and locks_in(first) == ["Leave A8 open for WP-1045."]
+}
+
+test "a permit that's closed as unused counts to the end of that hour, and one that's left expires" {
+  set_time_limit(120s)
+  tab = return_at(open_saved_samples("/"), wednesday, "09:15", 1043)
+  expect tab.texts(css(".totals dd"))[1] == "11"
+  tab.visit("/?number=1042")
+  tab.click("Close as unused")
+  expect tab.is_visible("Enter your name first.") and tab.is_visible("Start work")
+
+  close_unused(tab)
+  expect stage_in(tab) == "Closed" and tab.texts(css(".hour")) == ["08", "09"]
+  expect tab.texts(css(".signoff"))
+    == ["Closed as unused by Donal Hurley on Wed 3 Mar 2027, 09:15."]
+  expect not tab.is_visible("Start work") and not tab.is_visible("Revoke approval")
+
+  tab.visit("/?number=1043")
+  expect stage_in(tab) == "Awaiting review" and tab.texts(css(".totals dd"))[1] == "10"
+  expect tab.count(css("#signers dd"), showing: "Acknowledged by") == 5
+
+  tab.visit("/?number=1041")
+  expect stage_in(tab) == "Expired"
+    and locks_in(tab) == []
+    and not tab.is_visible("Close as unused")
+  tab.visit("/?all=true")
+  expect tab.texts(css("tbody .badge")) == ["Draft", "Awaiting review", "Closed", "Expired"]
+  expect tab.attribute(css(".week .closed"), "data-tip")
+    == "WP-1042 · Closed · Wed 3 Mar 2027, 08:00–10:00"
+}
+
+test "a closed permit still lists a customer who was exposed only in the hours that it gave up" {
+  set_time_limit(120s)
+  monday = open_saved_samples("/")
+  approve_new(monday, "PDU 2A", "A9", tuesday, "06:00", "4 hours")
+  tab = return_at(monday, tuesday, "06:00", 1045)
+  close_unused(tab)
+  expect tab.texts(css(".totals dd")) == ["0", "3", "2", "1"]
+  expect tab.count(css("#signers dd"), showing: "Acknowledged by Orla Keane") == 5
+}
+
+test "a hand-back that can't be saved leaves the lock on" {
+  tab = open_saved_samples("/?number=1041", on_tuesday_at: "08:05")
+  start_work(tab)
+  tab.set_storage_full(true)
+  always(() => not tab.has_text(css("body"), "free to close"), () => hand_back(tab))
+  expect tab.has_text(css("body"), "WP-1041 wasn't handed back")
+  if each(false, true) { tab.reload() }
+  expect stage_in(tab) == "In progress" and locks_in(tab) == [open_a8]
+}
+
+test "a permit isn't closed as unused if that can't be saved, or if it has just been started" {
+  tab = open_saved_samples("/?number=1041", on_tuesday_at: "08:05")
+  tab.set_storage_full(true)
+  close_unused(tab)
+  expect stage_in(tab) == "Approved" and tab.has_text(css("body"), "WP-1041 wasn't closed")
+
+  tab.set_storage_full(false)
+  tab.click("Close as unused")
+  start_work(open_tab("/?number=1041"))
+  tab.click("The crew opened nothing")
+  expect stage_in(tab) == "In progress"
+    and tab.is_visible("That permit has changed since you last saw it.")
 }

@@ -102,7 +102,7 @@ pub view OtherWork(assessed: Assessment, children: view()) {
       "Judged together with {assessed.overlapping.size.with_noun("approved permit", "approved permits")}"
     </strong>
     for other in assessed.overlapping {
-      theirs = other.plan.booking
+      theirs = other.counted_booking()
       <p>
         <a href="?number={other.number}">{reference(other.number)}</a>
         " opens {breaker_tags(theirs.breakers)} on {irish_time.span(theirs.period.start, theirs.period.end())}."

@@ -19,7 +19,7 @@ pub view SharedBreakers(shown: Permit) {
         " also relies on "
         <b>{breaker_tags(other.breakers)}</b>
         ", on {period_text(other.period)}. "
-        <b>"Neither crew may close {them} until both have finished."</b>
+        <b>"Neither crew may close {them} while the other's lock is on."</b>
       </p>
     }
     if shown.stage == :submitted { <p>{reminder_for(sharings)}</p> }

@@ -3,9 +3,9 @@ import ./helpers { acknowledge_all, open_saved_samples, stage_in }
 
 with test_tabs
 
-const of_1041 = "WP-1041 also relies on A8, on Tue 2 Mar 2027, 08:00–12:00. Neither crew may close it until both have finished."
-const of_1044 = "WP-1044 also relies on A8, on Tue 2 Mar 2027, 10:00–16:00. Neither crew may close it until both have finished."
-const of_1042 = "WP-1042 also relies on B5, on Wed 3 Mar 2027, 08:00–16:00. Neither crew may close it until both have finished."
+const of_1041 = "WP-1041 also relies on A8, on Tue 2 Mar 2027, 08:00–12:00. Neither crew may close it while the other's lock is on."
+const of_1044 = "WP-1044 also relies on A8, on Tue 2 Mar 2027, 10:00–16:00. Neither crew may close it while the other's lock is on."
+const of_1042 = "WP-1042 also relies on B5, on Wed 3 Mar 2027, 08:00–16:00. Neither crew may close it while the other's lock is on."
 
 fn warnings(tab: BrowserTab) -> List<Text> { tab.texts(css("#shared-breakers p")) }
 
@@ -72,7 +72,7 @@ test "each permit that shares a breaker has its own warning, in print too" {
   for breaker in ["B5", "B3"] { tab.press_in("Breaker {breaker}", "enter") }
   expected: List<Text> = [
     of_1041,
-    "WP-1042 also relies on B3 and B5, on Wed 3 Mar 2027, 08:00–16:00. Neither crew may close them until both have finished.",
+    "WP-1042 also relies on B3 and B5, on Wed 3 Mar 2027, 08:00–16:00. Neither crew may close them while the other's lock is on.",
   ]
   tab.set_printing(true)
   expect warnings(tab) == expected

@@ -10,6 +10,7 @@ import ./period_step { OtherWork }
 pub view Summary(shown: Permit, assessed: Assessment) {
   totals = totals_of(assessed.hourly)
   job = shown.plan.job
+  affected = affected_customers(assessed.exposures)
 
   <dl class="totals">
     <div class.danger={totals.racks_without_power > 0}>
@@ -25,12 +26,15 @@ pub view Summary(shown: Permit, assessed: Assessment) {
     <dd>
       "{shown.plan.equipment?.label else ""}, isolated with {breaker_tags(assessed.own.breakers)} open"
     </dd>
-    <dt>"Period"</dt><dd>{period_text(assessed.own.period)}</dd>
+    <dt>"Period"</dt><dd>{period_text(shown.plan.booking.period)}</dd>
     <dt>"Crew"</dt><dd>"{in_words(["{job.lead} (in charge)"] + job.crew)}, of {job.company}"</dd>
   </dl>
   <OtherWork assessed={assessed}/>
   <dl id="signers" class="facts">
-    for customer in affected_customers(assessed.exposures) {
+    for customer in Customer.all {
+      // A closed permit keeps the acknowledgments for hours that it no longer counts.
+      is_on_record = shown.is_closed() and shown.signatures.standing.has(customer)
+      if not affected.has(customer) and not is_on_record { continue }
       <dt>{customer.label}</dt><dd>{who_accepted(customer, shown, assessed)}</dd>
     }
   </dl>

@@ -42,7 +42,7 @@ pub view Timeline(assessed: Assessment, shown_hour: Int, on.pick: Int) {
 
 view Stripes(assessed: Assessment, hour: Int) {
   for other in assessed.overlapping {
-    <span class="cell"><i class.other-work={other.plan.booking.period.has(hour)}></i></span>
+    <span class="cell"><i class.other-work={other.counted_period().has(hour)}></i></span>
   }
   for customer in Customer.all {
     <span class="cell">

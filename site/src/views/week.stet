@@ -24,7 +24,7 @@ view Day(hours: [Int], now: Int, permits: [Permit]) {
     <span>{irish_time.day(hours[0])}</span>
     <div class="lanes">
       for shown in permits {
-        period = shown.plan.booking.period
+        period = shown.counted_period()
         booked = hours.filter(hour => period.has(hour)).map(irish_time.hour_of_day)
         first = booked.first() else continue
         last = booked.last() else continue
