@@ -10,6 +10,7 @@ import ./rules/register { Register }
 import ./rules/schedule { Schedule }
 import ./samples { sample_register }
 import ./views/decision
+import ./views/overdue_notice { OverdueNotice }
 import ./views/permit_screen { PermitScreen }
 import ./views/register_screen { RegisterScreen }
 import ./views/unreadable_notice { UnreadableNotice }
@@ -47,7 +48,8 @@ claim never uses Register.approve except [office.approve, sample_register]
 claim never uses Storage.set except [
   office.revoke, office.reset, office.delete_set_aside,
   office.begin, office.revise, office.discard, office.acknowledge, office.withdraw_acknowledgment,
-  office.finish, office.reopen, office.approve, office.start_work, office.hand_back, office.close_unused, decision.keep_reason,
+  office.finish, office.reopen, office.approve, office.start_work, office.hand_back,
+  office.close_unused, decision.keep_reason,
 ]
 
 view Frame(children: view()) {
@@ -68,6 +70,7 @@ view Frame(children: view()) {
       </button>
     </header>
     if office.is_unreadable or office.has_set_aside { <UnreadableNotice/> }
+    <OverdueNotice/>
     children()
   </div>
   <dialog.ConfirmDialog/>

@@ -1,5 +1,5 @@
-// The single-line diagram of the site, as it will be in one hour of a permit.
-import ../rules/assessment { Assessment }
+// The single-line diagram of the site, with some breakers open.
+import ../rules/isolation { breakers_along }
 import ../rules/paths { Reach }
 import ../rules/plant { Breaker, Equipment, Rack, sources }
 import ../rules/supply { Loss, Supply }
@@ -20,25 +20,26 @@ fn charge_of(it: Equipment, traced: Supply, hazards: Reach) -> Charge {
   charge_from(traced.from_a.has(it), traced.from_b.has(it), hazards.has(it))
 }
 
+// `own` has those of the open breakers that stand out.
 pub view Diagram(
-  assessed: Assessment,
-  hour: Int,
-  serviced: Equipment?,
-  is_editable: Bool,
+  open: [Breaker],
+  own: [Breaker],
+  serviced: Equipment? = none,
+  live_path: List<Equipment>? = none,
+  is_editable: Bool = false,
   on.flip: Breaker,
 ) {
-  live open = assessed.open_in(hour)
-  live traced = Supply(@open)
-  live hazards = paths.search(sources, @open, :either_way)
+  live traced = Supply(open)
+  live hazards = paths.search(sources, open, :either_way)
 
   <svg class="diagram" viewBox="0 0 {width} {height}" role="group" aria-label="Power diagram">
-    for breaker in assessed.live_breakers() {
+    for breaker in breakers_along(live_path else []) {
       run = run_of(breaker)
       <path class="live-path" data-tag={breaker.name} d="{run.incoming}{run.outgoing}"/>
     }
     for breaker in Breaker.all {
       run = run_of(breaker)
-      beyond = if @open.has(breaker) { breaker.to } else { breaker.from }
+      beyond = if open.has(breaker) { breaker.to } else { breaker.from }
       <path class="wire {charge_of(breaker.from, @traced, @hazards).name}" d={run.incoming}/>
       <path class="wire {charge_of(beyond, @traced, @hazards).name}" d={run.outgoing}/>
     }
@@ -53,14 +54,14 @@ pub view Diagram(
         equipment={it}
         charge={charge_of(it, @traced, @hazards)}
         is_serviced={serviced == it}
-        is_live={assessed.live_path is not none}
+        is_live={live_path is not none}
       />
     }
     for breaker in Breaker.all {
       <BreakerSwitch
         breaker={breaker}
-        is_open={@open.has(breaker)}
-        is_own={assessed.own.breakers.has(breaker)}
+        is_open={open.has(breaker)}
+        is_own={own.has(breaker)}
         is_editable={is_editable}
         on.flip={if is_editable { on.flip(breaker) }}
       />

@@ -5,11 +5,14 @@ import widgets/dialog
 import ../irish_time
 import ../office
 import ../rules/assessment { Assessment }
+import ../rules/locks { holders_of }
 import ../rules/permit { Permit, is_blank }
+import ../rules/plant { Breaker }
 import ../rules/schedule { Schedule }
 import ../rules/status { Status, status_of }
 import ../rules/supply { Loss }
-import ../wording { period_text, reference }
+import ../wording { period_text, reference, references }
+import ./site_panel { SiteNow }
 import ./status_badge { StatusBadge }
 import ./week { Week }
 
@@ -43,7 +46,12 @@ fn entry_for(listed: Permit, approved: Schedule, now: Int) -> Entry {
 action confirm_reset() {
   skip if running
 
-  detail = "Every permit in this browser is deleted, and the samples are put back."
+  holders = holders_of(Breaker.all, office.book.approved)
+  var detail = "Every permit in this browser is deleted, and the samples are put back."
+  if not holders.is_empty() {
+    detail.add(" That takes off the locks of {references(holders)}, though the work may still be going on.")
+  }
+
   is_sure =
     await dialog.confirm("Start over?", detail: detail, accept: "Delete all", is_destructive: true)
   if is_sure { office.reset() }
@@ -63,6 +71,7 @@ pub view RegisterScreen() {
     </header>
     <Week now={office.now} permits={office.permits}/>
     <PermitTable/>
+    <SiteNow/>
   </main>
 }
 

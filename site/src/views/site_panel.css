@@ -16,6 +16,18 @@ header {
 h2 { margin: 0; font-size: 1rem; }
 header p { margin: 0; color: var(--stray); font-size: 0.8rem; }
 
+.locks {
+  display: flex;
+  flex-wrap: wrap;
+  gap: 0.25rem 1.5rem;
+  margin: 0;
+  padding: 0.25rem 1rem;
+  list-style: none;
+}
+.locks li { margin: 0; }
+.locks b { color: var(--lock); }
+.locks a { color: inherit; }
+
 .legend {
   display: flex;
   flex-wrap: wrap;

@@ -3,8 +3,10 @@ import extra/zoomable { Zoomable }
 import ../irish_time
 import ../office
 import ../rules/assessment { Assessment }
+import ../rules/locks { locked_breakers, locks_on }
 import ../rules/permit { Permit }
 import ../rules/supply { Loss }
+import ../wording { reference }
 import ./diagram { Diagram }
 import ./timeline { Timeline }
 
@@ -27,25 +29,55 @@ pub view SitePanel(shown: Permit, assessed: Assessment) {
     </header>
     <Zoomable label="Site diagram" most={4.0}>
       <Diagram
-        assessed={assessed}
-        hour={@hour}
+        open={assessed.open_in(@hour)}
+        own={assessed.own.breakers}
         serviced={shown.plan.equipment}
+        live_path={assessed.live_path}
         is_editable={@is_editable}
         on.flip={office.set_breaker(shown.number, value, not assessed.own.breakers.has(value))}
       />
     </Zoomable>
     <Timeline assessed={assessed} shown_hour={@hour} on.pick={@picked = value}/>
-    <Legend/>
+    <Legend>
+      <li><i class="own"></i>"This permit"</li>
+      <li><i class="other"></i>"Other work"</li>
+    </Legend>
   </section>
 }
 
-view Legend() {
+// The site as the locks have it, whatever is booked.
+pub view SiteNow() {
+  live locked = locked_breakers(office.book.approved)
+
+  <section id="site-now" class="site-panel dark" aria-label="The site now">
+    <header>
+      <h2>"The site now"</h2>
+      <p>"As the locks have it, whatever is booked"</p>
+    </header>
+    <ul class="locks" aria-label="Locked breakers">
+      if @locked.is_empty() { <li>"There are no locks on any breaker."</li> }
+      for it in locks_on(@locked, office.book.approved) {
+        <li>
+          <b>{it.breaker.tag}</b>
+          " is locked for "
+          for i, number in it.holders key number {
+            if i > 0 { ", " }
+            <a href="?number={number}">{reference(number)}</a>
+          }
+        </li>
+      }
+    </ul>
+    <Zoomable label="Site diagram" most={4.0}><Diagram open={@locked} own={@locked}/></Zoomable>
+    <Legend><li><i class="own"></i>"Locked open"</li></Legend>
+  </section>
+}
+
+view Legend(children: view()) {
   <ul class="legend" aria-label="Key">
     for loss in Loss.all if loss != :nothing {
       <li><i class="loss-{loss.name}"></i>{loss.label}</li>
     }
-    <li><i class="own"></i>"This permit"</li>
-    <li><i class="other"></i>"Other work"</li>
+    children()
     <li><i class="stray"></i>"Battery or backfeed"</li>
   </ul>
 }

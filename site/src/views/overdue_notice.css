@@ -1,0 +1,2 @@
+p { margin: 0; }
+a { color: inherit; font-weight: 700; }
