@@ -18,7 +18,7 @@ import ./views/unreadable_notice { UnreadableNotice }
 // Nothing is deleted, and no approval is revoked, without a yes.
 claim before office.discard(_) { dialog.confirm returned true }
 claim before office.revoke(_) { dialog.confirm returned true }
-claim before office.reset() { dialog.confirm returned true }
+claim before office.reset(_) { dialog.confirm returned true }
 claim before office.delete_set_aside() { dialog.confirm returned true }
 
 // These hold for a new control, or a new method of the register, that goes round the office.

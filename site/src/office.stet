@@ -1,14 +1,17 @@
 // The page's state: the register, which is saved in the browser, and the present hour.
 import json
 import storage
+import tab
 import time { Date }
 import unicode
 import widgets/toasts
 import ./irish_time
 import ./rules/booking { Booking, Start }
+import ./rules/locks { holders_of }
 import ./rules/permit { Permit, Plan, Setback, Signoff }
 import ./rules/plant { Breaker, Customer }
 import ./rules/register { Refusal, Register }
+import ./rules/schedule { Schedule }
 import ./rules/signatures { Acknowledgment }
 import ./samples { days_ahead, sample_register }
 import ./wording { customer_names, reference, worsening_text }
@@ -25,6 +28,33 @@ live store = storage.slot(register_key, sample_register(irish_time.date_of(@now)
 pub live book = @store.value
 pub live permits = @book.permits()
 pub live is_unreadable = @store.is_unreadable
+
+// Locks are read from this. A slot that has an unsaved edit stops following the other tabs, and
+// would miss the locks that they put on.
+pub live work_on_site = if @store.has_failed and @saved_work is some(saved) {
+  saved
+} else {
+  @book.approved
+}
+
+var saved_work: Schedule? = none
+
+live register_watcher = storage.watch(register_key, on.outside_change: catch_up())
+
+fn catch_up() {
+  @store.read_again()
+  saved = if @store.has_failed { Storage.get(:local, register_key) } else { none }
+  @saved_work = if saved is some(text) { json.try_decode<Register>(text)?.approved } else { none }
+}
+
+// A tab that's frozen in the background may not hear the others save.
+task follow_the_locks {
+  restart on tab.visible, @store.has_failed
+
+  catch_up()
+}
+
+pub fn lock_holders() -> List<Int> { holders_of(Breaker.all, @work_on_site) }
 
 pub var has_set_aside = false
 
@@ -135,7 +165,14 @@ pub fn begin() -> Int {
 
 pub fn discard(number: Int) -> Bool { attempt(book => book.discard(number)) }
 
-pub fn reset() {
+// `named` has the permits whose locks the question spoke of.
+pub fn reset(named: [Int]) {
+  catch_up()
+  if lock_holders().any(it => not named.has(it)) {
+    toasts.show("Nothing was deleted, as another permit has been started meanwhile.", kind: :error)
+    return
+  }
+
   // This comes first, as it may free the room that the samples need.
   delete_set_aside()
   if not save_whole(sample_register(irish_time.date_of(@now))) {

@@ -4,7 +4,10 @@ import json
 import test_tabs { BrowserTab, css, open_blank_tab, open_tab, wait }
 import ./rules/permit { Plan }
 import ./rules/register { Register }
-import ./views/helpers { acknowledge_all, finish_sample, open_saved_samples, stage_in }
+import ./views/helpers {
+  acknowledge_all, approve_new, finish_sample, locks_in, open_saved_samples, return_at, stage_in,
+  tuesday,
+}
 
 with test_tabs
 
@@ -312,4 +315,85 @@ test "an edit that couldn't be saved is kept by the next approval that can be" {
   expect stage_in(tab) == "Approved"
   go_to(tab, 1044)
   expect tab.value("Company") == "Lee Power"
+}
+
+// WP-1041 has been handed back, and WP-1045 is due to start on the same breaker.
+fn open_freed_breaker() -> BrowserTab {
+  monday = open_saved_samples("/")
+  approve_new(monday, "PDU 1A", "A8", tuesday, "10:00", "6 hours")
+  tab = return_at(monday, tuesday, "10:00", 1041)
+  helpers.start_work(tab)
+  helpers.hand_back(tab)
+  expect locks_in(tab) == ["A8 is free to close."]
+  tab
+}
+
+test "a tab with an unsaved edit follows another tab's locks, and can't save over them" {
+  set_time_limit(120s)
+  tab = open_freed_breaker()
+  tab.set_storage_full(true)
+  tab.click("New request")
+  tab.set_storage_full(false)
+  go_to(tab, 1041)
+
+  other = open_tab("/?number=1045")
+  helpers.start_work(other)
+  expect locks_in(tab) == ["Leave A8 open for WP-1045."]
+  go_to(tab, 1044)
+  tab.type("Company", "Lee Power")
+  tab.click(css("nav a"))
+  expect tab.texts(css(".locks li")) == ["A8 is locked for WP-1045"]
+  other.reload()
+  expect stage_in(other) == "In progress"
+}
+
+test "a tab that missed a start doesn't call the breaker free once it's looked at again" {
+  set_time_limit(120s)
+  tab = open_freed_breaker()
+  tab.hide()
+  behind_the_back_of(tab, 1045, helpers.start_work)
+  tab.show()
+  expect locks_in(tab) == ["Leave A8 open for WP-1045."]
+}
+
+test "a hand-back in a tab that missed a start leaves the breaker open for it" {
+  set_time_limit(120s)
+  monday = open_saved_samples("/")
+  approve_new(monday, "PDU 1A", "A8", tuesday, "10:00", "6 hours")
+  tab = return_at(monday, tuesday, "10:00", 1041)
+  helpers.start_work(tab)
+  behind_the_back_of(tab, 1045, helpers.start_work)
+  helpers.hand_back(tab)
+  expect locks_in(tab) == ["Leave A8 open for WP-1045."]
+}
+
+test "starting over doesn't take off a lock that its question didn't name" {
+  set_time_limit(120s)
+  tab = open_saved_samples("/?all=true", on_tuesday_at: "08:05")
+  tab.click("Start over")
+  if each(true, false) {
+    helpers.start_work(open_tab("/?number=1041"))
+  } else {
+    behind_the_back_of(tab, 1041, helpers.start_work)
+  }
+
+  tab.click("Delete all")
+  expect tab.has_text(css("body"), "Nothing was deleted")
+  expect tab.texts(css(".locks li")) == ["A8 is locked for WP-1041"]
+
+  tab.click("Start over")
+  expect tab.has_text(css("dialog"), "WP-1041")
+  tab.click("Delete all")
+  expect tab.is_visible("There are no locks on any breaker.")
+}
+
+test "no breaker is called free while permits that couldn't be read may have a lock on it" {
+  set_time_limit(120s)
+  tab = open_freed_breaker()
+  tab.store(:local, "register.unread", "damaged")
+  expect locks_in(tab)
+    == ["Leave A8 open, as the permits that couldn't be read may have a lock on it."]
+  tab.click("Delete them")
+  tab.click("Delete")
+  expect locks_in(tab) == ["A8 is free to close."]
 }

@@ -38,7 +38,9 @@ pub spec fn is_less_work(less: [Booking], more: [Booking]) -> Bool {
 }
 
 pub spec fn Booking.is_part_of(self, whole: Booking) -> Bool {
-  @breakers == whole.breakers and whole.period.start <= @period.start and @period.end() <= whole.period.end()
+  @breakers == whole.breakers
+    and whole.period.start <= @period.start
+    and @period.end() <= whole.period.end()
 }
 
 // The breakers that are open in an hour, under one booking and the others together.

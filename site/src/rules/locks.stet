@@ -42,7 +42,9 @@ pub data Locks { key breaker: Breaker, holders: List<Int> }
 pub fn locks_on(breakers: [Breaker], approved: Schedule) -> List<Locks> {
   claim result.map(it => it.breaker) == breakers
   claim every it in result {
-    every number: Int { it.holders.has(number) == is_held(it.breaker, number, approved) }
+    every number: Int {
+      it.holders.has(number) == is_held(it.breaker, number, approved)
+    }
   }
 
   // A breaker is free to close only if no crew has a lock on it.

@@ -59,15 +59,16 @@ pub data Permit is Json {
 
 pub fn Permit.is_closed(self) -> Bool { @stage.closing() is not none }
 
-// The hours in which this counts. They're its booked ones, up to the end of the hour in which it was
-// closed. The first always counts, even if the clock had been put back before it.
+// The hours in which this counts. They're its booked ones, up to the end of the hour in which it
+// was closed. The first always counts, even if the clock had been put back before it.
 pub fn Permit.counted_period(self) -> Period {
   claim every hour: Int {
-    result.has(hour) == (@plan.booking.period.has(hour) and match @stage {
-      :handed_back(_, _, end) | :unused(_, end) =>
-        hour <= end.hour() or hour == @plan.booking.period.start
-      else => true
-    })
+    result.has(hour)
+      == (@plan.booking.period.has(hour) and match @stage {
+        :handed_back(_, _, end) | :unused(_, end) =>
+          hour <= end.hour() or hour == @plan.booking.period.start
+        else => true
+      })
   }
 
   booked = @plan.booking.period

@@ -2,14 +2,14 @@
 import ./permit { Permit }
 
 pub table Status | label: Str {
-  draft | "Draft"
-  sent_back | "Sent back"
-  submitted | "Awaiting review"
-  approved | "Approved"
-  in_progress | "In progress"
-  overdue | "Overdue"
-  closed | "Closed"
-  expired | "Expired"
+  draft          | "Draft"
+  sent_back      | "Sent back"
+  submitted      | "Awaiting review"
+  approved       | "Approved"
+  in_progress    | "In progress"
+  overdue        | "Overdue"
+  closed         | "Closed"
+  expired        | "Expired"
 }
 
 pub fn status_of(shown: Permit, now: Int) -> Status {

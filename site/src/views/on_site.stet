@@ -79,7 +79,7 @@ view Locking(started: Permit, joined: [Int]) {
   <div id="locks" class="callout is-warning">
     <strong><Icon name={icons.lock}/>"This permit's locks"</strong>
     <ul>
-      for it in earlier_locks(started, joined, office.book.approved) {
+      for it in earlier_locks(started, joined, office.work_on_site) {
         <li>
           if it.holders.is_empty() {
             "Open and lock " <b>{it.breaker.tag}</b> "."
@@ -119,17 +119,19 @@ view HandBackForm(started: Permit) {
 }
 
 view Unlocking(closed: Permit) {
-  marks = locks_on(closed.plan.booking.breakers, office.book.approved)
+  marks = locks_on(closed.plan.booking.breakers, office.work_on_site)
 
   <div id="locks" class="callout" class.is-danger={marks.any(it => not it.holders.is_empty())}>
     <strong><Icon name={icons.lock_open}/>"This permit's locks are off"</strong>
     <ul aria-live="polite">
       for it in marks {
         <li>
-          if it.holders.is_empty() {
-            <b>{it.breaker.tag}</b> " is free to close."
-          } else {
+          if not it.holders.is_empty() {
             "Leave " <b>{it.breaker.tag}</b> " open for {references(it.holders)}."
+          } else if office.has_set_aside {
+            "Leave " <b>{it.breaker.tag}</b> " open, as the permits that couldn't be read may have a lock on it."
+          } else {
+            <b>{it.breaker.tag}</b> " is free to close."
           }
         </li>
       }

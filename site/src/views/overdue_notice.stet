@@ -5,7 +5,7 @@ import ../rules/locks { overdue_permits }
 import ../wording { breaker_tags, reference }
 
 pub view OverdueNotice() {
-  overdue = overdue_permits(office.book.approved, office.now)
+  overdue = overdue_permits(office.work_on_site, office.now)
 
   if overdue.is_empty() { return }
 

@@ -38,7 +38,10 @@ pub view PermitScreen(shown: Permit) {
             <Summary shown={shown} assessed={@assessed}/>
             <Review request={shown}/>
           }
-          :approved(engineer) | :started(engineer, _, _) | :handed_back(engineer, _, _) | :unused(engineer, _) => {
+          :approved(engineer)
+              | :started(engineer, _, _)
+              | :handed_back(engineer, _, _)
+              | :unused(engineer, _) => {
             <OnSite shown={shown}/>
             <Summary shown={shown} assessed={@assessed}/>
             <Approval approved={shown} engineer={engineer}/>

@@ -5,9 +5,7 @@ import widgets/dialog
 import ../irish_time
 import ../office
 import ../rules/assessment { Assessment }
-import ../rules/locks { holders_of }
 import ../rules/permit { Permit, is_blank }
-import ../rules/plant { Breaker }
 import ../rules/schedule { Schedule }
 import ../rules/status { Status, status_of }
 import ../rules/supply { Loss }
@@ -46,15 +44,17 @@ fn entry_for(listed: Permit, approved: Schedule, now: Int) -> Entry {
 action confirm_reset() {
   skip if running
 
-  holders = holders_of(Breaker.all, office.book.approved)
+  holders = office.lock_holders()
   var detail = "Every permit in this browser is deleted, and the samples are put back."
   if not holders.is_empty() {
-    detail.add(" That takes off the locks of {references(holders)}, though the work may still be going on.")
+    detail.add(
+      " That takes off the locks of {references(holders)}, though the work may still be going on."
+    )
   }
 
   is_sure =
     await dialog.confirm("Start over?", detail: detail, accept: "Delete all", is_destructive: true)
-  if is_sure { office.reset() }
+  if is_sure { office.reset(holders) }
 }
 
 pub view RegisterScreen() {

@@ -47,7 +47,7 @@ pub view SitePanel(shown: Permit, assessed: Assessment) {
 
 // The site as the locks have it, whatever is booked.
 pub view SiteNow() {
-  live locked = locked_breakers(office.book.approved)
+  live locked = locked_breakers(office.work_on_site)
 
   <section id="site-now" class="site-panel dark" aria-label="The site now">
     <header>
@@ -56,7 +56,7 @@ pub view SiteNow() {
     </header>
     <ul class="locks" aria-label="Locked breakers">
       if @locked.is_empty() { <li>"There are no locks on any breaker."</li> }
-      for it in locks_on(@locked, office.book.approved) {
+      for it in locks_on(@locked, office.work_on_site) {
         <li>
           <b>{it.breaker.tag}</b>
           " is locked for "

@@ -22,7 +22,7 @@ pub view UnreadableNotice() {
   <div class="alert danger">
     <p>
       "The saved permits couldn't be read, so the page began again from the samples. "
-      "Any approved work among them isn't being counted."
+      "Any approved work among them isn't being counted, and its locks aren't shown."
     </p>
     <div class="row screen-only">
       <button type="button" class="small" on.click={download()}>"Download them"</button>
