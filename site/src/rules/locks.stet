@@ -3,8 +3,8 @@ import ./booking { open_at }
 import ./exposure { loss_at }
 import ./permit { Permit }
 import ./plant { Breaker, Rack }
-import ./schedule { Schedule, bookings_of }
-import ./supply { Loss, Supply, loss_with }
+import ./schedule { Schedule, bookings_of, no_customer_is_surprised }
+import ./supply { Loss, Supply, loss_with, same_breakers_same_loss }
 
 pub spec fn is_locked(breaker: Breaker, approved: Schedule) -> Bool {
   any it in approved.permits {
@@ -77,14 +77,21 @@ pub fn overdue_permits(approved: Schedule, now: Int) -> List<Permit> {
   approved.permits.filter(it => it.is_overdue(now))
 }
 
+spec fn under_lock(approved: Schedule) -> [Breaker] {
+  Breaker.all.filter(it => is_locked(it, approved))
+}
+
+pub spec fn loss_now(rack: Rack, approved: Schedule) -> Loss {
+  loss_with(rack, under_lock(approved))
+}
+
 // A loss that a start would bring, and that the permit's exposures don't show.
 pub data Surprise { rack: Rack, loss: Loss }
 
 pub spec fn would_surprise(rack: Rack, starting: Permit, approved: Schedule, now: Int) -> Bool {
-  locked = Breaker.all.filter(it => is_locked(it, approved))
-  after = loss_with(rack, locked + starting.plan.booking.breakers)
+  after = loss_with(rack, under_lock(approved) + starting.plan.booking.breakers)
   shown = loss_at(now, rack, starting.plan.booking, bookings_of(approved.permits))
-  after != loss_with(rack, locked) and not after.is_within(shown)
+  after != loss_now(rack, approved) and not after.is_within(shown)
 }
 
 pub fn surprises_of(starting: Permit, approved: Schedule, now: Int) -> List<Surprise> {
@@ -92,11 +99,40 @@ pub fn surprises_of(starting: Permit, approved: Schedule, now: Int) -> List<Surp
     (any it in result { it.rack == rack }) == would_surprise(rack, starting, approved, now)
   }
 
+  claim every it in result {
+    it.loss == loss_with(it.rack, under_lock(approved) + starting.plan.booking.breakers)
+  }
+
   own = starting.plan.booking
   locked = locked_breakers(approved)
+  proof same_breakers_same_loss(locked, under_lock(approved))
+  proof same_breakers_same_loss(locked + own.breakers, under_lock(approved) + own.breakers)
   (before, after) = (Supply(locked), Supply(locked + own.breakers))
   shown = Supply(open_at(now, own, approved.bookings()))
   Rack.all
     .map(rack => Surprise { rack, loss: after.loss(rack) })
     .filter(it => it.loss != before.loss(it.rack) and not it.loss.is_within(shown.loss(it.rack)))
+}
+
+// What a permit's exposures show for an hour was accepted on some permit that counts in it.
+pub proof fn start_surprises_nobody(before: Schedule, position: Size, after: Schedule, now: Int) {
+  require position < before.permits.size and before.permits[position].counted_period().has(now)
+  require every breaker: Breaker {
+    is_locked(breaker, after)
+      == (is_locked(breaker, before) or before.permits[position].plan.booking.breakers.has(breaker))
+  }
+
+  require every rack: Rack {
+    not would_surprise(rack, before.permits[position], before, now)
+  }
+
+  claim every rack: Rack {
+    loss_now(rack, after) == loss_now(rack, before)
+      or before.has_accepted(now, rack, loss_now(rack, after))
+  } by {
+    own = before.permits[position].plan.booking
+    same_breakers_same_loss(under_lock(after), under_lock(before) + own.breakers)
+    no_customer_is_surprised(before, now, rack, open_at(now, own, bookings_of(before.permits)))
+    prove before.has_accepted(now, rack, loss_at(now, rack, own, bookings_of(before.permits)))
+  }
 }

@@ -1,7 +1,10 @@
 // All of the site's permits, and every way in which they can change.
 import json { Json }
 import unicode
-import ./locks { Surprise, holders_of, overdue_permits, surprises_of, would_surprise }
+import ./locks {
+  Surprise, holders_of, loss_now, overdue_permits, start_surprises_nobody, surprises_of,
+  would_surprise,
+}
 import ./permit { Permit, Plan, Setback, Signoff, Stage, is_blank, less_work_keeps_it_sound }
 import ./plant { Customer, Rack }
 import ./schedule { Schedule, bookings_of, could_be_approved }
@@ -232,6 +235,7 @@ pub fn Register.approve(edit self, number: Int, engineer: Str, now: Int) {
   // It joins the approved permits as it stood, and the other requests are only judged again.
   claim if succeeds and (old @requests).get(number) is some(before) {
     @approved.permits.last() is some(last)
+      and last.stage is :approved(_)
       and identical(
         @approved.permits,
         old @approved.permits + [Permit { ..before, stage: last.stage }],
@@ -312,10 +316,20 @@ pub fn Register.start(edit self, number: Int, signoff: Signoff) {
   claim if succeeds {
     any i, was in old @approved.permits {
       was.number == number
-        and @approved.permits[i].stage is :started(engineer, start, _)
+        and @approved.permits[i].stage is :started(engineer, start, joined)
+        and joined == holders_of(was.plan.booking.breakers, old @approved)
         and was.stage == :approved(engineer)
         and start == signoff
         and @approved.differs_only_in(i, @approved.permits[i].stage, old @approved)
+    }
+  }
+
+  // Whatever is locked already, no rack is left worse off than its customer accepted for this hour.
+  claim if succeeds {
+    every rack: Rack {
+      after = loss_now(rack, @approved)
+      after == loss_now(rack, old @approved)
+        or (old @approved).has_accepted(signoff.hour(), rack, after)
     }
   }
 
@@ -323,12 +337,14 @@ pub fn Register.start(edit self, number: Int, signoff: Signoff) {
   starting = @approved.permits[position]
   racks = surprises_of(starting, @approved, signoff.hour())
   if not racks.is_empty() {
+    prove would_surprise(racks[0].rack, starting, @approved, signoff.hour())
     overdue = overdue_permits(@approved, signoff.hour()).map(it => it.number)
     fail Refusal.would_worsen(racks, overdue)
   }
 
   joined = holders_of(starting.plan.booking.breakers, @approved)
   @approved.advance(position, :started(engineer, signoff, joined))
+  proof start_surprises_nobody(old @approved, position, @approved, signoff.hour())
 }
 
 // Closes a permit that holds locks, and so takes them off. The clock doesn't matter.
@@ -356,6 +372,9 @@ pub fn Register.hand_back(edit self, number: Int, signoff: Signoff) {
   :started(engineer, start, _) = @approved.permits[position].stage else fail Refusal.moved_on
   if is_blank(signoff.name) { fail Refusal.unnamed }
   @approved.advance(position, :handed_back(engineer, start, signoff))
+  prove every _, it in @requests { it.is_sound_request(bookings_of(@approved.permits)) } by {
+    less_work_keeps_it_sound(it, bookings_of(@approved.permits), bookings_of(old @approved.permits))
+  }
 }
 
 // Closes a permit whose crew opened nothing.
@@ -373,6 +392,9 @@ pub fn Register.close_unused(edit self, number: Int, signoff: Signoff) {
 
   (position, engineer) = @due(number, signoff)
   @approved.advance(position, :unused(engineer, signoff))
+  prove every _, it in @requests { it.is_sound_request(bookings_of(@approved.permits)) } by {
+    less_work_keeps_it_sound(it, bookings_of(@approved.permits), bookings_of(old @approved.permits))
+  }
 }
 
 // The position of an unstarted permit that's in its hours, and who approved it.

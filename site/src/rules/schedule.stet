@@ -3,7 +3,7 @@ import ./booking { Booking, is_less_work, open_at }
 import ./exposure { less_work_loses_no_more, loss_at }
 import ./permit { Permit, Stage }
 import ./plant { Breaker, Rack }
-import ./supply { loss_with, opening_never_helps }
+import ./supply { Loss, loss_with, opening_never_helps }
 
 // Each permit is isolated, and its customers accepted it together with all the earlier ones.
 pub type Schedule { pub readonly permits: List<Permit> }
@@ -80,7 +80,18 @@ pub fn Schedule.advance(edit self, position: Size, stage: Stage) {
   proved require not @permits[position].is_closed()
   claim @differs_only_in(position, stage, old self)
 
+  // A later stage can only cut the permit's hours short, so every other permit is still covered.
+  claim is_less_work(bookings_of(@permits), bookings_of(old @permits))
+
+  spec before = @permits
   @permits[position].stage = stage
+  prove every i in 0..@permits.size {
+    @permits[i].counted_booking().is_part_of(before[i].counted_booking())
+  }
+
+  prove every i in 0..@permits.size { @permits[i].is_complete(bookings_of(@permits[..i])) } by {
+    less_work_is_covered(before[i], bookings_of(@permits[..i]), bookings_of(before[..i]))
+  }
 }
 
 // One permit is now at this stage, and nothing else has changed.
@@ -113,6 +124,12 @@ proof fn less_work_is_covered(approved: Permit, less: [Booking], more: [Booking]
   less_work_loses_no_more(approved.plan.booking, less, more)
 }
 
+pub spec fn Schedule.has_accepted(self, hour: Int, rack: Rack, loss: Loss) -> Bool {
+  any it in @permits {
+    it.counted_period().has(hour) and it.signatures.accept(hour, rack, loss)
+  }
+}
+
 // The harm that must never happen is a loss that the customer wasn't asked about. In any hour of
 // approved work, whichever of the approved breakers the crews have open, a rack loses no more than
 // its customer accepted for that hour on some approved permit that still counts in it.
@@ -122,9 +139,7 @@ pub proof fn no_customer_is_surprised(schedule: Schedule, hour: Int, rack: Rack,
     any it in schedule.permits { it.counted_booking().opens(breaker, hour) }
   }
 
-  claim any it in schedule.permits {
-    it.counted_period().has(hour) and it.signatures.accept(hour, rack, loss_with(rack, open))
-  }
+  claim schedule.has_accepted(hour, rack, loss_with(rack, open))
 
   // The last permit that was approved for this hour was judged with all the rest.
   if schedule.permits.find_last_where(it => it.counted_period().has(hour)) is some(last) {

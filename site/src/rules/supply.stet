@@ -120,6 +120,15 @@ pub proof fn opening_never_helps(rack: Rack, open: [Breaker], more_open: [Breake
   )
 }
 
+// A loss depends on which breakers are open, and not on how they're listed.
+pub proof fn same_breakers_same_loss(one: [Breaker], other: [Breaker]) {
+  require every breaker: Breaker { one.has(breaker) == other.has(breaker) }
+  claim every rack: Rack { loss_with(rack, one) == loss_with(rack, other) } by {
+    opening_never_helps(rack, one, other)
+    opening_never_helps(rack, other, one)
+  }
+}
+
 proof fn opening_supplies_no_more(
   starts: [Equipment],
   fewer_starts: [Equipment],

@@ -129,7 +129,9 @@ view Unlocking(closed: Permit) {
           if not it.holders.is_empty() {
             "Leave " <b>{it.breaker.tag}</b> " open for {references(it.holders)}."
           } else if office.has_set_aside {
-            "Leave " <b>{it.breaker.tag}</b> " open, as the permits that couldn't be read may have a lock on it."
+            "Leave "
+            <b>{it.breaker.tag}</b>
+            " open, as the permits that couldn't be read may have a lock on it."
           } else {
             <b>{it.breaker.tag}</b> " is free to close."
           }
