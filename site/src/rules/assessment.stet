@@ -105,6 +105,8 @@ pub fn count_outages(book: Register, number: Int) -> Int {
   }
 
   request = book.requests.get(number) else return 0
+  prove identical(request.counted_booking(), request.plan.booking)
+  prove book.approved.has_no_namesake_of(request)
   totals_of(Assessment(request, book.approved).hourly).racks_without_power
 }
 

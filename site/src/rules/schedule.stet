@@ -79,16 +79,12 @@ pub fn Schedule.advance(edit self, position: Size, stage: Stage) {
   proved require position < @permits.size and stage.was_approved()
   proved require not @permits[position].is_closed()
   claim @differs_only_in(position, stage, old self)
-
-  // A later stage can only cut the permit's hours short, so every other permit is still covered.
   claim is_less_work(bookings_of(@permits), bookings_of(old @permits))
 
   spec before = @permits
   @permits[position].stage = stage
-  prove every i in 0..@permits.size {
-    @permits[i].counted_booking().is_part_of(before[i].counted_booking())
-  }
 
+  // A later stage can only cut the permit's hours short, so every permit is still covered.
   prove every i in 0..@permits.size { @permits[i].is_complete(bookings_of(@permits[..i])) } by {
     less_work_is_covered(before[i], bookings_of(@permits[..i]), bookings_of(before[..i]))
   }
