@@ -71,7 +71,7 @@ pub view RegisterScreen() {
     </header>
     <Week now={office.now} permits={office.permits}/>
     <PermitTable/>
-    <SiteNow/>
+    <div><SiteNow/></div>
   </main>
 }
 

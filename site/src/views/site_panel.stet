@@ -18,6 +18,7 @@ pub view SitePanel(shown: Permit, assessed: Assessment) {
     assessed.worst()?.hour else assessed.own.period.start
   }
 
+  live open = assessed.open_in(@hour)
   live is_editable = shown.stage is :draft(_)
 
   <section class="site-panel dark" aria-label="The site">
@@ -29,7 +30,7 @@ pub view SitePanel(shown: Permit, assessed: Assessment) {
     </header>
     <Zoomable label="Site diagram" most={4.0}>
       <Diagram
-        open={assessed.open_in(@hour)}
+        open={@open}
         own={assessed.own.breakers}
         serviced={shown.plan.equipment}
         live_path={assessed.live_path}

@@ -1,12 +1,15 @@
 // A column for each hour of a permit, with a stripe for each rack. Pressing one picks that hour.
 import ../irish_time
 import ../rules/assessment { Assessment }
+import ../rules/booking { Period }
 import ../rules/plant { Customer, Rack }
 import ../wording { breaker_tags, reference }
 
 const most_labels = 12
 
 pub view Timeline(assessed: Assessment, shown_hour: Int, on.pick: Int) {
+  live other_periods = assessed.overlapping.map(it => it.counted_period())
+
   period = assessed.own.period
 
   <div class="timeline" role="group" aria-label="Hours of the work">
@@ -34,15 +37,15 @@ pub view Timeline(assessed: Assessment, shown_hour: Int, on.pick: Int) {
         <span class="tick">
           if is_labeled { {irish_time.hour_of_day(hour).zero_pad(2)} }
         </span>
-        <Stripes assessed={assessed} hour={hour}/>
+        <Stripes assessed={assessed} other_periods={@other_periods} hour={hour}/>
       </button>
     }
   </div>
 }
 
-view Stripes(assessed: Assessment, hour: Int) {
-  for other in assessed.overlapping {
-    <span class="cell"><i class.other-work={other.counted_period().has(hour)}></i></span>
+view Stripes(assessed: Assessment, other_periods: [Period], hour: Int) {
+  for i, other in other_periods key i {
+    <span class="cell"><i class.other-work={other.has(hour)}></i></span>
   }
   for customer in Customer.all {
     <span class="cell">
