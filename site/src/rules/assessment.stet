@@ -106,8 +106,17 @@ pub fn count_outages(book: Register, number: Int) -> Int {
 
   request = book.requests.get(number) else return 0
   prove identical(request.counted_booking(), request.plan.booking)
-  prove book.approved.has_no_namesake_of(request)
-  totals_of(Assessment(request, book.approved).hourly).racks_without_power
+  assessed = Assessment(request, book.approved)
+  prove lists_exposures(
+    assessed.exposures,
+    request.plan.booking,
+    bookings_of(book.approved.permits),
+  )
+  prove every it in assessed.exposures {
+    it.loss != :power or loses_power(it.rack, assessed.hourly)
+  }
+
+  totals_of(assessed.hourly).racks_without_power
 }
 
 // Whichever permit the page shows, no approved work is left out of its exposures.
