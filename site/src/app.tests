@@ -1,7 +1,10 @@
 import json
 import test_tabs { BrowserTab, css, open_tab, wait }
 import ./rules/register { Register }
-import ./views/helpers { acknowledge_all, open_saved_samples, stage_in }
+import ./views/helpers {
+  acknowledge_all, approve_new, close_unused, hand_back, locks_in, open_saved_samples, return_at,
+  stage_in, start_work,
+}
 
 with test_tabs
 
@@ -151,13 +154,28 @@ fn buttons_in(tab: BrowserTab, path: Str) -> List<Text> {
 test "no button takes approved work out of the register without a yes" {
   set_time_limit(240s)
   address = each("/?number=1044", "/?number=1043", "/?number=1041", "/?all=true")
-  tab = open_saved_samples(address)
+  press_every_button(open_saved_samples(address), address)
+}
+
+test "no button starts, closes or unlocks a permit without a yes" {
+  set_time_limit(240s)
+  tab = open_saved_samples("/?number=1041", on_tuesday_at: "08:05")
+  if each(false, true) { start_work(tab) }
+  press_every_button(tab, "/?number=1041")
+}
+
+// Presses each one and says no, and expects the saved approved work to stay as it was.
+fn press_every_button(tab: BrowserTab, address: Str) {
   samples = tab.stored(:local, "register") else panic("the samples were saved")
   approved = json.decode<Register>(samples).approved
   buttons = buttons_in(tab, "body").filter(it => tab.is_enabled(css(it)))
   expect approved.permits.size == 2 and buttons.size > 1
 
   for button in buttons {
+    if tab.is_visible("Start work") or tab.is_visible("Hand back") {
+      tab.type("Site engineer", "Niamh")
+    }
+
     tab.click(css(button))
     tab.press("escape")
     wait(2s)
@@ -177,4 +195,29 @@ test "random use never panics" {
   set_time_limit(120s)
   tab = open_tab(each("/", "/?number=1043"))
   tab.run_random_steps(60)
+}
+
+test "a visitor can try the work on site in the present hour, as README.md says" {
+  set_time_limit(120s)
+  today = "2027-03-01"
+  var tab = open_tab("/")
+  for _ in 0..2 {
+    approve_new(tab, "PDU 1A", "A8", today, "09:00", "1 hour")
+    start_work(tab)
+  }
+
+  hand_back(tab)
+  expect locks_in(tab) == ["Leave A8 open for WP-1045."]
+  approve_new(tab, "PDU 2A", "A9", today, "09:00", "1 hour")
+  close_unused(tab)
+  expect stage_in(tab) == "Closed"
+  approve_new(tab, "PDU 2A", "A9", today, "09:00", "1 hour")
+  approve_new(tab, "PDU 1B", "B8", today, "10:00", "1 hour")
+
+  tab = return_at(tab, today, "10:00", 1049)
+  start_work(tab)
+  expect tab.has_text(css("body"), "would have no power. WP-1045 is overdue.")
+  tab.visit("/?all=true")
+  expect tab.texts(css("tbody .badge"))[..5]
+    == ["Approved", "Expired", "Closed", "Closed", "Overdue"]
 }

@@ -66,6 +66,7 @@ test "a start is refused if an overdue permit has taken the battery from the oth
 }
 
 test "a yes that comes as the hours end doesn't start the work, which has then expired" {
+  set_time_limit(120s)
   tab = open_saved_samples("/?number=1041", on_tuesday_at: "11:59")
   tab.type("Site engineer", "Niamh Costello")
   tab.click("Start work")
@@ -75,16 +76,26 @@ test "a yes that comes as the hours end doesn't start the work, which has then e
   expect stage_in(tab) == "Expired" and not tab.is_visible("Start work")
 }
 
+fn stage_after_a_later_save(tab: BrowserTab) -> Text {
+  tab.set_storage_full(false)
+  tab.click("New request")
+  tab.visit("/?number=1041")
+  stage_in(tab)
+}
+
 test "a start that can't be saved doesn't happen" {
+  set_time_limit(120s)
   tab = open_saved_samples("/?number=1041", on_tuesday_at: "08:05")
   tab.set_storage_full(true)
   start_work(tab)
   expect tab.has_text(css("body"), "WP-1041 wasn't started")
   if each(false, true) { tab.reload() }
   expect stage_in(tab) == "Approved" and not tab.has_text(css("body"), "Open and lock")
+  expect stage_after_a_later_save(tab) == "Approved"
 }
 
 test "of two engineers who are asked at once, only the first to say yes starts the work" {
+  set_time_limit(120s)
   first = open_saved_samples("/?number=1041", on_tuesday_at: "08:05")
   second = open_tab("/?number=1041")
   second.type("Site engineer", "Donal")
@@ -213,6 +224,7 @@ test "a closed permit still lists a customer who was exposed only in the hours t
 }
 
 test "a hand-back that can't be saved leaves the lock on" {
+  set_time_limit(120s)
   tab = open_saved_samples("/?number=1041", on_tuesday_at: "08:05")
   start_work(tab)
   tab.set_storage_full(true)
@@ -220,9 +232,11 @@ test "a hand-back that can't be saved leaves the lock on" {
   expect tab.has_text(css("body"), "WP-1041 wasn't handed back")
   if each(false, true) { tab.reload() }
   expect stage_in(tab) == "In progress" and locks_in(tab) == [open_a8]
+  expect stage_after_a_later_save(tab) == "In progress"
 }
 
 test "a permit isn't closed as unused if that can't be saved, or if it has just been started" {
+  set_time_limit(120s)
   tab = open_saved_samples("/?number=1041", on_tuesday_at: "08:05")
   tab.set_storage_full(true)
   close_unused(tab)
