@@ -2,7 +2,8 @@
 
 A permit request for electrical work at Cloonmore, a made-up Irish data center with two power feeds.
 As a contractor lists the breakers that he'll open, the page traces which racks lose their power or
-their backup, hour by hour, counting the other work that's approved for the same time.
+their backup, hour by hour, counting the other work that's approved for the same time. Once a
+permit is approved, the page keeps track of its locks until it's handed back.
 
 It's written in Stet, whose pages are experimental. It has no server, and keeps its permits in the
 browser. Anyone can type any name, so it shows the process and doesn't secure it. Don't plan real
@@ -22,6 +23,18 @@ clash with work on the other feed. **New request** begins an empty one.
 3. Have each affected customer acknowledge their racks and hours, and finish the request.
 4. As the site engineer, read, print or download the exposures by hour, and approve the request or
    send it back. **All permits** has the week's work, and a sample that awaits review.
+
+The samples are for later days, so to try the work on site, book some for the present hour.
+
+1. Make a **New request** for PDU 1A, with A8 open. Set Date to today, Start to the present hour in
+   Ireland and Length to 1 hour. Acknowledge, finish and approve it.
+2. Type a name and press **Start work**. The foot of **All permits** shows the site with A8 locked.
+3. Book and start a second one like it, and **Hand back** that one. It says to leave A8 open for the
+   first, and calls it free once that's handed back too.
+4. Book PDU 2A, with A9, for the same hour, and **Close as unused**.
+5. The rest shows as the hour ends. Leave the first permit started, book PDU 2A again, and book PDU
+   1B, with B8, for the next hour. On the hour the first is Overdue, PDU 2A's has Expired, and PDU
+   1B's is refused its start until the first is handed back.
 
 ## The rules
 
@@ -76,6 +89,13 @@ Where the brief is silent, the page decides as follows.
   acknowledgments for the overlap.
 - Work is booked in whole hours of Irish time, up to 72. A request can't finish once its first hour
   is over, and can't be approved once its last is.
+- If the clock is put back to before a started permit's hours, it can still be handed back, and then
+  counts for its first hour.
+- A started permit calls a breaker locked already only for permits that started before it, and only
+  while their locks are on. So two crews are never each told that the other has opened it.
+- A start, a hand-back or a closing is refused if the permit changed while the question was open.
+  Starting over is refused if a permit that its question didn't name has been started.
+- A tab with an unsaved edit doesn't follow the other tabs, except for the locks.
 - A date, or a start or length that's chosen with the keys, counts after a pause of about a second or
   on leaving the field, and a typed number counts on Enter too. The values that it passes through on
   the way clear nothing.
@@ -86,7 +106,9 @@ Where the brief is silent, the page decides as follows.
 - A reason for sending a request back is kept in its tab until it's sent. A name that's typed to sign
   with isn't kept.
 - A damaged register loads whole or not at all, since leaving out one approved permit would hide its
-  breakers. It can be downloaded, but not loaded back.
+  breakers. It can be downloaded, but not loaded back. Until it's deleted, no breaker is called free
+  to close. An earlier version of the page takes a register with a started or closed permit as
+  damaged, so reload any tab that's been open since then.
 - A browser doesn't lock its storage, so if two tabs save in the same instant, one change may be lost.
 
 ## What's proved
@@ -108,21 +130,39 @@ return, so they don't rule out a panic. Each stops at the value that a view is h
 
 - The exposures of a permit have every loss that it and the overlapping approved permits cause
   together, and nothing else. Counting all the approved permits, as the register does, gives the same
-  ones (`exposure.stet`, `assessment.stet`).
+  ones (`exposure.stet`, `assessment.stet`). A closed permit has and causes them only in the hours
+  that it counts, which are those that the rules above give (`permit.stet`).
 - A loss is an outage exactly when neither feed has a path to the rack, and opening more breakers
   never makes a rack look safer (`supply.stet`).
 - The engineer's rows have every one of those losses and no other, in order of time, each with its
   rack's customer and its cause. A customer's rows have just that customer's exposures, and the count
   of racks that lose power is exact (`findings.stet`, `assessment.stet`).
 - In any hour of approved work, no rack loses more than its customer accepted for that hour on an
-  approved permit, whatever the order of approvals and revocations (`schedule.stet`).
+  approved permit that counts in it, whatever the order of approvals, revocations and closings
+  (`schedule.stet`). That's about booked breakers, and not those of an overdue permit.
+
+**Locks** (`locks.stet`, `register.stet`, `status.stet`)
+
+- Given a name, a permit starts exactly when it's approved, unstarted and in its hours, and would
+  worsen no rack's loss beyond its exposures for that hour.
+- After a start, each rack's loss under the locks is as it was, or is one that its customer accepted
+  for that hour on a permit that counts in it.
+- Given a name, a permit is handed back exactly when it holds locks, and closed as unused exactly when
+  it's approved, unstarted and in its hours.
+- Each of the three is refused without a name, records the name and the time, and changes only that
+  permit's stage. Only handing back takes a lock off, and no method changes a closed permit.
+- A breaker's mark has just the permits that have a lock on it, and so is empty exactly when none has.
+  That the page gives it the latest locks, and words it rightly, is only tested.
+- A permit's status is In progress or Overdue exactly when it holds locks. It's Overdue, and listed
+  for the notice, exactly when its hours have ended too.
 
 **Shared breakers** (`sharing.stet`)
 
 - A permit's warnings have every other approved permit that opens one of its breakers in one of its
-  hours, with that permit's hours and just those breakers, and no other permit.
-- Two approved permits that have a breaker open in the same hour each have a warning of the other.
-  That the warnings are drawn and printed is only tested.
+  hours, with that permit's hours and just those breakers, and no other permit. A closed permit has
+  none, and is in none.
+- Two approved permits that have a breaker open in the same hour each have a warning of the other,
+  until one is closed. That the warnings are drawn and printed is only tested.
 
 **The register** (`register.stet`)
 
@@ -136,8 +176,9 @@ return, so they don't rule out a panic. Each stops at the value that a view is h
   approved work and all other requests alone. A change that's refused changes nothing.
 - Approving adds just the named request to the approved work, and revoking takes out just the named
   permit, which becomes a draft. Neither drops another request.
-- A permit can be revoked exactly when its first hour hasn't begun, and no other method of the
-  register takes one out of the approved work.
+- A permit can be revoked exactly when its first hour hasn't begun and it hasn't been started or
+  closed. No other method of the register takes one out of the approved work, or changes its plan or
+  its acknowledgments.
 - Approving clears just the acknowledgments that it outgrows, and sends back just the finished
   requests that are no longer fully acknowledged. Revoking does neither to any other request.
 - Loading what the register saved is never refused, and keeps every permit, stage and standing
@@ -147,15 +188,16 @@ Carrying a change over to a list that another tab has saved adds and removes jus
 changed (`lists.stet`). That the breakers and the crew are saved that way is only tested.
 
 It's also proved, on Stet's experimental model of a page, that discarding, revoking, starting over,
-deleting unreadable permits and approving an outage each come after a yes in a dialog
-(`site/src/app.stet`). Only the samples are approved any other way. No code writes to the storage but
-the eleven functions of `office.stet` that are listed there, and the one that keeps the engineer's
-reason. So a new control that saves over the register by another route doesn't compile. That leaves
-out:
+deleting unreadable permits, approving an outage, starting work, handing back and closing as unused
+each come after a yes in a dialog (`site/src/app.stet`). Only the samples are approved any other way.
+No code writes to the storage but the fourteen functions of `office.stet` that are listed there, and
+the one that keeps the engineer's reason. So a new control that saves over the register by another
+route doesn't compile. That leaves out:
 
 - An edit to one of those functions, or a new name on the list. A test catches that if a button on
-  one of the four screens (a draft, a request, an approved permit and the list) then changes the saved
-  approved work at one press. It doesn't try other controls, or buttons that show only later.
+  one of six screens (a draft, a request, the list, and a permit that's approved, due or in progress)
+  then changes the saved approved work at one press. It doesn't try other controls, or buttons that
+  show only later.
 - A script that isn't Stet's, and anything outside the page, such as clearing the browser's data.
 - What a dialog says. Any yes will do, and an outage is judged on the register as it was when Approve
   was pressed.
@@ -179,15 +221,17 @@ out:
   printout says if folded hours leave rows out. Printing is tested by the page's print styles, and
   not through the Print button or on sheets of paper.
 - Irish time, including the nights when the clocks change, and that the register is given the real
-  hour.
+  time and takes the right hour from it.
+- Which racks and permits a refused start names, and the statuses other than In progress and Overdue.
+  `model.tests` also compares starts, locks and counted hours with a plain model, in any order of time.
 - That a typed start or length gives that number, for each one on offer, with real keys in Chromium.
 - That a customer's form signs for no more than it shows. The register takes any acknowledgment that
   covers the exposure, however much more it accepts.
 - That a register reads back the same from its JSON, including one that the first version saved.
 - All that the page draws, and the rest of what its controls do, including in two tabs at once and in
   a tab that has missed another's change.
-- That an approval, a revocation or starting over that can't be saved changes no permit, then or at a
-  later save.
+- That an approval, a revocation, a start, a closing or starting over that can't be saved changes no
+  permit, then or at a later save.
 
 ## The code
 
