@@ -116,7 +116,26 @@ pub fn count_outages(book: Register, number: Int) -> Int {
     it.loss != :power or loses_power(it.rack, assessed.hourly)
   }
 
-  totals_of(assessed.hourly).racks_without_power
+  count = totals_of(assessed.hourly).racks_without_power
+  prove every rack: Rack { count > 0 or not loses_power(rack, assessed.hourly) }
+  prove every it in assessed.exposures { count > 0 or it.loss != :power }
+  proof if count == 0 {
+    no_outage_is_unlisted(
+      assessed.exposures,
+      request.plan.booking,
+      bookings_of(book.approved.permits),
+    )
+  }
+
+  count
+}
+
+proof fn no_outage_is_unlisted(listed: [Exposure], own: Booking, others: [Booking]) {
+  require lists_exposures(listed, own, others)
+  require every it in listed { it.loss != :power }
+  claim every hour in own.period.start..own.period.end() {
+    every rack: Rack { loss_at(hour, rack, own, others) != :power }
+  }
 }
 
 // Whichever permit the page shows, no approved work is left out of its exposures.
