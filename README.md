@@ -50,7 +50,7 @@ The samples are for later days, so to try the work on site, book some for the pr
 - **Once a permit's first hour has begun, only starting over takes it out of the approved work.** It
   can be revoked only before then, judged by the device's clock when the yes is given. After that it
   counts for all its hours unless it's closed, and its page says why it can't be revoked. One that has
-  been started or closed can never be revoked, whatever the clock says.
+  ever been started or closed can't be revoked, whatever the clock says and whatever is undone.
 - **An approved permit can be started once, during its hours.** It's then In progress, and has a lock
   on each of its breakers. Its page says which to open and lock, and which are locked already.
 - **A start never worsens a rack's loss to more than its customer accepted for that hour.** It's
@@ -67,17 +67,29 @@ The samples are for later days, so to try the work on site, book some for the pr
 - **A closed permit counts until the end of the hour in which it was closed,** or its booked end if
   that's sooner. It keeps its approved period and acknowledgments as a record. Closing clears no
   acknowledgment and sends nothing back.
-- **Starting, handing back and closing as unused each take a name and a yes,** and are judged when the
-  yes is given. The permit shows who did each and when, on screen and in print.
+- **A closing can be undone until the permit's booked hours end.** The permit keeps its number,
+  approval and acknowledgments, and counts for all its booked hours again. One that was handed back is
+  In progress with its locks on, and says which breakers to open and lock and which are locked already.
+  One that was closed as unused is Approved. Either can be closed again, and that can be undone too.
+- **Undoing never brings a loss that a customer didn't accept.** This outranks the rule above, so an
+  undoing is refused, with the racks and permits named, in two cases. The crew then makes a new request.
+  - Other work has been approved in the freed hours, and the two together would cost a rack more than
+    its customer accepted on either. Work that adds no such loss doesn't stand in the way.
+  - Putting the locks back on would be refused as a start, as it can be beside an overdue permit.
+- **Undoing judges all requests again,** as an approval does. It clears the acknowledgments that it
+  outgrows, and sends back any finished request that's no longer fully acknowledged.
+- **Starting, handing back, closing as unused and undoing each take a name and a yes,** and are judged
+  when the yes is given. The permit lists every one in order, with its name and minute, on screen and
+  in print. No step in that record is ever removed or altered, except by starting over.
 - **Permits that share a breaker warn of each other.** Sharing is allowed. A permit at any stage that
   has an hour and a breaker in common with another approved one says so at its top, on screen and in
   print. It gives that permit's number and hours and the shared breakers, which neither crew may close
   while the other's lock is on. A request that awaits review also tells the engineer to inform the
   other crew, whose printed copy won't have the warning. A closed permit neither has nor causes one.
-- **No approval, revocation, start or closing is shown unless it was saved.** One that the browser
-  can't save doesn't happen, and nor does starting over. The page says so, and every permit stays as
-  it was. Any other change that can't be saved shows, beside a notice, until a reload. The samples on
-  a first visit, two of which are approved, aren't saved until something is changed.
+- **No approval, revocation, start, closing or undoing is shown unless it was saved.** One that the
+  browser can't save doesn't happen, and nor does starting over. The page says so, and every permit
+  stays as it was. Any other change that can't be saved shows, beside a notice, until a reload. The
+  samples on a first visit, two of which are approved, aren't saved until something is changed.
 
 Where the brief is silent, the page decides as follows.
 
@@ -91,10 +103,13 @@ Where the brief is silent, the page decides as follows.
   is over, and can't be approved once its last is.
 - If the clock is put back to before a started permit's hours, it can still be handed back, and then
   counts for its first hour.
-- A started permit calls a breaker locked already only for permits that started before it, and only
-  while their locks are on. So two crews are never each told that the other has opened it.
-- A start, a hand-back or a closing is refused if the permit changed while the question was open.
-  Starting over is refused if a permit that its question didn't name has been started.
+- A started permit calls a breaker locked already only for locks that went on before its own, and
+  have stayed on. So two crews are never each told that the other has opened it.
+- An undoing is judged in all the booked hours, even those that are over, since they all count again.
+  A loss has to be accepted on one of the permits that cause it. A further permit's acknowledgment
+  won't do, as that permit could be revoked or closed while the others go on.
+- A step on site is refused if the permit changed while the question was open. Starting over is
+  refused if a permit that its question didn't name holds locks.
 - A tab with an unsaved edit doesn't follow the other tabs, except for the locks.
 - A date, or a start or length that's chosen with the keys, counts after a pause of about a second or
   on leaving the field, and a typed number counts on Enter too. The values that it passes through on
