@@ -28,7 +28,7 @@ The samples are for later days, so to try the work on site, book some for the pr
 
 1. Make a **New request** for PDU 1A, with A8 open. Set Date to today, Start to the present hour in
    Ireland and Length to 1 hour. Acknowledge, finish and approve it.
-2. Type a name and press **Start work**. The foot of **All permits** shows the site with A8 locked.
+2. Type a name and press **Start work**. The top of **All permits** shows the site with A8 locked.
 3. Book and start a second one like it, and **Hand back** that one. It says to leave A8 open for the
    first, and calls it free once that's handed back too.
 4. Book PDU 2A, with A9, for the same hour, and **Close as unused**.

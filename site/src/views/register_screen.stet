@@ -69,9 +69,9 @@ pub view RegisterScreen() {
       </hgroup>
       <button type="button" class="ghost" on.click={confirm_reset()}>"Start over"</button>
     </header>
+    <div><SiteNow/></div>
     <Week now={office.now} permits={office.permits}/>
     <PermitTable/>
-    <div><SiteNow/></div>
   </main>
 }
 

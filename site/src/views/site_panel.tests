@@ -1,4 +1,6 @@
+import json
 import test_tabs { BrowserTab, css, open_tab }
+import ../rules/register { Register }
 import ./helpers {
   approve_new, hand_back, open_saved_samples, return_at, start_work, tuesday, wednesday,
 }
@@ -62,4 +64,18 @@ test "the site now lists every permit on a breaker, overdue or not, until starti
   tab.click("Delete all")
   expect locked_in(tab) == ["There are no locks on any breaker."]
     and tab.count(css("#overdue")) == 0
+}
+
+test "with 155 permits, the site now is on the first screen, above the list" {
+  set_time_limit(120s)
+  tab = open_saved_samples("/")
+  var book = json.decode<Register>(tab.stored(:local, "register") else panic("they were saved"))
+  for _ in 0..151 { _ = book.begin(book.draft(1044).plan) }
+  tab.store(:local, "register", json.encode(book))
+  tab.resize(1280, 720)
+  tab.visit("/?all=true")
+
+  expect tab.texts(css("tbody a")).first() == "WP-1195"
+  (site, list) = (tab.bounding_box(css("#site-now")), tab.bounding_box(css("table")))
+  expect site.y < 360.0 and site.y + site.height <= list.y
 }
