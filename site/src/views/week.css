@@ -38,6 +38,8 @@ a {
   text-overflow: ellipsis;
   white-space: nowrap;
 }
+/* This has room for just the permit's number. */
+.one-hour { padding-inline: 0; text-align: center; }
 .submitted, .approved, .in_progress, .overdue, .closed, .expired { border-color: transparent; color: var(--panel); }
 .submitted { background: var(--lock); }
 .approved { background: var(--safe); }

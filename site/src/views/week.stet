@@ -29,13 +29,16 @@ view Day(hours: [Int], now: Int, permits: [Permit]) {
         first = booked.first() else continue
         last = booked.last() else continue
         status = status_of(shown, now)
+        tag = shown.plan.equipment?.tag else ""
         <a
           href="?number={shown.number}"
           class={status.name}
+          class.one-hour={first == last}
           style.grid-column="{first + 1} / {last + 2}"
           data-tip="{reference(shown.number)} · {status.label} · {period_text(period)}"
         >
-          "{shown.number} {shown.plan.equipment?.tag else ""}"
+          "{shown.number} "
+          if first == last { <span class="sr-only">{tag}</span> } else { "{tag}" }
         </a>
       }
     </div>
