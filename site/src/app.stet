@@ -33,7 +33,7 @@ claim before office.close_unused(_, _) { dialog.confirm returned true }
 claim before Register.start(_, _, _) { dialog.confirm returned true }
 claim before Register.hand_back(_, _, _) { dialog.confirm returned true }
 claim before Register.close_unused(_, _, _) { dialog.confirm returned true }
-claim before Schedule.advance(_, _, _) { dialog.confirm returned true }
+claim before Schedule.advance(_, _, _, _) { dialog.confirm returned true }
 
 // An outage is never approved without a yes.
 claim before office.approve(number, _, reviewed) {

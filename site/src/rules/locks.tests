@@ -124,3 +124,23 @@ test "work that was approved in a closed permit's freed hours is still there aft
   expect book.approved.permits[1].signatures.standing.keys() == [:carrig, :slaney]
   expect json.try_decode<Register>(json.encode(book)) == book
 }
+
+test "a permit that was saved without a list of steps has the same record, and adds to it" {
+  var book = Register()
+  for _ in 0..4 {
+    _ = approve_plan(edit book, plan_for(:pdu_1a, booked(8, 12, [:a8])))
+  }
+
+  book.start(1042, signed_at(8))
+  book.start(1043, signed_at(9))
+  book.hand_back(1043, signed_at(10))
+  book.close_unused(1044, signed_at(11))
+
+  var loaded = json.decode<Register>(json.encode(book).replace(`"steps"`, `"unknown"`))
+  expect loaded.approved.permits.all(it => it.steps.is_empty())
+  expect loaded.approved.permits.map(it => it.record()) == book.approved.permits.map(it => it.steps)
+
+  loaded.hand_back(1042, signed_at(7))
+  expect loaded.approved.permits[1].record().map(it => (it.act, it.signoff.hour()))
+    == [(:start, 8), (:hand_back, 7)]
+}

@@ -27,6 +27,16 @@ pub data Signoff is Json { name: Text, at: Moment }
 
 pub fn Signoff.hour(self) -> Int { hour_of(@at) }
 
+pub table Act  | label: Str {
+  start        | "Started"
+  hand_back    | "Handed back"
+  close_unused | "Closed as unused"
+}
+
+pub Act is Json
+
+pub data Step is Json { act: Act, signoff: Signoff }
+
 // `engineer` gave the approval. `joined` has the numbers of the permits that had a lock on one of
 // this one's breakers as it started.
 pub type Stage =
@@ -50,11 +60,39 @@ pub fn Stage.closing(self) -> read Signoff? {
 pub Setback is Json
 pub Stage is Json
 
+// Read `steps` through `record`.
 pub data Permit is Json {
   key number: Int,
   plan: Plan,
   stage: Stage = :draft(none),
   signatures: Signatures = Signatures {},
+  steps: List<Step> = [],
+}
+
+// Every step that has been taken on site, in order.
+pub fn Permit.record(self) -> List<Step> {
+  if not @steps.is_empty() { return @steps }
+
+  // A permit that was saved before the steps were listed has them only in its stage.
+  match @stage {
+    :started(_, start, _) => [Step { act: :start, signoff: start }]
+    :handed_back(_, start, end) =>
+      [Step { act: :start, signoff: start }, Step { act: :hand_back, signoff: end }]
+    :unused(_, end) => [Step { act: :close_unused, signoff: end }]
+    else => []
+  }
+}
+
+// This is `before` at another stage, with one more step at the end of its record.
+pub spec fn Permit.follows(self, before: Permit, stage: Stage, step: Step) -> Bool {
+  identical(self, Permit { ..before, stage, steps: @steps }) and @record() == before.record() + [step]
+}
+
+pub fn Permit.take_step(edit self, stage: Stage, step: Step) {
+  claim @follows(old self, stage, step)
+
+  @steps = @record() + [step]
+  @stage = stage
 }
 
 pub fn Permit.is_closed(self) -> Bool { @stage.closing() is not none }
@@ -124,11 +162,12 @@ pub spec fn Permit.is_sound_request(self, others: [Booking]) -> Bool {
     and (@stage != :submitted or @is_complete(others))
 }
 
-// Nothing that counts has changed: the number, the plan, the stage or a standing acknowledgment.
+// Nothing that counts has changed: the number, plan, stage, record or a standing acknowledgment.
 pub spec fn Permit.stands_as(self, before: Permit) -> Bool {
   @number == before.number
     and identical(@plan, before.plan)
     and @stage == before.stage
+    and @steps == before.steps
     and every it: Customer {
       @signatures.standing.get(it) == before.signatures.standing.get(it)
     }
@@ -184,6 +223,7 @@ pub spec fn Permit.is_judged_from(self, before: Permit, others: [Booking]) -> Bo
   is_overtaken = before.stage == :submitted and not before.signatures.are_complete(own, others)
   @number == before.number
     and identical(@plan, before.plan)
+    and @steps == before.steps
     and @signatures.are_left_of(before.signatures, own, others)
     and @stage == if is_overtaken { :draft(:overtaken) } else { before.stage }
 }

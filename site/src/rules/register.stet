@@ -5,7 +5,7 @@ import ./locks {
   Surprise, holders_of, loss_now, overdue_permits, start_surprises_nobody, surprises_of,
   would_surprise,
 }
-import ./permit { Permit, Plan, Setback, Signoff, Stage, is_blank, less_work_keeps_it_sound }
+import ./permit { Permit, Plan, Setback, Signoff, Stage, Step, is_blank, less_work_keeps_it_sound }
 import ./plant { Customer, Rack }
 import ./schedule { Schedule, bookings_of, could_be_approved }
 import ./signatures { Acknowledgment }
@@ -37,7 +37,7 @@ pub type Register {
   // Nothing else takes a permit out of the approved work.
   claim every method except [revoke] {
     every was in old @approved.permits {
-      any it in @approved.permits { it == Permit { ..was, stage: it.stage } }
+      any it in @approved.permits { it == Permit { ..was, stage: it.stage, steps: it.steps } }
     }
   }
   // Nothing else changes an approved permit's stage.
@@ -320,7 +320,12 @@ pub fn Register.start(edit self, number: Int, signoff: Signoff) {
         and joined == holders_of(was.plan.booking.breakers, old @approved)
         and was.stage == :approved(engineer)
         and start == signoff
-        and @approved.differs_only_in(i, @approved.permits[i].stage, old @approved)
+        and @approved.differs_only_in(
+          i,
+          @approved.permits[i].stage,
+          Step { act: :start, signoff },
+          old @approved,
+        )
     }
   }
 
@@ -343,7 +348,7 @@ pub fn Register.start(edit self, number: Int, signoff: Signoff) {
   }
 
   joined = holders_of(starting.plan.booking.breakers, @approved)
-  @approved.advance(position, :started(engineer, signoff, joined))
+  @approved.advance(position, :started(engineer, signoff, joined), Step { act: :start, signoff })
   proof start_surprises_nobody(old @approved, position, @approved, signoff.hour())
 }
 
@@ -359,7 +364,12 @@ pub fn Register.hand_back(edit self, number: Int, signoff: Signoff) {
     any i, was in old @approved.permits {
       was.number == number
         and was.stage is :started(engineer, start, _)
-        and @approved.differs_only_in(i, :handed_back(engineer, start, signoff), old @approved)
+        and @approved.differs_only_in(
+          i,
+          :handed_back(engineer, start, signoff),
+          Step { act: :hand_back, signoff },
+          old @approved,
+        )
     }
   }
 
@@ -371,7 +381,11 @@ pub fn Register.hand_back(edit self, number: Int, signoff: Signoff) {
   position = @position_of(number)
   :started(engineer, start, _) = @approved.permits[position].stage else fail Refusal.moved_on
   if is_blank(signoff.name) { fail Refusal.unnamed }
-  @approved.advance(position, :handed_back(engineer, start, signoff))
+  @approved.advance(position, :handed_back(engineer, start, signoff), Step {
+    act: :hand_back,
+    signoff,
+  })
+
   prove every _, it in @requests { it.is_sound_request(bookings_of(@approved.permits)) } by {
     less_work_keeps_it_sound(it, bookings_of(@approved.permits), bookings_of(old @approved.permits))
   }
@@ -386,12 +400,17 @@ pub fn Register.close_unused(edit self, number: Int, signoff: Signoff) {
     any i, was in old @approved.permits {
       was.number == number
         and was.stage is :approved(engineer)
-        and @approved.differs_only_in(i, :unused(engineer, signoff), old @approved)
+        and @approved.differs_only_in(
+          i,
+          :unused(engineer, signoff),
+          Step { act: :close_unused, signoff },
+          old @approved,
+        )
     }
   }
 
   (position, engineer) = @due(number, signoff)
-  @approved.advance(position, :unused(engineer, signoff))
+  @approved.advance(position, :unused(engineer, signoff), Step { act: :close_unused, signoff })
   prove every _, it in @requests { it.is_sound_request(bookings_of(@approved.permits)) } by {
     less_work_keeps_it_sound(it, bookings_of(@approved.permits), bookings_of(old @approved.permits))
   }

@@ -1,7 +1,7 @@
 // The approved permits, in the order in which they were approved.
 import ./booking { Booking, is_less_work, open_at }
 import ./exposure { less_work_loses_no_more, loss_at }
-import ./permit { Permit, Stage }
+import ./permit { Permit, Stage, Step }
 import ./plant { Breaker, Rack }
 import ./supply { Loss, loss_with, opening_never_helps }
 
@@ -75,14 +75,14 @@ pub fn Schedule.add(edit self, approved: Permit) {
 }
 
 // Moves a permit on to a later stage.
-pub fn Schedule.advance(edit self, position: Size, stage: Stage) {
+pub fn Schedule.advance(edit self, position: Size, stage: Stage, step: Step) {
   proved require position < @permits.size and stage.was_approved()
   proved require not @permits[position].is_closed()
-  claim @differs_only_in(position, stage, old self)
+  claim @differs_only_in(position, stage, step, old self)
   claim is_less_work(bookings_of(@permits), bookings_of(old @permits))
 
   spec before = @permits
-  @permits[position].stage = stage
+  @permits[position].take_step(stage, step)
 
   // A later stage can only cut the permit's hours short, so every permit is still covered.
   prove every i in 0..@permits.size { @permits[i].is_complete(bookings_of(@permits[..i])) } by {
@@ -90,10 +90,10 @@ pub fn Schedule.advance(edit self, position: Size, stage: Stage) {
   }
 }
 
-// One permit is now at this stage, and nothing else has changed.
-pub spec fn Schedule.differs_only_in(self, position: Int, stage: Stage, before: Schedule) -> Bool {
+// One permit has taken this step to this stage, and nothing else has changed.
+pub spec fn Schedule.differs_only_in(self, position: Int, stage: Stage, step: Step, before: Schedule) -> Bool {
   @permits.size == before.permits.size and every i, was in before.permits {
-    identical(@permits[i], if i == position { Permit { ..was, stage } } else { was })
+    if i == position { @permits[i].follows(was, stage, step) } else { identical(@permits[i], was) }
   }
 }
 

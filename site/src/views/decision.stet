@@ -99,15 +99,7 @@ action confirm_revoking(number: Int) {
 pub view Approval(approved: Permit, engineer: Str) {
   <div class="callout is-safe">
     <strong><Icon name={icons.badge_check}/>"Approved by {engineer}"</strong>
-    match approved.stage {
-      :started(_, start, _) => <Signed step="Started" signoff={start}/>
-      :handed_back(_, start, end) => {
-        <Signed step="Started" signoff={start}/>
-        <Signed step="Handed back" signoff={end}/>
-      }
-      :unused(_, end) => <Signed step="Closed as unused" signoff={end}/>
-      else => {}
-    }
+    for i, step in approved.record() key i { <Signed step={step.act.label} signoff={step.signoff}/> }
     <Revoking approved={approved}/>
   </div>
 }
