@@ -76,8 +76,10 @@ pub fn Permit.record(self) -> List<Step> {
   // A permit that was saved before the steps were listed has them only in its stage.
   match @stage {
     :started(_, start, _) => [Step { act: :start, signoff: start }]
-    :handed_back(_, start, end) =>
-      [Step { act: :start, signoff: start }, Step { act: :hand_back, signoff: end }]
+    :handed_back(_, start, end) => [
+      Step { act: :start, signoff: start },
+      Step { act: :hand_back, signoff: end },
+    ]
     :unused(_, end) => [Step { act: :close_unused, signoff: end }]
     else => []
   }
@@ -85,7 +87,8 @@ pub fn Permit.record(self) -> List<Step> {
 
 // This is `before` at another stage, with one more step at the end of its record.
 pub spec fn Permit.follows(self, before: Permit, stage: Stage, step: Step) -> Bool {
-  identical(self, Permit { ..before, stage, steps: @steps }) and @record() == before.record() + [step]
+  identical(self, Permit { ..before, stage, steps: @steps })
+    and @record() == before.record() + [step]
 }
 
 pub fn Permit.take_step(edit self, stage: Stage, step: Step) {

@@ -1,15 +1,15 @@
 // The approved permits, in the order in which they were approved.
 import ./booking { Booking, is_less_work, open_at }
+import ./consent { have_consent, unasked_losses }
 import ./exposure { less_work_loses_no_more, loss_at }
 import ./permit { Permit, Stage, Step }
 import ./plant { Breaker, Rack }
 import ./supply { Loss, loss_with, opening_never_helps }
 
-// Each permit is isolated, and its customers accepted it together with all the earlier ones.
+// Each permit is isolated, and whatever any of them cause together was accepted on one of those.
 pub type Schedule { pub readonly permits: List<Permit> }
-  claim every i in 0..@permits.size {
-    @permits[i].stage.was_approved() and @permits[i].is_complete(bookings_of(@permits[..i]))
-  }
+  claim every it in @permits { it.stage.was_approved() and it.plan.is_safe() }
+  claim have_consent(@permits)
 
 pub spec fn bookings_of(permits: [Permit]) -> [Booking] { permits.map(it => it.counted_booking()) }
 
@@ -27,38 +27,16 @@ pub spec fn Schedule.has_no_namesake_of(self, judged: Permit) -> Bool {
 }
 
 pub spec fn could_be_approved(permits: [Permit]) -> Bool {
-  every i in 0..permits.size {
-    permits[i].stage.was_approved() and permits[i].is_complete(bookings_of(permits[..i]))
-  }
+  (every it in permits { it.stage.was_approved() and it.plan.is_safe() }) and have_consent(permits)
 }
 
-// Returns none unless each permit could have been approved in its turn.
 pub fn Schedule.of(permits: [Permit]) -> Schedule? {
-  claim if result is some(loaded) { loaded.stands_as(permits) }
-  claim if could_be_approved(permits) { result is not none }
+  claim if result is some(loaded) { identical(loaded.permits, permits) }
+  claim (result is not none) == could_be_approved(permits)
 
-  var loaded = Schedule()
-  for saved in permits {
-    if not saved.stage.was_approved() or saved.plan.danger() is not none { return none }
-
-    earlier = loaded.bookings()
-    var approved = saved
-    approved.signatures.clear_outgrown(saved.plan.booking, earlier)
-
-    // A permit that could have been approved in its turn has had nothing cleared.
-    prove identical(saved, permits[loaded.permits.size])
-    prove earlier == bookings_of(permits[..loaded.permits.size])
-    prove if could_be_approved(permits) { saved.is_complete(earlier) }
-    prove if saved.is_complete(earlier) {
-      saved.signatures.are_current(saved.plan.booking, earlier)
-    }
-
-    prove if saved.is_complete(earlier) { approved.is_complete(earlier) }
-    if not approved.signatures.missing(saved.plan.booking, earlier).is_empty() { return none }
-    loaded.add(approved)
-  }
-
-  loaded
+  if not permits.all(it => it.stage.was_approved() and it.plan.danger() is none) { return none }
+  if not unasked_losses(permits).is_empty() { return none }
+  Schedule { permits }
 }
 
 pub fn Schedule.bookings(self) -> List<Booking> {
@@ -81,13 +59,7 @@ pub fn Schedule.advance(edit self, position: Size, stage: Stage, step: Step) {
   claim @differs_only_in(position, stage, step, old self)
   claim is_less_work(bookings_of(@permits), bookings_of(old @permits))
 
-  spec before = @permits
   @permits[position].take_step(stage, step)
-
-  // A later stage can only cut the permit's hours short, so every permit is still covered.
-  prove every i in 0..@permits.size { @permits[i].is_complete(bookings_of(@permits[..i])) } by {
-    less_work_is_covered(before[i], bookings_of(@permits[..i]), bookings_of(before[..i]))
-  }
 }
 
 // One permit has taken this step to this stage, and nothing else has changed.
@@ -102,22 +74,7 @@ pub fn Schedule.remove(edit self, position: Size) -> Permit {
   claim identical(@permits, (old @permits)[..position] + (old @permits)[position + 1..])
   claim identical(result, (old @permits)[position])
 
-  spec before = @permits
-  removed = @permits.remove(position)
-  prove every i in 0..@permits.size { @permits[i].is_complete(bookings_of(@permits[..i])) } by {
-    spec was = if i < position { i } else { i + 1 }
-    less_work_is_covered(@permits[i], bookings_of(@permits[..i]), bookings_of(before[..was]))
-  }
-
-  removed
-}
-
-proof fn less_work_is_covered(approved: Permit, less: [Booking], more: [Booking]) {
-  require approved.is_complete(more)
-  require is_less_work(less, more)
-  claim approved.is_complete(less)
-
-  less_work_loses_no_more(approved.plan.booking, less, more)
+  @permits.remove(position)
 }
 
 pub spec fn Schedule.has_accepted(self, hour: Int, rack: Rack, loss: Loss) -> Bool {
@@ -136,12 +93,4 @@ pub proof fn no_customer_is_surprised(schedule: Schedule, hour: Int, rack: Rack,
   }
 
   claim schedule.has_accepted(hour, rack, loss_with(rack, open))
-
-  // The last permit that was approved for this hour was judged with all the rest.
-  if schedule.permits.find_last_where(it => it.counted_period().has(hour)) is some(last) {
-    own = schedule.permits[last].plan.booking
-    earlier = bookings_of(schedule.permits[..last])
-    opening_never_helps(rack, open, open_at(hour, own, earlier))
-    prove schedule.permits[last].signatures.accept(hour, rack, loss_at(hour, rack, own, earlier))
-  }
 }
