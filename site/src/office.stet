@@ -14,7 +14,7 @@ import ./rules/register { Refusal, Register }
 import ./rules/schedule { Schedule }
 import ./rules/signatures { Acknowledgment }
 import ./samples { days_ahead, sample_register }
-import ./wording { customer_names, reference, worsening_text }
+import ./wording { clash_text, customer_names, reference, relocking_text, worsening_text }
 
 const register_key = "register"
 
@@ -100,11 +100,18 @@ fn explanation(refusal: Refusal) -> Text {
     :already_begun => "The work period has already begun, so the permit can't be revoked."
     :already_ended => "The work period has already ended."
     :would_worsen(racks, overdue) => worsening_text(racks, overdue)
+    :cannot_relock(racks, overdue) => relocking_text(racks, overdue)
+    :would_clash(clash) => clash_text(clash)
   }
 }
 
 fn explain(refusal: Refusal) {
-  duration = if refusal is :would_worsen(_, _) { 30s } else { 5s }
+  duration = if refusal is :would_worsen(_, _) | :cannot_relock(_, _) | :would_clash(_) {
+    30s
+  } else {
+    5s
+  }
+
   toasts.show(explanation(refusal), kind: :error, duration: duration)
 }
 

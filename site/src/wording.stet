@@ -1,6 +1,7 @@
 // Phrases that several views use.
 import ./irish_time
 import ./rules/booking { Period }
+import ./rules/consent { Clash }
 import ./rules/locks { Surprise }
 import ./rules/plant { Breaker, Customer, Rack }
 import ./rules/supply { Loss }
@@ -23,16 +24,41 @@ pub fn rack_numbers(racks: [Rack]) -> Text {
 }
 
 pub fn worsening_text(racks: [Surprise], overdue: [Int]) -> Text {
-  var text = "The work can't start. With the breakers that are locked now, it would take more than "
-    + "its exposures show for this hour."
+  "The work can't start. {locks_text(racks, overdue)}"
+}
+
+const not_undone = "The closing can't be undone, so its crew must not be at work."
+
+pub fn relocking_text(racks: [Surprise], overdue: [Int]) -> Text {
+  "{not_undone} {locks_text(racks, overdue)}"
+}
+
+pub fn clash_text(clash: Clash) -> Text {
+  worst = Rack.all.filter_map(rack => {
+    loss = try clash.losses.filter(it => it.rack == rack).map(it => it.loss).max_by(it => Int(it))
+    Surprise { rack, loss }
+  })
+
+  "{not_undone} From {irish_time.day_and_clock(clash.first)}, {references(clash.numbers)} together "
+    + "would take more than was accepted on them.{losses_text(worst)} To go on, the crew makes a new request."
+}
+
+fn locks_text(racks: [Surprise], overdue: [Int]) -> Text {
+  var text = "With the breakers that are locked now, it would take more than its exposures show "
+    + "for this hour.{losses_text(racks)}"
+  if not overdue.is_empty() {
+    text.add(" {references(overdue)} {if overdue.size == 1 { "is" } else { "are" }} overdue.")
+  }
+
+  text
+}
+
+fn losses_text(racks: [Surprise]) -> Text {
+  var text = ""
   for loss in Loss.all.reversed() {
     losing = racks.filter(it => it.loss == loss).map(it => it.rack)
     if losing.is_empty() { continue }
     text.add(" {rack_numbers(losing)} would have {loss.label.lower_ascii().replace(",", " and")}.")
-  }
-
-  if not overdue.is_empty() {
-    text.add(" {references(overdue)} {if overdue.size == 1 { "is" } else { "are" }} overdue.")
   }
 
   text

@@ -32,6 +32,18 @@ pub spec fn have_consent(permits: [Permit]) -> Bool {
   every lost: Exposure { not is_unasked(lost, permits) }
 }
 
+// Some permits that would cause losses which nobody accepted on them, from the hour `first`.
+pub data Clash { numbers: List<Int>, first: Int, losses: List<Exposure> }
+
+pub fn clash_in(permits: [Permit]) -> Clash? {
+  claim (result is none) == have_consent(permits)
+
+  losses = unasked_losses(permits)
+  first = try losses.map(it => it.hour).min()
+  numbers = permits.filter(it => losses.any(lost => leaves_out(it, lost))).map(it => it.number)
+  Clash { numbers, first, losses }
+}
+
 pub fn unasked_losses(permits: [Permit]) -> List<Exposure> {
   claim every lost: Exposure { result.has(lost) == is_unasked(lost, permits) }
 

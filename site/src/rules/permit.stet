@@ -31,6 +31,7 @@ pub table Act  | label: Str {
   start        | "Started"
   hand_back    | "Handed back"
   close_unused | "Closed as unused"
+  undo         | "Closing undone"
 }
 
 pub Act is Json
@@ -38,7 +39,7 @@ pub Act is Json
 pub data Step is Json { act: Act, signoff: Signoff }
 
 // `engineer` gave the approval. `joined` has the numbers of the permits that had a lock on one of
-// this one's breakers as it started.
+// this one's breakers as its own went on.
 pub type Stage =
   | draft(Setback?)
   | submitted
@@ -96,6 +97,23 @@ pub fn Permit.take_step(edit self, stage: Stage, step: Step) {
 
   @steps = @record() + [step]
   @stage = stage
+}
+
+// The lock that this permit found under that number came off since, so it's no longer the earlier.
+pub fn Permit.forget_lock_of(edit self, number: Int) {
+  claim @has_forgotten(number, old self)
+
+  if edit @stage is :started(_, _, joined) { joined.retain(it => it != number) }
+}
+
+// This is `before`, except that it doesn't count that permit's lock as earlier than its own.
+pub spec fn Permit.has_forgotten(self, number: Int, before: Permit) -> Bool {
+  identical(self, Permit { ..before, stage: @stage }) and match before.stage {
+    :started(engineer, start, joined) => @stage is :started(still_engineer, still_start, kept)
+      and (still_engineer, still_start) == (engineer, start)
+      and kept == joined.filter(it => it != number)
+    else => @stage == before.stage
+  }
 }
 
 pub fn Permit.is_closed(self) -> Bool { @stage.closing() is not none }

@@ -1,6 +1,7 @@
 // All of the site's permits, and every way in which they can change.
 import json { Json }
 import unicode
+import ./consent { Clash, clash_in }
 import ./locks {
   Surprise, holders_of, loss_now, overdue_permits, start_surprises_nobody, surprises_of,
   would_surprise,
@@ -21,6 +22,8 @@ pub type Refusal =
   | already_begun
   | already_ended
   | would_worsen(racks: List<Surprise>, overdue: List<Int>)
+  | cannot_relock(racks: List<Surprise>, overdue: List<Int>)
+  | would_clash(Clash)
 
 // `requests` has the drafts and those that await review, by number. However the register changes,
 // none has an acknowledgment that's been outgrown, and a finished one is isolated and acknowledged.
@@ -41,19 +44,21 @@ pub type Register {
     }
   }
   // Nothing else changes an approved permit's stage.
-  claim every method except [revoke, start, hand_back, close_unused] {
+  claim every method except [revoke, start, hand_back, close_unused, undo_closing] {
     every it in old @approved.permits { @approved.permits.has(it) }
   }
-  // A closed permit stays just as it is.
-  claim every method {
+  // A closed permit stays just as it is, until its closing is undone.
+  claim every method except [undo_closing] {
     every it in old @approved.permits {
       if it.is_closed() { @approved.permits.has(it) }
     }
   }
   // Only handing back takes a lock off.
   claim every method except [hand_back] {
-    every it in old @approved.permits {
-      if it.holds_locks() { @approved.permits.has(it) }
+    every was in old @approved.permits {
+      if was.holds_locks() {
+        any it in @approved.permits { it.holds_locks() and it == Permit { ..was, stage: it.stage } }
+      }
     }
   }
 
@@ -256,7 +261,10 @@ pub fn Register.approve(edit self, number: Int, engineer: Str, now: Int) {
 // Makes an approved permit a draft again. One that has begun stays, as its breakers may be open.
 pub fn Register.revoke(edit self, number: Int, now: Int) {
   claim succeeds == any it in old @approved.permits {
-    it.number == number and it.stage is :approved(_) and now < it.plan.booking.period.start
+    it.number == number
+      and it.stage is :approved(_)
+      and it.record().is_empty()
+      and now < it.plan.booking.period.start
   }
 
   claim if fails { identical(self, old self) } else { @next_number == old @next_number }
@@ -283,7 +291,7 @@ pub fn Register.revoke(edit self, number: Int, now: Int) {
 
   position = @position_of(number)
   named = @approved.permits[position]
-  if named.stage is not :approved(_) or named.plan.booking.period.start <= now {
+  if not named.record().is_empty() or named.plan.booking.period.start <= now {
     fail Refusal.already_begun
   }
 
@@ -414,6 +422,37 @@ pub fn Register.close_unused(edit self, number: Int, signoff: Signoff) {
   prove every _, it in @requests { it.is_sound_request(bookings_of(@approved.permits)) } by {
     less_work_keeps_it_sound(it, bookings_of(@approved.permits), bookings_of(old @approved.permits))
   }
+}
+
+// Takes a closed permit back to the stage that it was closed from, and judges all requests again.
+pub fn Register.undo_closing(edit self, number: Int, signoff: Signoff) {
+  position = @position_of(number)
+  closed = @approved.permits[position]
+  stage: Stage = match closed.stage {
+    :handed_back(engineer, start, _) =>
+      :started(engineer, start, holders_of(closed.plan.booking.breakers, @approved))
+    :unused(engineer, _) => :approved(engineer)
+    else => fail Refusal.moved_on
+  }
+
+  if is_blank(signoff.name) { fail Refusal.unnamed }
+  if closed.plan.booking.period.end() <= signoff.hour() { fail Refusal.already_ended }
+
+  // Other work may have been approved in the hours that the closing freed.
+  undone = @approved.with_undone(position, stage, Step { act: :undo, signoff })
+  if clash_in(undone) is some(clash) { fail Refusal.would_clash(clash) }
+
+  // Its breakers may have been closed, so opening them again is judged as a start is.
+  if closed.stage is :handed_back(_, _, _) {
+    racks = surprises_of(closed, @approved, signoff.hour())
+    if not racks.is_empty() {
+      overdue = overdue_permits(@approved, signoff.hour()).map(it => it.number)
+      fail Refusal.cannot_relock(racks, overdue)
+    }
+  }
+
+  @approved = Schedule.of(undone) else panic("the permits don't clash")
+  judge_all(edit @requests, @approved)
 }
 
 // The position of an unstarted permit that's in its hours, and who approved it.

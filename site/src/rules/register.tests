@@ -1,5 +1,6 @@
 import json
-import ./helpers { booked, plan_for, sign_all }
+import ./helpers { approve_plan, booked, plan_for, sign_all, signed_at }
+import ./plant { Breaker, Equipment }
 
 fn finished(edit book: Register, plan: Plan) -> Int {
   number = book.begin(plan)
@@ -130,4 +131,90 @@ test "a register that the first version saved still loads, in order of number" {
 
   expect json.try_decode<Register>(first_format) == book
   expect book.permits().map(it => it.number) == [1041, 1043]
+}
+
+// WP-1041 is booked for A8 from 8 to 12, and was closed at 8, with or without being started.
+fn with_one_closed(was_started: Bool) -> Register {
+  var book = Register()
+  number = approve_plan(edit book, plan_for(:pdu_1a, booked(8, 12, [:a8])))
+  if was_started {
+    book.start(number, signed_at(8))
+    book.hand_back(number, signed_at(8, minute: 30))
+  } else {
+    book.close_unused(number, signed_at(8, minute: 30))
+  }
+
+  book
+}
+
+test "a closing is undone once, with a name, until the booked hours end" {
+  was_started = each(true, false)
+  var book = with_one_closed(was_started)
+  closed = copy book.approved.permits[0]
+  expect book.undo_closing(1041, Signoff { ..signed_at(9), name: " " }) fails :unnamed
+  expect book.undo_closing(1041, signed_at(12)) fails :already_ended
+
+  signoff = signed_at(11, minute: 59)
+  book.undo_closing(1041, signoff)
+  expect book.approved.permits == [
+    Permit {
+      ..closed,
+      stage: if was_started { :started("Niamh", signed_at(8), []) } else { :approved("Niamh") },
+      steps: closed.steps + [Step { act: :undo, signoff }],
+    },
+  ]
+  expect book.approved.bookings() == [booked(8, 12, [:a8])]
+  expect book.undo_closing(1041, signoff) fails :moved_on
+  expect book.revoke(1041, 7) fails :already_begun
+  expect json.try_decode<Register>(json.encode(book)) == book
+}
+
+test "undoing clears the acknowledgments that it outgrows, and sends back just their requests" {
+  var book = with_one_closed(each(true, false))
+  overlapping = finished(edit book, plan_for(:pdu_1b, booked(11, 14, [:b8])))
+  later = finished(edit book, plan_for(:pdu_1b, booked(12, 14, [:b8])))
+  book.undo_closing(1041, signed_at(9))
+  expect book.draft(overlapping).stage == :draft(:overtaken)
+  expect book.draft(overlapping).signatures.standing.is_empty()
+  expect book.requests[later].stage == :submitted
+}
+
+test "a closing isn't undone while work on the other feed is approved in its freed hours" {
+  var book = with_one_closed(each(true, false))
+  other_feed = approve_plan(edit book, plan_for(:pdu_1b, booked(10, 11, [:b8])))
+  expect book.undo_closing(1041, signed_at(each(u8(9), 10, 11))) fails :would_clash(Clash {
+    numbers: [1041, 1042],
+    first: 10,
+    ..,
+  })
+
+  book.revoke(other_feed, 9)
+  book.undo_closing(1041, signed_at(9))
+}
+
+test "work that adds no loss to a closed permit's doesn't stop the undoing, or a reload after it" {
+  var book = with_one_closed(each(true, false))
+  (equipment, breaker) = each((Equipment.pdu_2a, Breaker.a9), (:pdu_1a, :a8), (:pdu_3, :t1))
+  _ = approve_plan(edit book, plan_for(equipment, booked(9, 12, [breaker])))
+  other = copy book.approved.permits[1]
+  book.undo_closing(1041, signed_at(9))
+  expect book.approved.permits[1] == other
+  expect json.try_decode<Register>(json.encode(book)) == book
+}
+
+test "locks don't go back on beside an overdue permit on the other feed" {
+  var book = Register()
+  late = approve_plan(edit book, plan_for(:pdu_1b, booked(8, 10, [:b8])))
+  early = approve_plan(edit book, plan_for(:pdu_1a, booked(8, 12, [:a8])))
+  unused = approve_plan(edit book, plan_for(:pdu_1a, booked(8, 12, [:a8])))
+  book.start(late, signed_at(8))
+  book.start(early, signed_at(8))
+  book.hand_back(early, signed_at(9))
+  book.close_unused(unused, signed_at(9))
+  expect book.undo_closing(early, signed_at(10)) fails :cannot_relock([_, _, _], [1041])
+
+  // This one opens nothing until it's started.
+  book.undo_closing(unused, signed_at(10))
+  book.hand_back(late, signed_at(10))
+  book.undo_closing(early, signed_at(10))
 }

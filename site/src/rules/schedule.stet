@@ -63,10 +63,40 @@ pub fn Schedule.advance(edit self, position: Size, stage: Stage, step: Step) {
 }
 
 // One permit has taken this step to this stage, and nothing else has changed.
-pub spec fn Schedule.differs_only_in(self, position: Int, stage: Stage, step: Step, before: Schedule) -> Bool {
+pub spec fn Schedule.differs_only_in(
+  self,
+  position: Int,
+  stage: Stage,
+  step: Step,
+  before: Schedule,
+) -> Bool {
   @permits.size == before.permits.size and every i, was in before.permits {
     if i == position { @permits[i].follows(was, stage, step) } else { identical(@permits[i], was) }
   }
+}
+
+// The permits as they would be if the one at this position went back to an open stage. Its hours
+// grow again, so they may not make a Schedule.
+pub fn Schedule.with_undone(self, position: Size, stage: Stage, step: Step) -> List<Permit> {
+  require position < @permits.size
+  claim result.size == @permits.size and every i, was in @permits {
+    if i == position {
+      result[i].follows(was, stage, step)
+    } else {
+      result[i].has_forgotten(@permits[position].number, was)
+    }
+  }
+
+  var undone = @permits
+  for i, edit it in undone {
+    if i == position {
+      it.take_step(stage, step)
+    } else {
+      it.forget_lock_of(@permits[position].number)
+    }
+  }
+
+  undone
 }
 
 pub fn Schedule.remove(edit self, position: Size) -> Permit {

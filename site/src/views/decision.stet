@@ -99,7 +99,9 @@ action confirm_revoking(number: Int) {
 pub view Approval(approved: Permit, engineer: Str) {
   <div class="callout is-safe">
     <strong><Icon name={icons.badge_check}/>"Approved by {engineer}"</strong>
-    for i, step in approved.record() key i { <Signed step={step.act.label} signoff={step.signoff}/> }
+    for i, step in approved.record() key i {
+      <Signed step={step.act.label} signoff={step.signoff}/>
+    }
     <Revoking approved={approved}/>
   </div>
 }
