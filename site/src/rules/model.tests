@@ -5,7 +5,7 @@ import ./assessment { Assessment }
 import ./findings { Totals, totals_of }
 import ./helpers { approve_plan, booked, plan_for, sign_all, signed_at }
 import ./isolation { live_path }
-import ./locks { locked_breakers }
+import ./locks { earlier_locks, locked_breakers }
 import ./plant { Breaker, Equipment, Rack }
 import ./register { Register }
 import ./supply { Loss, Supply }
@@ -213,15 +213,18 @@ test "each permit's rows, timeline and totals are the plain model's, with no rac
 }
 
 // A permit for two hours, as the engineer would keep it on paper. It counts until `end`.
+// `accepted` has the breakers that its customers were shown as open, in each of its hours.
 data Card {
   start: Int,
   end: Int,
   breakers: List<Breaker>,
   has_locks: Bool = false,
   is_closed: Bool = false,
+  accepted: List<List<Breaker>> = [],
+  record: List<(OnSite, Int)> = [],
 }
 
-type OnSite = start | hand_back | close_unused
+type OnSite = start | hand_back | close_unused | undo
 type Bookings = List<(Isolation, Few)> where 2 <= it.size <= 4
 
 fn booked_in(hour: Int, cards: [Card]) -> List<Breaker> {
@@ -232,17 +235,49 @@ fn locked_on(cards: [Card]) -> List<Breaker> {
   cards.filter(it => it.has_locks).flat_map(it => it.breakers)
 }
 
+fn is_safe_to_lock(card: Card, cards: [Card], hour: Int) -> Bool {
+  locked = locked_on(cards)
+  Rack.all.all(rack => {
+    after = plain_loss(rack, locked + card.breakers)
+    after == plain_loss(rack, locked) or after.is_within(plain_loss(rack, booked_in(hour, cards)))
+  })
+}
+
+// Whichever of an hour's crews go ahead, each rack's loss was accepted on one of their permits.
+fn is_all_accepted(hour: Int, cards: [Card]) -> Bool {
+  var choices: List<List<Card>> = [[]]
+  for card in cards.filter(it => it.start <= hour < it.end) {
+    choices.append(choices.map(it => it + [card]))
+  }
+
+  choices[1..].all(crews => Rack.all.all(rack => {
+    loss = plain_loss(rack, booked_in(hour, crews))
+    crews.any(it => loss.is_within(plain_loss(rack, it.accepted[hour - it.start])))
+  }))
+}
+
+fn undo_on_paper(edit cards: List<Card>, which: Int, hour: Int) -> Bool {
+  card = copy cards[which]
+  if not card.is_closed or hour >= card.start + 2 { return false }
+
+  has_locks = card.record.any(it => it.0 == :start)
+  var undone = cards
+  undone[which] = Card { ..card, end: card.start + 2, is_closed: false }
+  if not is_all_accepted(card.start + 1, undone) { return false }
+  if has_locks and not is_safe_to_lock(card, undone, hour) { return false }
+  undone[which].has_locks = has_locks
+  cards = undone
+  true
+}
+
 // Returns whether the ticket allows the step.
 fn take_plain_step(edit cards: List<Card>, which: Int, step: OnSite, hour: Int) -> Bool {
+  if step == :undo { return undo_on_paper(edit cards, which, hour) }
+
   card = copy cards[which]
   is_due = not card.has_locks and not card.is_closed and card.start <= hour < card.end
   if step == :start {
-    locked = locked_on(cards)
-    is_safe = Rack.all.all(rack => {
-      after = plain_loss(rack, locked + card.breakers)
-      after == plain_loss(rack, locked) or after.is_within(plain_loss(rack, booked_in(hour, cards)))
-    })
-
+    is_safe = is_safe_to_lock(card, cards, hour)
     if is_due and is_safe { cards[which].has_locks = true }
     return is_due and is_safe
   }
@@ -259,12 +294,36 @@ fn take_real_step(edit book: Register, number: Int, step: OnSite, hour: u8) -> B
       :start => book.start(number, signed_at(hour))
       :hand_back => book.hand_back(number, signed_at(hour))
       :close_unused => book.close_unused(number, signed_at(hour))
+      :undo => book.undo_closing(number, signed_at(hour))
     }
   } catch _ {
     return false
   }
 
   true
+}
+
+fn approve_both(edit book: Register, edit cards: List<Card>, choice: Isolation, start: Few) {
+  (equipment, breakers) = isolations[choice]
+  _ = approve_plan(edit book, plan_for(equipment, booked(start, start + 2, breakers)))
+  accepted = List.filled_by(2, i => breakers + booked_in(Int(start) + i, cards))
+  cards.push(Card { start, end: Int(start) + 2, breakers, accepted })
+}
+
+fn take_both(edit book: Register, edit cards: List<Card>, which: Int, step: OnSite, hour: u8) {
+  is_allowed = take_plain_step(edit cards, which, step, hour)
+  if is_allowed { cards[which].record.push((step, hour)) }
+  expect take_real_step(edit book, 1041 + which, step, hour) == is_allowed
+  expect Set.of(locked_breakers(book.approved)) == Set.of(locked_on(cards))
+
+  // Some crew is told to open each locked breaker.
+  told = book.approved.permits.flat_map(it => match it.stage {
+    :started(_, _, joined) => earlier_locks(it, joined, book.approved)
+    else => []
+  })
+
+  expect locked_on(cards)
+    .all(breaker => told.any(it => it.breaker == breaker and it.holders.is_empty()))
 }
 
 // The hours come in any order, as they would from a clock that's put back.
@@ -274,22 +333,45 @@ test "starts, locks and counted hours are the plain model's" (
 ) {
   set_time_limit(120s)
   var book = Register(), cards = List<Card>()
-  for (choice, start) in jobs {
-    (equipment, breakers) = isolations[choice]
-    _ = approve_plan(edit book, plan_for(equipment, booked(start, start + 2, breakers)))
-    cards.push(Card { start, end: Int(start) + 2, breakers })
-  }
+  for (choice, start) in jobs { approve_both(edit book, edit cards, choice, start) }
 
   // Each crew then tries to start on time, among whatever locks the steps have left on.
   on_time = List.filled_by(jobs.size, i => (OnSite.start, Few(i), jobs[i].1))
   for (step, choice, hour) in steps + on_time {
-    which = Int(choice) % cards.size
-    is_allowed = take_plain_step(edit cards, which, step, hour)
-    expect take_real_step(edit book, 1041 + which, step, hour) == is_allowed
-    expect Set.of(locked_breakers(book.approved)) == Set.of(locked_on(cards))
+    take_both(edit book, edit cards, Int(choice) % cards.size, step, hour)
   }
 
+  expect_same(book, cards)
+}
+
+// Each job has up to two steps in its first hour, before the next is approved.
+type Staggered = List<(Isolation, Bool, Few)> where 2 <= it.size <= 4
+
+test "undoing is the plain model's, whatever was approved in the freed hours" (
+  jobs: Staggered,
+  steps: List<(OnSite, Few, Few)>,
+) {
+  set_time_limit(120s)
+  var book = Register(), cards = List<Card>()
+  openings: List<List<OnSite>> = [[:start, :hand_back], [:close_unused], [:start], []]
+  for i, (choice, is_later, opening) in jobs {
+    start = Few(Int(is_later))
+    approve_both(edit book, edit cards, choice, start)
+    for step in openings[opening] { take_both(edit book, edit cards, i, step, start) }
+  }
+
+  undoings = List.filled_by(jobs.size, i => (OnSite.undo, Few(i), Few(1)))
+  for (step, choice, hour) in steps + undoings {
+    take_both(edit book, edit cards, Int(choice) % cards.size, step, hour)
+  }
+
+  expect_same(book, cards)
+}
+
+fn expect_same(book: Register, cards: [Card]) {
   for i, card in cards {
+    expect book.approved.permits[i].record().map(it => (it.act.name, it.signoff.hour()))
+      == card.record.map(it => (it.0.name, it.1))
     assessed = Assessment(book.approved.permits[i], book.approved)
     for hour in 0..6 {
       open = if card.start <= hour < card.end { booked_in(hour, cards) } else { List<Breaker>() }
