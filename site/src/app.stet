@@ -26,13 +26,15 @@ claim before Register.discard(_, _) { dialog.confirm returned true }
 claim before Register.revoke(_, _, _) { dialog.confirm returned true }
 claim before Schedule.remove(_, _) { dialog.confirm returned true }
 
-// No work is started, handed back or closed without a yes.
+// No work is started, handed back or closed, and no closing is undone, without a yes.
 claim before office.start_work(_, _) { dialog.confirm returned true }
 claim before office.hand_back(_, _) { dialog.confirm returned true }
 claim before office.close_unused(_, _) { dialog.confirm returned true }
+claim before office.undo_closing(_, _) { dialog.confirm returned true }
 claim before Register.start(_, _, _) { dialog.confirm returned true }
 claim before Register.hand_back(_, _, _) { dialog.confirm returned true }
 claim before Register.close_unused(_, _, _) { dialog.confirm returned true }
+claim before Register.undo_closing(_, _) { dialog.confirm returned true }
 claim before Schedule.advance(_, _, _, _) { dialog.confirm returned true }
 
 // An outage is never approved without a yes.
@@ -49,7 +51,7 @@ claim never uses Storage.set except [
   office.revoke, office.reset, office.delete_set_aside,
   office.begin, office.revise, office.discard, office.acknowledge, office.withdraw_acknowledgment,
   office.finish, office.reopen, office.approve, office.start_work, office.hand_back,
-  office.close_unused, decision.keep_reason,
+  office.close_unused, office.undo_closing, decision.keep_reason,
 ]
 
 view Frame(children: view()) {

@@ -308,3 +308,11 @@ pub fn close_unused(seen: Permit, name: Str) {
     book.close_unused(seen.number, signoff)
   })
 }
+
+pub fn undo_closing(seen: Permit, name: Str) {
+  signoff = signed_now(name)
+  decide("The closing of {reference(seen.number)} wasn't undone", book => {
+    check_unchanged(book, seen)
+    book.undo_closing(seen.number, signoff)
+  })
+}

@@ -116,6 +116,8 @@ view Revoking(approved: Permit) {
     </p>
   } else if approved.holds_locks() {
     <p id="irrevocable">"It can't be revoked, as it has been started."</p>
+  } else if not approved.record().is_empty() {
+    <p id="irrevocable">"It can't be revoked, as it has been closed before."</p>
   } else if booking.period.end() <= office.now {
     <p id="irrevocable">"It can't be revoked, as its work period has ended."</p>
   } else if booking.period.start <= office.now {

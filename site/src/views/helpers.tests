@@ -79,3 +79,9 @@ pub fn close_unused(tab: BrowserTab) {
   tab.click("Close as unused")
   tab.click("The crew opened nothing")
 }
+
+pub fn undo_closing(tab: BrowserTab) {
+  tab.type("Site engineer", "Niamh Costello")
+  tab.click("Undo closing")
+  tab.click("Undo")
+}

@@ -26,6 +26,8 @@ pub view OnSite(shown: Permit) {
     :handed_back(_, _, _) => <Unlocking closed={shown}/>
     else => {}
   }
+
+  if shown.is_closed() and office.now < period.end() { <UndoForm closed={shown}/> }
 }
 
 fn is_named(engineer: Str) -> Bool { is_filled(engineer, "engineer", "Enter your name first.") }
@@ -52,7 +54,7 @@ action confirm_unused(seen: Permit, engineer: Text) {
 
   if not is_named(engineer) { return }
   question = "Close {reference(seen.number)} as unused?"
-  detail = "Confirm that its crew opened nothing. It can't be started afterward."
+  detail = "Confirm that its crew opened nothing. It can't then be started, unless that's undone."
   if await dialog.confirm(question, detail: detail, accept: "The crew opened nothing") {
     office.close_unused(seen, engineer)
     Window.focus("heading")
@@ -98,7 +100,7 @@ action confirm_handing_back(seen: Permit, engineer: Text) {
 
   if not is_named(engineer) { return }
   question = "Hand back {reference(seen.number)}?"
-  detail = "Confirm that its crew is clear. Its locks then come off, and it can't be started again."
+  detail = "Confirm that its crew is clear. Its locks then come off."
   if await dialog.confirm(question, detail: detail, accept: "The crew is clear") {
     office.hand_back(seen, engineer)
     Window.focus("heading")
@@ -142,4 +144,37 @@ view Unlocking(closed: Permit) {
       "Another permit may lock a breaker later, so go by the screen and not a printout."
     </p>
   </div>
+}
+
+action confirm_undoing(seen: Permit, engineer: Text) {
+  skip if running
+
+  if not is_named(engineer) { return }
+  question = "Undo the closing of {reference(seen.number)}?"
+  outcome = if seen.stage is :handed_back(_, _, _) {
+    "It will be In progress again, with a lock on {breaker_tags(seen.plan.booking.breakers)}"
+  } else {
+    "It will be Approved again"
+  }
+
+  detail = "{outcome}, and count for all its booked hours. "
+    + "Any request whose exposure that grows has to be acknowledged again."
+  if await dialog.confirm(question, detail: detail, accept: "Undo") {
+    office.undo_closing(seen, engineer)
+    Window.focus("heading")
+  }
+}
+
+view UndoForm(closed: Permit) {
+  var engineer = ""
+
+  <section class="card stack screen-only" aria-label="Undoing the closing">
+    <EngineerField name={edit @engineer}/>
+    <div class="row">
+      <button type="button" on.click={confirm_undoing(closed, @engineer)}>"Undo closing"</button>
+      <small class="muted">
+        "Until {irish_time.day_and_clock(closed.plan.booking.period.end())}"
+      </small>
+    </div>
+  </section>
 }

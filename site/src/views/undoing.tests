@@ -1,0 +1,194 @@
+import json
+import test_tabs { BrowserTab, css, open_tab, wait }
+import time
+import ../rules/permit { Signoff }
+import ../rules/register { Register }
+import ./helpers {
+  approve_new, close_unused, hand_back, locks_in, open_saved_samples, return_at, stage_in,
+  start_work, tuesday, undo_closing, wednesday,
+}
+
+with test_tabs
+
+const open_a8 = "Open and lock A8."
+const a8_is_free = "A8 is free to close."
+
+const first_steps: List<Text> = [
+  "Started by Niamh Costello on Tue 2 Mar 2027, 08:05.",
+  "Handed back by Donal Hurley on Tue 2 Mar 2027, 09:20.",
+  "Closing undone by Niamh Costello on Tue 2 Mar 2027, 09:25.",
+]
+
+// The last version of the page that had no undoing saved this, after the first two of those steps.
+const saved_earlier: Str = embed "handed_back_before_undoing.json"
+
+fn record_in(tab: BrowserTab) -> List<Text> { tab.texts(css(".signoff")) }
+
+// Starts WP-1041 at 08:05 on Tuesday, hands it back at 09:20, and comes back to it at `clock`.
+fn open_handed_back(clock: Str) -> BrowserTab {
+  var tab = open_saved_samples("/?number=1041", on_tuesday_at: "08:05")
+  start_work(tab)
+  tab = return_at(tab, tuesday, "09:20", 1041)
+  hand_back(tab)
+  return_at(tab, tuesday, clock, 1041)
+}
+
+fn open_saved_earlier() -> BrowserTab {
+  tab = open_saved_samples("/?number=1041", on_tuesday_at: "09:25")
+  tab.store(:local, "register", saved_earlier)
+  tab.reload()
+  tab
+}
+
+test "undoing a hand-back puts the lock on again, even in a register that was saved earlier" {
+  set_time_limit(120s)
+  tab = if each(true, false) { open_handed_back("09:25") } else { open_saved_earlier() }
+  expect stage_in(tab) == "Closed" and record_in(tab) == first_steps[..2]
+
+  undo_closing(tab)
+  expect stage_in(tab) == "In progress" and locks_in(tab) == [open_a8]
+  expect tab.texts(css(".hour")) == ["08", "09", "10", "11"]
+  expect tab.has_text(css("#hourly"), "11:00–12:00")
+  expect tab.texts(css("#signers dd"))
+    == ["Deirdre Walsh", "Saoirse Quinn", "Tom Redmond"].map(it => "Acknowledged by {it}")
+  tab.reload()
+  expect record_in(tab) == first_steps and tab.is_visible("Approved by Niamh Costello")
+
+  tab.visit("/?all=true")
+  expect tab.texts(css("#site-now .locks li")) == ["A8 is locked for WP-1041"]
+  expect tab.texts(css("#site-now .loss-power .rack-number")) == ["101"]
+}
+
+test "a permit can be closed and undone again, and its record keeps every step" {
+  set_time_limit(120s)
+  var tab = open_handed_back("09:25")
+  undo_closing(tab)
+  tab = return_at(tab, tuesday, "10:10", 1041)
+  hand_back(tab)
+  tab = return_at(tab, tuesday, "10:15", 1041)
+  undo_closing(tab)
+  tab = return_at(tab, tuesday, "12:00", 1041)
+  expect stage_in(tab) == "Overdue" and tab.has_text(css("#overdue"), "WP-1041 is overdue")
+
+  tab = return_at(tab, tuesday, "12:20", 1041)
+  hand_back(tab)
+  expect stage_in(tab) == "Closed" and not tab.is_visible("Undo closing")
+  for is_printing in [false, true] {
+    tab.set_printing(is_printing)
+    expect record_in(tab)
+      == first_steps + [
+        "Handed back by Donal Hurley on Tue 2 Mar 2027, 10:10.",
+        "Closing undone by Niamh Costello on Tue 2 Mar 2027, 10:15.",
+        "Handed back by Donal Hurley on Tue 2 Mar 2027, 12:20.",
+      ]
+  }
+}
+
+fn backup_lost_on_1043(tab: BrowserTab) -> Text {
+  tab.visit("/?number=1043")
+  expect stage_in(tab) == "Awaiting review"
+  expect tab.count(css("#signers dd"), showing: "Acknowledged by") == 5
+  count = tab.texts(css(".totals dd"))[1]
+  tab.visit("/?number=1042")
+  count
+}
+
+test "a permit that was closed as unused is approved again, and can be started" {
+  set_time_limit(120s)
+  var tab = return_at(open_saved_samples("/"), wednesday, "09:15", 1042)
+  expect backup_lost_on_1043(tab) == "11"
+  close_unused(tab)
+  expect backup_lost_on_1043(tab) == "10"
+
+  tab = return_at(tab, wednesday, "11:00", 1042)
+  undo_closing(tab)
+  expect stage_in(tab) == "Approved" and locks_in(tab) == []
+  expect not tab.is_visible("Revoke approval")
+  expect backup_lost_on_1043(tab) == "11"
+
+  tab = return_at(tab, wednesday, "11:05", 1042)
+  start_work(tab)
+  expect stage_in(tab) == "In progress"
+    and record_in(tab) == [
+      "Closed as unused by Donal Hurley on Wed 3 Mar 2027, 09:15.",
+      "Closing undone by Niamh Costello on Wed 3 Mar 2027, 11:00.",
+      "Started by Niamh Costello on Wed 3 Mar 2027, 11:05.",
+    ]
+}
+
+fn signed_on_wednesday(clock: Str) -> Signoff {
+  Signoff { name: "Niamh", at: time.parse("{wednesday}T{clock}:00Z") else panic("a time") }
+}
+
+test "a permit whose closing was undone can't be revoked with the clock put back to Monday" {
+  tab = open_saved_samples("/?number=1042")
+  expect tab.is_visible("Revoke approval")
+  var book = json.decode<Register>(tab.stored(:local, "register") else panic("they were saved"))
+  book.close_unused(1042, signed_on_wednesday("09:15"))
+  book.undo_closing(1042, signed_on_wednesday("11:00"))
+  tab.store(:local, "register", json.encode(book))
+
+  expect stage_in(tab) == "Approved" and not tab.is_visible("Revoke approval")
+  expect tab.is_visible("It can't be revoked, as it has been closed before.")
+}
+
+test "of two closings on one breaker, the second to be undone finds it locked" {
+  set_time_limit(120s)
+  var second = open_saved_samples("/")
+  approve_new(second, "PDU 1A", "A8", tuesday, "10:00", "6 hours")
+  second = return_at(second, tuesday, "08:00", 1041)
+  start_work(second)
+  second = return_at(second, tuesday, "10:00", 1045)
+  start_work(second)
+  second = return_at(second, tuesday, "10:30", 1045)
+  first = open_tab("/?number=1041")
+  hand_back(first)
+  hand_back(second)
+  expect locks_in(first) == [a8_is_free] and locks_in(second) == [a8_is_free]
+
+  wait(5m)
+  undo_closing(first)
+  expect locks_in(second) == ["Leave A8 open for WP-1041."]
+  wait(5m)
+  undo_closing(second)
+  expect locks_in(first) == [open_a8]
+  expect locks_in(second)
+    == ["A8 is already locked for WP-1041, and only needs this permit's lock too."]
+  expect first.count(css("#shared-breakers")) == 1 and second.count(css("#shared-breakers")) == 1
+}
+
+fn expect_still_closed(tab: BrowserTab) {
+  expect stage_in(tab) == "Closed" and record_in(tab) == first_steps[..2]
+}
+
+test "a closing stands without a name, a yes or a save, and once the hours have ended" {
+  set_time_limit(120s)
+  var tab = open_handed_back("09:25")
+  tab.type("Site engineer", " ")
+  tab.click("Undo closing")
+  expect tab.is_visible("Enter your name first.")
+    and not tab.is_visible("Undo the closing of WP-1041?")
+  expect_still_closed(tab)
+
+  tab.type("Site engineer", "Niamh Costello")
+  tab.click("Undo closing")
+  expect tab.is_visible("Undo the closing of WP-1041?")
+  tab.click("Cancel")
+  expect_still_closed(tab)
+
+  tab.set_storage_full(true)
+  always(() => stage_in(tab) == "Closed", () => undo_closing(tab))
+  expect tab.has_text(css("body"), "The closing of WP-1041 wasn't undone")
+  expect_still_closed(tab)
+  tab.reload()
+  expect_still_closed(tab)
+  tab.set_storage_full(false)
+
+  tab = return_at(tab, tuesday, "11:59", 1041)
+  tab.type("Site engineer", "Niamh Costello")
+  tab.click("Undo closing")
+  wait(1m)
+  tab.click("Undo")
+  expect tab.is_visible("The work period has already ended.") and not tab.is_visible("Undo closing")
+  expect_still_closed(tab)
+}
