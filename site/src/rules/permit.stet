@@ -86,6 +86,8 @@ pub fn Permit.record(self) -> List<Step> {
   }
 }
 
+pub fn Permit.has_undoing(self) -> Bool { @steps.any(it => it.act == :undo) }
+
 // This is `before` at another stage, with one more step at the end of its record.
 pub spec fn Permit.follows(self, before: Permit, stage: Stage, step: Step) -> Bool {
   identical(self, Permit { ..before, stage, steps: @steps })

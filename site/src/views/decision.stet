@@ -141,7 +141,7 @@ pub view SetbackNotice(setback: Setback) {
   <p id="setback" class="callout is-warning">
     match setback {
       :sent_back(engineer, reason) => "{engineer} sent this back: {reason}"
-      :overtaken => "This came back because other work was approved in its hours, and its exposure grew."
+      :overtaken => "This came back because other work was approved in its hours, or had its closing undone, and its exposure grew."
       :revoked => "This permit's approval was revoked."
     }
   </p>

@@ -41,12 +41,17 @@ pub view Summary(shown: Permit, assessed: Assessment) {
 }
 
 // Work that's approved after this permit can add to its exposures, and is signed for on its own
-// permit.
+// permit. Once a closing has been undone, the permit that was signed for may be the earlier one.
 fn who_accepted(customer: Customer, shown: Permit, assessed: Assessment) -> Text {
-  signed =
-    shown.signatures.standing.get(customer) else return "Acknowledged on a permit approved later"
+  elsewhere = if shown.has_undoing() or assessed.overlapping.any(it => it.has_undoing()) {
+    "another permit"
+  } else {
+    "a permit approved later"
+  }
+
+  signed = shown.signatures.standing.get(customer) else return "Acknowledged on {elsewhere}"
   rest = if signed.is_outgrown(customer, assessed.exposures) {
-    ", and the overlap on a permit approved later"
+    ", and the overlap on {elsewhere}"
   } else {
     ""
   }

@@ -4,8 +4,8 @@ import time
 import ../rules/permit { Signoff }
 import ../rules/register { Register }
 import ./helpers {
-  approve_new, close_unused, hand_back, locks_in, open_saved_samples, return_at, stage_in,
-  start_work, tuesday, undo_closing, wednesday,
+  approve_new, close_unused, finish_sample, hand_back, locks_in, open_saved_samples, return_at,
+  stage_in, start_work, tuesday, undo_closing, wednesday,
 }
 
 with test_tabs
@@ -190,5 +190,65 @@ test "a closing stands without a name, a yes or a save, and once the hours have 
   wait(1m)
   tab.click("Undo")
   expect tab.is_visible("The work period has already ended.") and not tab.is_visible("Undo closing")
+  expect_still_closed(tab)
+}
+
+test "a closing isn't undone over work that was approved on the other feed meanwhile" {
+  set_time_limit(120s)
+  tab = open_handed_back("09:25")
+  approve_new(tab, "PDU 1B", "B8", tuesday, "11:00", "2 hours")
+  tab.visit("/?number=1041")
+  stored = tab.stored(:local, "register")
+  undo_closing(tab)
+  expect tab.is_visible(
+    "The closing can't be undone, so its crew must not be at work. From Tue 2 Mar, 11:00, WP-1041 and WP-1045 together would take more than was accepted on them. Racks 102, 103 and 104 would have no power. To go on, the crew makes a new request."
+  )
+  expect_still_closed(tab)
+  expect tab.stored(:local, "register") == stored
+}
+
+test "a closing is undone beside work on another row, which keeps its approval through a reload" {
+  set_time_limit(120s)
+  tab = open_handed_back("09:25")
+  approve_new(tab, "PDU 2A", "A9", tuesday, "11:00", "2 hours")
+  tab.visit("/?number=1041")
+  undo_closing(tab)
+  tab.reload()
+  expect stage_in(tab) == "In progress"
+
+  tab.visit("/?number=1045")
+  expect stage_in(tab) == "Approved" and tab.has_text(css("#other-work"), "08:00–12:00")
+  (here, elsewhere) = ("Acknowledged by Orla Keane", "Acknowledged on another permit")
+  expect tab.texts(css("#signers dd")) == [elsewhere, here, elsewhere, elsewhere, here]
+}
+
+test "undoing sends back a request that was finished for the freed hours" {
+  set_time_limit(120s)
+  tab = open_handed_back("09:25")
+  contractor = open_tab("/?number=1044")
+  finish_sample(contractor)
+  expect stage_in(contractor) == "Awaiting review"
+
+  undo_closing(tab)
+  expect stage_in(contractor) == "Sent back"
+  expect contractor.has_text(css("#setback"), "had its closing undone")
+  expect contractor.has_text(css("#signed"), "2 of 5") and contractor.count(css(".cleared")) == 3
+}
+
+test "a lock doesn't go back on if an overdue permit has the other feed open" {
+  set_time_limit(120s)
+  var tab = open_saved_samples("/")
+  approve_new(tab, "PDU 1B", "B8", tuesday, "08:00", "1 hour")
+  tab = return_at(tab, tuesday, "08:05", 1045)
+  start_work(tab)
+  tab.visit("/?number=1041")
+  start_work(tab)
+  tab = return_at(tab, tuesday, "09:20", 1041)
+  hand_back(tab)
+
+  undo_closing(tab)
+  expect tab.is_visible(
+    "The closing can't be undone, so its crew must not be at work. With the breakers that are locked now, it would take more than its exposures show for this hour. Racks 102, 103 and 104 would have no power. WP-1045 is overdue."
+  )
   expect_still_closed(tab)
 }
