@@ -282,7 +282,12 @@ fn signed_now(name: Str) -> Signoff { Signoff { name: unicode.trim(name), at: Cl
 
 // Another tab may have changed a permit, or given its number to another, since it was asked about.
 fn check_unchanged(book: Register, seen: Permit) {
-  if not book.approved.permits.has(seen) { fail Refusal.moved_on }
+  saved =
+    book.approved.permits.first_where(it => it.number == seen.number) else fail Refusal.moved_on
+
+  // Undoing another permit's closing changes which locks a started one counts as earlier.
+  stage = if seen.holds_locks() and saved.holds_locks() { saved.stage } else { seen.stage }
+  if saved != (Permit { ..seen, stage }) { fail Refusal.moved_on }
 }
 
 pub fn start_work(seen: Permit, name: Str) {

@@ -397,3 +397,74 @@ test "no breaker is called free while permits that couldn't be read may have a l
   tab.click("Delete")
   expect locks_in(tab) == ["A8 is free to close."]
 }
+
+test "of two engineers who are asked at once, only the first to say yes undoes a closing" {
+  set_time_limit(120s)
+  first = open_saved_samples("/?number=1041", on_tuesday_at: "08:05")
+  helpers.close_unused(first)
+  second = open_tab("/?number=1041")
+  second.type("Site engineer", "Donal")
+  second.click("Undo closing")
+
+  // A later closing isn't the one that the question was about.
+  helpers.undo_closing(first)
+  is_closed_again = each(false, true)
+  if is_closed_again { helpers.close_unused(first) }
+  second.click("Undo")
+  expect second.is_visible("That permit has changed since you last saw it.")
+  expect second.count(css(".signoff")) == if is_closed_again { 3 } else { 2 }
+}
+
+test "a tab that missed an approval on the other feed can't undo a closing over it" {
+  set_time_limit(120s)
+  tab = open_saved_samples("/?number=1041", on_tuesday_at: "08:05")
+  helpers.close_unused(tab)
+  behind_the_back_of(
+    tab,
+    1044,
+    other => approve_new(other, "PDU 1B", "B8", tuesday, "10:00", "1 hour"),
+  )
+  helpers.undo_closing(tab)
+  expect stage_in(tab) == "Closed" and tab.has_text(css("body"), "WP-1041 and WP-1045 together")
+}
+
+// WP-1041 and then WP-1045 have been started on A8, and this tab is at the second.
+fn open_second_lock() -> BrowserTab {
+  monday = open_saved_samples("/")
+  approve_new(monday, "PDU 1A", "A8", tuesday, "10:00", "6 hours")
+  tab = return_at(monday, tuesday, "10:00", 1041)
+  helpers.start_work(tab)
+  tab.visit("/?number=1045")
+  helpers.start_work(tab)
+  tab
+}
+
+test "a lock that's put back is the later one, even in a tab with an unsaved edit" {
+  set_time_limit(120s)
+  tab = open_second_lock()
+  if each(false, true) {
+    tab.set_storage_full(true)
+    tab.click("New request")
+    tab.set_storage_full(false)
+    tab.back()
+  }
+
+  other = open_tab("/?number=1041")
+  helpers.hand_back(other)
+  helpers.undo_closing(other)
+  expect locks_in(tab) == ["Open and lock A8."]
+  expect locks_in(other)
+    == ["A8 is already locked for WP-1045, and only needs this permit's lock too."]
+}
+
+test "a hand-back isn't refused because another crew's was undone while the question was open" {
+  set_time_limit(120s)
+  tab = open_second_lock()
+  other = open_tab("/?number=1041")
+  helpers.hand_back(other)
+  tab.type("Site engineer", "Donal")
+  tab.click("Hand back")
+  helpers.undo_closing(other)
+  tab.click("The crew is clear")
+  expect stage_in(tab) == "Closed" and locks_in(tab) == ["Leave A8 open for WP-1041."]
+}

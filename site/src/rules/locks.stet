@@ -53,16 +53,24 @@ pub fn locks_on(breakers: [Breaker], approved: Schedule) -> List<Locks> {
   breakers.map(breaker => Locks { breaker, holders: holders_of([breaker], approved) })
 }
 
+// The permit numbered `later` found the other's lock on as it put on its own.
+pub spec fn has_joined(later: Int, earlier: Int, approved: Schedule) -> Bool {
+  any it in approved.permits { it.number == later and it.joined().has(earlier) }
+}
+
 // Each of a started permit's breakers, with the locks that it found there and that are still on.
 // A later crew's are left out, or each of two crews could be told that the other had opened it.
-pub fn earlier_locks(started: Permit, joined: [Int], approved: Schedule) -> List<Locks> {
+pub fn earlier_locks(started: Permit, approved: Schedule) -> List<Locks> {
   claim result.map(it => it.breaker) == started.plan.booking.breakers
   claim every it in result {
     every number: Int {
-      it.holders.has(number) == (joined.has(number) and is_held(it.breaker, number, approved))
+      it.holders.has(number)
+        == (has_joined(started.number, number, approved) and is_held(it.breaker, number, approved))
     }
   }
 
+  // `started` may come from a tab that has fallen behind.
+  joined = approved.permits.filter(it => it.number == started.number).flat_map(it => it.joined())
   started.plan.booking.breakers.map(breaker => Locks {
     breaker,
     holders: holders_of([breaker], approved).filter(it => joined.has(it)),

@@ -317,11 +317,9 @@ fn take_both(edit book: Register, edit cards: List<Card>, which: Int, step: OnSi
   expect Set.of(locked_breakers(book.approved)) == Set.of(locked_on(cards))
 
   // Some crew is told to open each locked breaker.
-  told = book.approved.permits.flat_map(it => match it.stage {
-    :started(_, _, joined) => earlier_locks(it, joined, book.approved)
-    else => []
-  })
-
+  told = book.approved.permits
+    .filter(it => it.holds_locks())
+    .flat_map(it => earlier_locks(it, book.approved))
   expect locked_on(cards)
     .all(breaker => told.any(it => it.breaker == breaker and it.holders.is_empty()))
 }

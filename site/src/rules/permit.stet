@@ -143,6 +143,10 @@ pub fn Permit.counted_booking(self) -> Booking {
 
 pub fn Permit.holds_locks(self) -> Bool { @stage is :started(_, _, _) }
 
+pub fn Permit.joined(self) -> List<Int> {
+  if @stage is :started(_, _, joined) { joined } else { [] }
+}
+
 pub fn Permit.has_lock_on(self, breaker: Breaker) -> Bool {
   @holds_locks() and @plan.booking.breakers.has(breaker)
 }

@@ -19,8 +19,8 @@ pub view OnSite(shown: Permit) {
     :approved(_) => <p id="on-site" class="callout">
       "Its hours ended before it was started, so it can't be started or closed."
     </p>
-    :started(_, _, joined) => {
-      <Locking started={shown} joined={joined}/>
+    :started(_, _, _) => {
+      <Locking started={shown}/>
       <HandBackForm started={shown}/>
     }
     :handed_back(_, _, _) => <Unlocking closed={shown}/>
@@ -77,11 +77,11 @@ view StartForm(due: Permit) {
   </section>
 }
 
-view Locking(started: Permit, joined: [Int]) {
+view Locking(started: Permit) {
   <div id="locks" class="callout is-warning">
     <strong><Icon name={icons.lock}/>"This permit's locks"</strong>
     <ul>
-      for it in earlier_locks(started, joined, office.work_on_site) {
+      for it in earlier_locks(started, office.work_on_site) {
         <li>
           if it.holders.is_empty() {
             "Open and lock " <b>{it.breaker.tag}</b> "."
