@@ -31,8 +31,10 @@ The samples are for later days, so to try the work on site, book some for the pr
 2. Type a name and press **Start work**. The top of **All permits** shows the site with A8 locked.
 3. Book and start a second one like it, and **Hand back** that one. It says to leave A8 open for the
    first, and calls it free once that's handed back too.
-4. Book PDU 2A, with A9, for the same hour, and **Close as unused**.
-5. The rest shows as the hour ends. Leave the first permit started, book PDU 2A again, and book PDU
+4. On the second, type a name and press **Undo closing**. It's In progress again, and lists all three
+   steps. Hand it back once more.
+5. Book PDU 2A, with A9, for the same hour, and **Close as unused**. That can be undone too.
+6. The rest shows as the hour ends. Leave the first permit started, book PDU 2A again, and book PDU
    1B, with B8, for the next hour. On the hour the first is Overdue, PDU 2A's has Expired, and PDU
    1B's is refused its start until the first is handed back.
 

@@ -3,7 +3,7 @@ import test_tabs { BrowserTab, css, open_tab, wait }
 import ./rules/register { Register }
 import ./views/helpers {
   acknowledge_all, approve_new, close_unused, hand_back, locks_in, open_saved_samples, return_at,
-  stage_in, start_work,
+  stage_in, start_work, undo_closing,
 }
 
 with test_tabs
@@ -164,6 +164,14 @@ test "no button starts, closes or unlocks a permit without a yes" {
   press_every_button(tab, "/?number=1041")
 }
 
+test "no button undoes a closing without a yes" {
+  set_time_limit(240s)
+  tab = open_saved_samples("/?number=1041", on_tuesday_at: "08:05")
+  start_work(tab)
+  hand_back(tab)
+  press_every_button(tab, "/?number=1041")
+}
+
 // Presses each one and says no, and expects the saved approved work to stay as it was.
 fn press_every_button(tab: BrowserTab, address: Str) {
   samples = tab.stored(:local, "register") else panic("the samples were saved")
@@ -172,7 +180,7 @@ fn press_every_button(tab: BrowserTab, address: Str) {
   expect approved.permits.size == 2 and buttons.size > 1
 
   for button in buttons {
-    if tab.is_visible("Start work") or tab.is_visible("Hand back") {
+    if ["Start work", "Hand back", "Undo closing"].any(it => tab.is_visible(it)) {
       tab.type("Site engineer", "Niamh")
     }
 
@@ -208,6 +216,9 @@ test "a visitor can try the work on site in the present hour, as README.md says"
 
   hand_back(tab)
   expect locks_in(tab) == ["Leave A8 open for WP-1045."]
+  undo_closing(tab)
+  expect stage_in(tab) == "In progress" and tab.count(css(".signoff")) == 3
+  hand_back(tab)
   approve_new(tab, "PDU 2A", "A9", today, "09:00", "1 hour")
   close_unused(tab)
   expect stage_in(tab) == "Closed"
