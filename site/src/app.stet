@@ -36,6 +36,7 @@ claim before Register.hand_back(_, _, _) { dialog.confirm returned true }
 claim before Register.close_unused(_, _, _) { dialog.confirm returned true }
 claim before Register.undo_closing(_, _) { dialog.confirm returned true }
 claim before Schedule.advance(_, _, _, _) { dialog.confirm returned true }
+claim before Schedule.with_undone(_, _, _, _) { dialog.confirm returned true }
 
 // An outage is never approved without a yes.
 claim before office.approve(number, _, reviewed) {

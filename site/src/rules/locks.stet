@@ -4,7 +4,7 @@ import ./exposure { loss_at }
 import ./permit { Permit }
 import ./plant { Breaker, Rack }
 import ./schedule { Schedule, bookings_of, no_customer_is_surprised }
-import ./supply { Loss, Supply, loss_with, same_breakers_same_loss }
+import ./supply { Loss, Supply, loss_with, opening_never_helps, same_breakers_same_loss }
 
 pub spec fn is_locked(breaker: Breaker, approved: Schedule) -> Bool {
   any it in approved.permits {
@@ -71,6 +71,10 @@ pub fn earlier_locks(started: Permit, approved: Schedule) -> List<Locks> {
 
   // `started` may come from a tab that has fallen behind.
   joined = approved.permits.filter(it => it.number == started.number).flat_map(it => it.joined())
+  prove every number: Int {
+    joined.has(number) == has_joined(started.number, number, approved)
+  }
+
   started.plan.booking.breakers.map(breaker => Locks {
     breaker,
     holders: holders_of([breaker], approved).filter(it => joined.has(it)),
@@ -123,24 +127,47 @@ pub fn surprises_of(starting: Permit, approved: Schedule, now: Int) -> List<Surp
 }
 
 // What a permit's exposures show for an hour was accepted on some permit that counts in it.
-pub proof fn start_surprises_nobody(before: Schedule, position: Size, after: Schedule, now: Int) {
-  require position < before.permits.size and before.permits[position].counted_period().has(now)
-  require every breaker: Breaker {
-    is_locked(breaker, after)
-      == (is_locked(breaker, before) or before.permits[position].plan.booking.breakers.has(breaker))
+// `booked` is the approved work with all of this permit's hours.
+pub proof fn locking_surprises_nobody(
+  locking: Permit,
+  before: Schedule,
+  after: Schedule,
+  booked: Schedule,
+  now: Int,
+) {
+  require every breaker in open_at(now, locking.plan.booking, bookings_of(before.permits)) {
+    any it in booked.permits { it.counted_booking().opens(breaker, now) }
   }
 
-  require every rack: Rack {
-    not would_surprise(rack, before.permits[position], before, now)
+  require every breaker: Breaker {
+    is_locked(breaker, after)
+      == (is_locked(breaker, before) or locking.plan.booking.breakers.has(breaker))
   }
+
+  require every rack: Rack { not would_surprise(rack, locking, before, now) }
 
   claim every rack: Rack {
     loss_now(rack, after) == loss_now(rack, before)
-      or before.has_accepted(now, rack, loss_now(rack, after))
+      or booked.has_accepted(now, rack, loss_now(rack, after))
   } by {
-    own = before.permits[position].plan.booking
+    own = locking.plan.booking
+    shown = open_at(now, own, bookings_of(before.permits))
     same_breakers_same_loss(under_lock(after), under_lock(before) + own.breakers)
-    no_customer_is_surprised(before, now, rack, open_at(now, own, bookings_of(before.permits)))
-    prove before.has_accepted(now, rack, loss_at(now, rack, own, bookings_of(before.permits)))
+    if any it in booked.permits { it.counted_period().has(now) } {
+      no_customer_is_surprised(booked, now, rack, shown)
+      prove booked.has_accepted(now, rack, loss_at(now, rack, own, bookings_of(before.permits)))
+    } else {
+      // With the clock put back to an hour that has no work, nothing may get worse.
+      opening_never_helps(rack, shown, under_lock(before))
+      opening_never_helps(rack, under_lock(before), under_lock(after))
+      prove loss_at(now, rack, own, bookings_of(before.permits)).is_within(loss_now(rack, before))
+    }
   }
+}
+
+pub proof fn same_locks_same_loss(before: Schedule, after: Schedule) {
+  require every breaker: Breaker { is_locked(breaker, after) == is_locked(breaker, before) }
+  claim every rack: Rack { loss_now(rack, after) == loss_now(rack, before) }
+
+  same_breakers_same_loss(under_lock(after), under_lock(before))
 }

@@ -88,6 +88,11 @@ pub fn Permit.record(self) -> List<Step> {
 
 pub fn Permit.has_undoing(self) -> Bool { @steps.any(it => it.act == :undo) }
 
+// This has all the steps that `before` had, just as they were, and may have more after them.
+pub spec fn Permit.has_record_from(self, before: Permit) -> Bool {
+  before.record().size <= @record().size and @record()[..before.record().size] == before.record()
+}
+
 // This is `before` at another stage, with one more step at the end of its record.
 pub spec fn Permit.follows(self, before: Permit, stage: Stage, step: Step) -> Bool {
   identical(self, Permit { ..before, stage, steps: @steps })

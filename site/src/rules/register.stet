@@ -1,10 +1,10 @@
 // All of the site's permits, and every way in which they can change.
 import json { Json }
 import unicode
-import ./consent { Clash, clash_in }
+import ./consent { Clash, clash_in, have_consent }
 import ./locks {
-  Surprise, holders_of, loss_now, overdue_permits, start_surprises_nobody, surprises_of,
-  would_surprise,
+  Surprise, holders_of, locking_surprises_nobody, loss_now, overdue_permits, same_locks_same_loss,
+  surprises_of, would_surprise,
 }
 import ./permit { Permit, Plan, Setback, Signoff, Stage, Step, is_blank, less_work_keeps_it_sound }
 import ./plant { Customer, Rack }
@@ -59,6 +59,13 @@ pub type Register {
       if was.holds_locks() {
         any it in @approved.permits { it.holds_locks() and it == Permit { ..was, stage: it.stage } }
       }
+    }
+  }
+  // No step is removed from a record or altered, so a permit that has one is never revoked.
+  claim every method {
+    every was in old @approved.permits {
+      was.record().is_empty()
+        or any it in @approved.permits { it.number == was.number and it.has_record_from(was) }
     }
   }
 
@@ -357,7 +364,13 @@ pub fn Register.start(edit self, number: Int, signoff: Signoff) {
 
   joined = holders_of(starting.plan.booking.breakers, @approved)
   @approved.advance(position, :started(engineer, signoff, joined), Step { act: :start, signoff })
-  proof start_surprises_nobody(old @approved, position, @approved, signoff.hour())
+  proof locking_surprises_nobody(
+    (old @approved).permits[position],
+    old @approved,
+    @approved,
+    old @approved,
+    signoff.hour(),
+  )
 }
 
 // Closes a permit that holds locks, and so takes them off. The clock doesn't matter.
@@ -424,17 +437,65 @@ pub fn Register.close_unused(edit self, number: Int, signoff: Signoff) {
   }
 }
 
+// The stage that a closed permit was closed from, with any locks that it would now find on.
+fn stage_before_closing(closed: Permit, approved: Schedule) -> Stage? {
+  match closed.stage {
+    :handed_back(engineer, start, _) =>
+      :started(engineer, start, holders_of(closed.plan.booking.breakers, approved))
+    :unused(engineer, _) => :approved(engineer)
+    else => none
+  }
+}
+
 // Takes a closed permit back to the stage that it was closed from, and judges all requests again.
 pub fn Register.undo_closing(edit self, number: Int, signoff: Signoff) {
-  position = @position_of(number)
-  closed = @approved.permits[position]
-  stage: Stage = match closed.stage {
-    :handed_back(engineer, start, _) =>
-      :started(engineer, start, holders_of(closed.plan.booking.breakers, @approved))
-    :unused(engineer, _) => :approved(engineer)
-    else => fail Refusal.moved_on
+  spec step = Step { act: :undo, signoff }
+  claim succeeds == any i, it in old @approved.permits {
+    it.number == number
+      and stage_before_closing(it, old @approved) is some(stage)
+      and not is_blank(signoff.name)
+      and signoff.hour() < it.plan.booking.period.end()
+      and have_consent((old @approved).with_undone(i, stage, step))
+      and (it.stage is :unused(_, _)
+        or every rack: Rack { not would_surprise(rack, it, old @approved, signoff.hour()) })
   }
 
+  claim if fails { identical(self, old self) } else { @next_number == old @next_number }
+
+  // It's as it was before it was closed, with one more step, and no other permit's locks change.
+  claim if succeeds {
+    @approved.permits.size == old @approved.permits.size and every i, was in old @approved.permits {
+      it = @approved.permits[i]
+      if was.number != number {
+        it.has_forgotten(number, was)
+      } else {
+        it.follows(was, it.stage, step) and match was.stage {
+          :handed_back(engineer, start, _) => it.stage
+            == :started(engineer, start, holders_of(was.plan.booking.breakers, old @approved))
+          :unused(engineer, _) => it.stage == :approved(engineer)
+          else => false
+        }
+      }
+    }
+  }
+
+  claim if succeeds {
+    every other: Int {
+      is_judged(@requests.get(other), (old @requests).get(other), @approved)
+    }
+  }
+
+  // Whatever is locked already, no rack is left worse off than its customer accepted for this hour.
+  claim if succeeds {
+    every rack: Rack {
+      after = loss_now(rack, @approved)
+      after == loss_now(rack, old @approved) or @approved.has_accepted(signoff.hour(), rack, after)
+    }
+  }
+
+  position = @position_of(number)
+  closed = @approved.permits[position]
+  stage = stage_before_closing(closed, @approved) else fail Refusal.moved_on
   if is_blank(signoff.name) { fail Refusal.unnamed }
   if closed.plan.booking.period.end() <= signoff.hour() { fail Refusal.already_ended }
 
@@ -446,12 +507,25 @@ pub fn Register.undo_closing(edit self, number: Int, signoff: Signoff) {
   if closed.stage is :handed_back(_, _, _) {
     racks = surprises_of(closed, @approved, signoff.hour())
     if not racks.is_empty() {
+      prove would_surprise(racks[0].rack, closed, @approved, signoff.hour())
       overdue = overdue_permits(@approved, signoff.hour()).map(it => it.number)
       fail Refusal.cannot_relock(racks, overdue)
     }
   }
 
   @approved = Schedule.of(undone) else panic("the permits don't clash")
+  proof if stage is :started(_, _, _) {
+    locking_surprises_nobody(
+      (old @approved).permits[position],
+      old @approved,
+      @approved,
+      @approved,
+      signoff.hour(),
+    )
+  } else {
+    same_locks_same_loss(old @approved, @approved)
+  }
+
   judge_all(edit @requests, @approved)
 }
 

@@ -1,10 +1,13 @@
 // The approved permits, in the order in which they were approved.
-import ./booking { Booking, is_less_work, open_at }
-import ./consent { have_consent, unasked_losses }
-import ./exposure { less_work_loses_no_more, loss_at }
+import ./booking { Booking, is_less_work }
+import ./consent {
+  approving_keeps_consent, have_consent, less_work_keeps_consent, some_permit_accepts,
+  unasked_losses,
+}
+import ./exposure { Exposure }
 import ./permit { Permit, Stage, Step }
 import ./plant { Breaker, Rack }
-import ./supply { Loss, loss_with, opening_never_helps }
+import ./supply { Loss, loss_with }
 
 // Each permit is isolated, and whatever any of them cause together was accepted on one of those.
 pub type Schedule { pub readonly permits: List<Permit> }
@@ -50,6 +53,7 @@ pub fn Schedule.add(edit self, approved: Permit) {
   claim identical(@permits, old @permits + [approved])
 
   @permits.push(approved)
+  proof approving_keeps_consent(old self, approved, @permits)
 }
 
 // Moves a permit on to a later stage.
@@ -60,6 +64,9 @@ pub fn Schedule.advance(edit self, position: Size, stage: Stage, step: Step) {
   claim is_less_work(bookings_of(@permits), bookings_of(old @permits))
 
   @permits[position].take_step(stage, step)
+
+  // A later stage can only cut the permit's hours short.
+  proof less_work_keeps_consent(@permits, old @permits)
 }
 
 // One permit has taken this step to this stage, and nothing else has changed.
@@ -104,7 +111,9 @@ pub fn Schedule.remove(edit self, position: Size) -> Permit {
   claim identical(@permits, (old @permits)[..position] + (old @permits)[position + 1..])
   claim identical(result, (old @permits)[position])
 
-  @permits.remove(position)
+  removed = @permits.remove(position)
+  proof less_work_keeps_consent(@permits, old @permits)
+  removed
 }
 
 pub spec fn Schedule.has_accepted(self, hour: Int, rack: Rack, loss: Loss) -> Bool {
@@ -123,4 +132,6 @@ pub proof fn no_customer_is_surprised(schedule: Schedule, hour: Int, rack: Rack,
   }
 
   claim schedule.has_accepted(hour, rack, loss_with(rack, open))
+
+  some_permit_accepts(Exposure { hour, rack, loss: loss_with(rack, open) }, schedule.permits, open)
 }
