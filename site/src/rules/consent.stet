@@ -205,6 +205,5 @@ pub proof fn some_permit_accepts(lost: Exposure, permits: [Permit], open: [Break
 
   if every it in permits { leaves_out(it, lost) == it.counted_period().has(lost.hour) } {
     opening_never_helps(lost.rack, open, opened_unasked(lost, permits))
-    prove is_unasked(lost, permits)
   }
 }
