@@ -158,7 +158,7 @@ action confirm_undoing(seen: Permit, engineer: Text) {
   }
 
   detail = "{outcome}, and count for all its booked hours. "
-    + "Any request whose exposure that grows has to be acknowledged again."
+    + "If a request's exposure grows, its customers must acknowledge again."
   if await dialog.confirm(question, detail: detail, accept: "Undo") {
     office.undo_closing(seen, engineer)
     Window.focus("heading")

@@ -180,11 +180,15 @@ test "a closing stands without a name, a yes or a save, and once the hours have 
   always(() => stage_in(tab) == "Closed", () => undo_closing(tab))
   expect tab.has_text(css("body"), "The closing of WP-1041 wasn't undone")
   expect_still_closed(tab)
-  tab.reload()
+  if each(false, true) { tab.reload() }
   expect_still_closed(tab)
+
+  // A later save doesn't bring it about either.
   tab.set_storage_full(false)
+  tab.click("New request")
 
   tab = return_at(tab, tuesday, "11:59", 1041)
+  expect_still_closed(tab)
   tab.type("Site engineer", "Niamh Costello")
   tab.click("Undo closing")
   wait(1m)
