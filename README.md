@@ -74,10 +74,13 @@ The samples are for later days, so to try the work on site, book some for the pr
   In progress with its locks on, and says which breakers to open and lock and which are locked already.
   One that was closed as unused is Approved. Either can be closed again, and that can be undone too.
 - **Undoing never brings a loss that a customer didn't accept.** This outranks the rule above, so an
-  undoing is refused, with the racks and permits named, in two cases. The crew then makes a new request.
-  - Other work has been approved in the freed hours, and the two together would cost a rack more than
-    its customer accepted on either. Work that adds no such loss doesn't stand in the way.
-  - Putting the locks back on would be refused as a start, as it can be beside an overdue permit.
+  undoing is refused in two cases.
+  - Together with work that was approved in the freed hours, it would cost a rack more than its
+    customer accepted on any of those permits. Work that adds no such loss doesn't stand in the way.
+    The refusal names the racks, and every permit in those hours on which the loss wasn't accepted.
+    The crew then makes a new request.
+  - Its locks, with all that are on, would worsen a rack's loss to more than its exposures show for the
+    present hour. As for a start, the refusal names those racks and the overdue permits.
 - **Undoing judges all requests again,** as an approval does. It clears the acknowledgments that it
   outgrows, and sends back any finished request that's no longer fully acknowledged.
 - **Starting, handing back, closing as unused and undoing each take a name and a yes,** and are judged
@@ -100,11 +103,12 @@ Where the brief is silent, the page decides as follows.
 - Every customer who is exposed in a request's hours is asked, even if other work is the cause.
 - An outage can be approved, once its customers have accepted it and the engineer has confirmed it.
 - An approved permit stays approved when a later one overlaps it. The later one carries the
-  acknowledgments for the overlap.
+  acknowledgments for the overlap. After an undoing, each may carry some of them.
 - Work is booked in whole hours of Irish time, up to 72. A request can't finish once its first hour
   is over, and can't be approved once its last is.
 - If the clock is put back to before a started permit's hours, it can still be handed back, and then
-  counts for its first hour.
+  counts for its first hour. Its locks can go back on before its hours only if that worsens no rack
+  beyond the work that's booked then.
 - A started permit calls a breaker locked already only for locks that went on before its own, and
   have stayed on. So two crews are never each told that the other has opened it.
 - An undoing is judged in all the booked hours, even those that are over, since they all count again.
@@ -125,7 +129,8 @@ Where the brief is silent, the page decides as follows.
 - A damaged register loads whole or not at all, since leaving out one approved permit would hide its
   breakers. It can be downloaded, but not loaded back. Until it's deleted, no breaker is called free
   to close. An earlier version of the page takes a register with a started or closed permit as
-  damaged, so reload any tab that's been open since then.
+  damaged, and the one before undoing drops the undone steps when it saves. So reload any tab that's
+  been open since then.
 - A browser doesn't lock its storage, so if two tabs save in the same instant, one change may be lost.
 
 ## What's proved
@@ -155,19 +160,29 @@ return, so they don't rule out a panic. Each stops at the value that a view is h
   rack's customer and its cause. A customer's rows have just that customer's exposures, and the count
   of racks that lose power is exact (`findings.stet`, `assessment.stet`).
 - In any hour of approved work, no rack loses more than its customer accepted for that hour on an
-  approved permit that counts in it, whatever the order of approvals, revocations and closings
-  (`schedule.stet`). That's about booked breakers, and not those of an overdue permit.
+  approved permit that counts in it, whatever the order of approvals, revocations, closings and
+  undoings (`schedule.stet`). That's about booked breakers, and not those of an overdue permit. An
+  undoing keeps this by checking it on every call. The check finds a loss exactly when the permits on
+  which it wasn't accepted are enough to cause it (`consent.stet`).
 
 **Locks** (`locks.stet`, `register.stet`, `status.stet`)
 
 - Given a name, a permit starts exactly when it's approved, unstarted and in its hours, and would
   worsen no rack's loss beyond its exposures for that hour.
-- After a start, each rack's loss under the locks is as it was, or is one that its customer accepted
-  for that hour on a permit that counts in it.
+- After a start or an undoing, each rack's loss under the locks is as it was, or is one that its
+  customer accepted for that hour on a permit that counts in it.
 - Given a name, a permit is handed back exactly when it holds locks, and closed as unused exactly when
   it's approved, unstarted and in its hours.
 - Each of the three is refused without a name, records the name and the time, and changes only that
-  permit's stage. Only handing back takes a lock off, and no method changes a closed permit.
+  permit's stage and record. Only handing back takes a lock off, and only undoing changes a closed
+  permit.
+- Given a name, a closing is undone exactly when the booked hours haven't ended and neither of the two
+  refusals above applies. A refused undoing changes nothing.
+- Undoing puts a permit back at the stage that it was closed from, with the same number, plan, approval
+  and acknowledgments, and adds one step to its record. All that changes on another approved permit is
+  that it no longer counts this one's lock as earlier than its own.
+- No method removes, alters or reorders a step in an approved permit's record, or revokes a permit
+  that has one. Reading the record of a permit that was saved before undoing is only tested.
 - A breaker's mark has just the permits that have a lock on it, and so is empty exactly when none has.
   That the page gives it the latest locks, and words it rightly, is only tested.
 - A permit's status is In progress or Overdue exactly when it holds locks. It's Overdue, and listed
@@ -193,28 +208,28 @@ return, so they don't rule out a panic. Each stops at the value that a view is h
   approved work and all other requests alone. A change that's refused changes nothing.
 - Approving adds just the named request to the approved work, and revoking takes out just the named
   permit, which becomes a draft. Neither drops another request.
-- A permit can be revoked exactly when its first hour hasn't begun and it hasn't been started or
+- A permit can be revoked exactly when its first hour hasn't begun and it has never been started or
   closed. No other method of the register takes one out of the approved work, or changes its plan or
   its acknowledgments.
-- Approving clears just the acknowledgments that it outgrows, and sends back just the finished
-  requests that are no longer fully acknowledged. Revoking does neither to any other request.
-- Loading what the register saved is never refused, and keeps every permit, stage and standing
+- Approving or undoing clears just the acknowledgments that it outgrows, and sends back just the
+  finished requests that are no longer fully acknowledged. Revoking does neither to any other request.
+- Loading what the register saved is never refused, and keeps every permit, stage, step and standing
   acknowledgment. This starts from the saved record, and not from its JSON.
 
 Carrying a change over to a list that another tab has saved adds and removes just the items that were
 changed (`lists.stet`). That the breakers and the crew are saved that way is only tested.
 
 It's also proved, on Stet's experimental model of a page, that discarding, revoking, starting over,
-deleting unreadable permits, approving an outage, starting work, handing back and closing as unused
-each come after a yes in a dialog (`site/src/app.stet`). Only the samples are approved any other way.
-No code writes to the storage but the fourteen functions of `office.stet` that are listed there, and
-the one that keeps the engineer's reason. So a new control that saves over the register by another
-route doesn't compile. That leaves out:
+deleting unreadable permits, approving an outage, starting work, handing back, closing as unused and
+undoing each come after a yes in a dialog (`site/src/app.stet`). Only the samples are approved any
+other way. No code writes to the storage but the fifteen functions of `office.stet` that are listed
+there, and the one that keeps the engineer's reason. So a new control that saves over the register by
+another route doesn't compile. That leaves out:
 
 - An edit to one of those functions, or a new name on the list. A test catches that if a button on
-  one of six screens (a draft, a request, the list, and a permit that's approved, due or in progress)
-  then changes the saved approved work at one press. It doesn't try other controls, or buttons that
-  show only later.
+  one of seven screens (a draft, a request, the list, and a permit that's approved, due, in progress or
+  closed) then changes the saved approved work at one press. It doesn't try other controls, or buttons
+  that show only later.
 - A script that isn't Stet's, and anything outside the page, such as clearing the browser's data.
 - What a dialog says. Any yes will do, and an outage is judged on the register as it was when Approve
   was pressed.
@@ -239,16 +254,18 @@ route doesn't compile. That leaves out:
   not through the Print button or on sheets of paper.
 - Irish time, including the nights when the clocks change, and that the register is given the real
   time and takes the right hour from it.
-- Which racks and permits a refused start names, and the statuses other than In progress and Overdue.
-  `model.tests` also compares starts, locks and counted hours with a plain model, in any order of time.
+- Which racks and permits a refused start or undoing names, and the statuses other than In progress
+  and Overdue. `model.tests` also compares starts, undoings, locks, records and counted hours with a
+  plain model, in any order of time, and checks that some crew is told to open each locked breaker.
 - That a typed start or length gives that number, for each one on offer, with real keys in Chromium.
 - That a customer's form signs for no more than it shows. The register takes any acknowledgment that
   covers the exposure, however much more it accepts.
-- That a register reads back the same from its JSON, including one that the first version saved.
+- That a register reads back the same from its JSON, including one that the first version saved, and
+  one that was saved before undoing.
 - All that the page draws, and the rest of what its controls do, including in two tabs at once and in
   a tab that has missed another's change.
-- That an approval, a revocation, a start, a closing or starting over that can't be saved changes no
-  permit, then or at a later save.
+- That an approval, a revocation, a start, a closing, an undoing or starting over that can't be saved
+  changes no permit, then or at a later save.
 
 ## The code
 
