@@ -136,7 +136,11 @@ Where the brief is silent, the page decides as follows.
 ## What's proved
 
 These claims are in `site/src/rules/`. They take the site's tables as given, and are about calls that
-return, so they don't rule out a panic. Each stops at the value that a view is handed.
+return, so they don't rule out a panic. What the page then draws, and what it saves, are only tested.
+The page also refuses a step that it can't save, or whose permit changed while the question was open.
+
+They're about one register, which is the list of all permits. Starting over, or finding the saved
+register damaged, replaces it with the samples, and no lock or record outlasts that.
 
 **Isolation**
 
@@ -162,8 +166,8 @@ return, so they don't rule out a panic. Each stops at the value that a view is h
 - In any hour of approved work, no rack loses more than its customer accepted for that hour on an
   approved permit that counts in it, whatever the order of approvals, revocations, closings and
   undoings (`schedule.stet`). That's about booked breakers, and not those of an overdue permit. An
-  undoing keeps this by checking it on every call. The check finds a loss exactly when the permits on
-  which it wasn't accepted are enough to cause it (`consent.stet`).
+  undoing is checked for this on every call. The check objects exactly when some permits would
+  together cause a loss that was accepted on none of them (`consent.stet`).
 
 **Locks** (`locks.stet`, `register.stet`, `status.stet`)
 
@@ -173,18 +177,18 @@ return, so they don't rule out a panic. Each stops at the value that a view is h
   customer accepted for that hour on a permit that counts in it.
 - Given a name, a permit is handed back exactly when it holds locks, and closed as unused exactly when
   it's approved, unstarted and in its hours.
-- Each of the three is refused without a name, records the name and the time, and changes only that
-  permit's stage and record. Only handing back takes a lock off, and only undoing changes a closed
-  permit.
+- Starting, handing back and closing as unused each need a name, record it with the time, and change
+  only that permit's stage and record. Only handing back takes a lock off, and only undoing changes a
+  closed permit.
 - Given a name, a closing is undone exactly when the booked hours haven't ended and neither of the two
-  refusals above applies. A refused undoing changes nothing.
+  refusals under "Undoing never brings a loss" applies. A refused undoing changes nothing.
 - Undoing puts a permit back at the stage that it was closed from, with the same number, plan, approval
-  and acknowledgments, and adds one step to its record. All that changes on another approved permit is
-  that it no longer counts this one's lock as earlier than its own.
-- No method removes, alters or reorders a step in an approved permit's record, or revokes a permit
-  that has one. Reading the record of a permit that was saved before undoing is only tested.
-- A breaker's mark has just the permits that have a lock on it, and so is empty exactly when none has.
-  That the page gives it the latest locks, and words it rightly, is only tested.
+  and acknowledgments, and adds one step to its record. Other approved permits keep their plans,
+  acknowledgments, records and locks, but their exposures can grow.
+- No step in a permit's record is removed, altered or reordered, and a permit that has a step is never
+  revoked. Reading the record of a permit that an earlier version saved is only tested.
+- The permits that are listed for a breaker are exactly those that have a lock on it. That the page
+  uses the latest locks, and says "free to close" only when none is listed, is only tested.
 - A permit's status is In progress or Overdue exactly when it holds locks. It's Overdue, and listed
   for the notice, exactly when its hours have ended too.
 
@@ -209,12 +213,11 @@ return, so they don't rule out a panic. Each stops at the value that a view is h
 - Approving adds just the named request to the approved work, and revoking takes out just the named
   permit, which becomes a draft. Neither drops another request.
 - A permit can be revoked exactly when its first hour hasn't begun and it has never been started or
-  closed. No other method of the register takes one out of the approved work, or changes its plan or
-  its acknowledgments.
+  closed. Nothing else takes one out of the approved work, or changes its plan or its acknowledgments.
 - Approving or undoing clears just the acknowledgments that it outgrows, and sends back just the
   finished requests that are no longer fully acknowledged. Revoking does neither to any other request.
 - Loading what the register saved is never refused, and keeps every permit, stage, step and standing
-  acknowledgment. This starts from the saved record, and not from its JSON.
+  acknowledgment. Writing it as JSON and reading that back are only tested.
 
 Carrying a change over to a list that another tab has saved adds and removes just the items that were
 changed (`lists.stet`). That the breakers and the crew are saved that way is only tested.
@@ -233,6 +236,8 @@ another route doesn't compile. That leaves out:
 - A script that isn't Stet's, and anything outside the page, such as clearing the browser's data.
 - What a dialog says. Any yes will do, and an outage is judged on the register as it was when Approve
   was pressed.
+- An outage that an undoing brings. Its customers have accepted it, but the engineer may never have
+  been asked about it.
 
 ## What's checked as the page runs
 
