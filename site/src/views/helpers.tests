@@ -85,3 +85,37 @@ pub fn undo_closing(tab: BrowserTab) {
   tab.click("Undo closing")
   tab.click("Undo")
 }
+
+pub type Stored = Map<Text, Text>
+
+pub fn stored_in(tab: BrowserTab) -> Stored {
+  Map.of(tab.stored_keys(:local), key => (key, tab.stored(:local, key) else panic("it's listed")))
+}
+
+pub fn put_in_storage(tab: BrowserTab, stored: Stored) {
+  for key in tab.stored_keys(:local) + stored.keys() { tab.store(:local, key, stored.get(key)) }
+}
+
+// A tab reads its own copy of the storage, which the browser brings up to date when it gets to it.
+// This takes steps in another tab, and returns what they saved, which has yet to reach `slow`.
+pub fn run_ahead_of(slow: BrowserTab, number: Int, steps: fn(BrowserTab)) -> Stored {
+  before = stored_in(slow)
+  other = open_tab("/?number={number}")
+  steps(other)
+  other.close()
+  ahead = stored_in(slow)
+  put_in_storage(slow, before)
+  ahead
+}
+
+// Takes steps in a tab before those saves reach it. Whatever it saves is the later, and so wins.
+pub fn while_behind(slow: BrowserTab, ahead: Stored, steps: fn(BrowserTab)) {
+  before = stored_in(slow)
+  steps(slow)
+  var settled = ahead
+  for key, text in stored_in(slow) {
+    if before.get(key) != text { settled[key] = text }
+  }
+
+  put_in_storage(slow, settled)
+}
