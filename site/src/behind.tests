@@ -1,7 +1,8 @@
 // A tab whose copy of the storage is behind. slow/two_tabs.py has the same in a real browser.
 import test_tabs { BrowserTab, css }
 import ./views/helpers {
-  locks_in, open_saved_samples, run_ahead_of, stage_in, start_work, while_behind,
+  acknowledge_all, close_unused, hand_back, locks_in, open_saved_samples, run_ahead_of, stage_in,
+  start_work, stored_in, undo_closing, while_behind,
 }
 
 with test_tabs
@@ -28,4 +29,72 @@ test "New request in a tab that's behind erases neither a start nor typing, and 
   expect tab.count(css(".signoff")) == 1
   tab.visit("/?number=1044")
   expect tab.value("Work to be done") == "Thermal scan"
+}
+
+// One for each way in which the office saves the register.
+table Change    | address: Str {
+  beginning     | "/?all=true"
+  starting_over | "/?all=true"
+  typing        | "/?number=1044"
+  discarding    | "/?number=1044"
+  signing       | "/?number=1044"
+  withdrawing   | "/?number=1044"
+  finishing     | "/?number=1044"
+  reopening     | "/?number=1043"
+  approving     | "/?number=1043"
+  revoking      | "/?number=1042"
+  starting      | "/?number=1041"
+  closing       | "/?number=1041"
+  handing_back  | "/?number=1041"
+  undoing       | "/?number=1041"
+}
+
+fn prepare_for(tab: BrowserTab, change: Change) {
+  match change {
+    :withdrawing | :finishing => {
+      tab.click("Open B7")
+      acknowledge_all(tab)
+    }
+    :handing_back => start_work(tab)
+    :undoing => close_unused(tab)
+    :approving => tab.type("Site engineer", "Niamh")
+    :signing => tab.type("Name for Tonn Media", "Aoife")
+    else => {}
+  }
+}
+
+fn press_all(tab: BrowserTab, buttons: [Str]) {
+  for it in buttons { tab.click(it) }
+}
+
+fn make(tab: BrowserTab, change: Change) {
+  match change {
+    :beginning => tab.click("New request")
+    :starting_over => press_all(tab, ["Start over", "Delete all"])
+    :typing => tab.type("Person in charge", "Una")
+    :discarding => press_all(tab, ["Discard draft", "Discard"])
+    :signing => tab.click("Acknowledge for Tonn Media")
+    :withdrawing => tab.click("Withdraw for Tonn Media")
+    :finishing => tab.click("Finish request")
+    :reopening => tab.click("Reopen to edit")
+    :approving => press_all(tab, ["Approve", "Approve the outage"])
+    :revoking => press_all(tab, ["Revoke approval", "Revoke"])
+    :starting => start_work(tab)
+    :closing => close_unused(tab)
+    :handing_back => hand_back(tab)
+    :undoing => undo_closing(tab)
+  }
+}
+
+test "a tab that's behind saves no kind of change, says so once, and can when it has caught up" {
+  set_time_limit(240s)
+  change = each(Change.all)
+  tab = open_saved_samples(change.address, on_tuesday_at: "08:05")
+  prepare_for(tab, change)
+  ahead = run_ahead_of(tab, 1044, other => other.type("Company", "L"))
+  while_behind(tab, ahead, it => make(it, change))
+  expect stored_in(tab) == ahead and tab.count(css("[data-kind]"), showing: refusal) == 1
+
+  make(tab, change)
+  expect tab.stored(:local, "register") != ahead.get("register")
 }
