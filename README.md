@@ -12,6 +12,7 @@ electrical work with it.
     stet run --watch    # serves the page, and needs Node 22.15 or later
     stet test           # some of the tests need Chromium
     stet prove
+    stet build && slow/two_tabs.py site/tmp/site    # two real tabs and 1,000 permits, in 3 minutes
 
 ## Using it
 
@@ -95,6 +96,9 @@ The samples are for later days, so to try the work on site, book some for the pr
   browser can't save doesn't happen, and nor does starting over. The page says so, and every permit
   stays as it was. Any other change that can't be saved shows, beside a notice, until a reload. The
   samples on a first visit, two of which are approved, aren't saved until something is changed.
+- **A tab that's behind saves nothing.** A busy tab can take many seconds to hear of another's saves.
+  Until it has, and while another is saving, it refuses every change and says so. It finds that out
+  from a cookie, which holds only a count of the saves, and which the page's host gets too.
 
 Where the brief is silent, the page decides as follows.
 
@@ -131,7 +135,19 @@ Where the brief is silent, the page decides as follows.
   to close. An earlier version of the page takes a register with a started or closed permit as
   damaged, and the one before undoing drops the undone steps when it saves. So reload any tab that's
   been open since then.
-- A browser doesn't lock its storage, so if two tabs save in the same instant, one change may be lost.
+
+These limits are left when several tabs are open.
+
+- A browser doesn't lock its cookies, so if two tabs begin to save within a few milliseconds of each
+  other, one change may be lost.
+- A tab can't tell that it's behind if the cookie is blocked or has just been deleted, or in a browser
+  whose cookies are as late as its storage. Only Chromium has been tried. A tab that still has an
+  earlier version of the page neither counts its saves nor waits for others', so reload it.
+- A crash can lose a save that was counted, and then the open tabs refuse changes until they're
+  reloaded. So a tab that has just loaded gives up on the saves that it's missing if it hears of none
+  in two seconds of idling, or at once if its storage has no count. If they come after all, a change
+  that it made meanwhile replaces them.
+- A tab that's behind shows the permits and locks that it has heard of so far.
 
 ## What's proved
 
@@ -227,12 +243,14 @@ deleting unreadable permits, approving an outage, starting work, handing back, c
 undoing each come after a yes in a dialog (`site/src/app.stet`). Only the samples are approved any
 other way. No code writes to the storage but the fifteen functions of `office.stet` that are listed
 there, and the one that keeps the engineer's reason. So a new control that saves over the register by
-another route doesn't compile. That leaves out:
+another route doesn't compile. Those that save the register all do it through three more. That leaves
+out:
 
 - An edit to one of those functions, or a new name on the list. A test catches that if a button on
   one of seven screens (a draft, a request, the list, and a permit that's approved, due, in progress or
   closed) then changes the saved approved work at one press. It doesn't try other controls, or buttons
   that show only later.
+- That those three refuse in a tab that's behind, which is tested for each kind of change.
 - A script that isn't Stet's, and anything outside the page, such as clearing the browser's data.
 - What a dialog says. Any yes will do, and an outage is judged on the register as it was when Approve
   was pressed.
@@ -274,8 +292,8 @@ another route doesn't compile. That leaves out:
 
 ## The code
 
-`site/src/rules/` has no state or views. `office.stet` keeps the register in the browser, and
-`views/` draws it.
+`site/src/rules/` has no state or views. `office.stet` keeps the register in the browser,
+`turns.stet` stops it saving in a tab that's behind, and `views/` draws it.
 
 The page uses Stet's look, icons, data_table, zoomable, dialog, toasts, tooltips and MultiSelect. It
 leaves out tabs, because the form's steps affect each other and need to be seen together, and panes,

@@ -55,6 +55,19 @@ claim never uses Storage.set except [
   office.close_unused, office.undo_closing, decision.keep_reason,
 ]
 
+// The register is saved only by the first three of these, which refuse in a tab that's behind.
+claim never uses Storage.set except [
+  office.try_change,
+  office.decide,
+  office.reset,
+  office.delete_set_aside,
+  decision.keep_reason,
+]
+
+fn begin_request() {
+  if office.begin() is some(number) { router.push("/?number={number}") }
+}
+
 view Frame(children: view()) {
   live waiting = office.permits.count(it => it.stage == :submitted)
 
@@ -68,7 +81,7 @@ view Frame(children: view()) {
           if @waiting > 0 { <span class="badge warning">" {@waiting} to review"</span> }
         </a>
       </nav>
-      <button type="button" class="screen-only" on.click={router.push("/?number={office.begin()}")}>
+      <button type="button" class="screen-only" on.click={begin_request()}>
         <Icon name={icons.plus}/>"New request"
       </button>
     </header>

@@ -110,7 +110,7 @@ test "starting over deletes unreadable permits that haven't been set aside yet" 
   tab.store(:local, "register", "damaged", is_heard: each(true, false))
   tab.click("Start over")
   tab.click("Delete all")
-  expect tab.count(css(".alert")) == 0 and tab.stored_keys(:local) == ["register"]
+  expect tab.count(css(".alert")) == 0 and tab.stored_keys(:local) == ["register", "saves"]
 }
 
 test "what's typed about a permit stays with that permit, through a reload or a visit elsewhere" {

@@ -1,8 +1,8 @@
 // A tab whose copy of the storage is behind. slow/two_tabs.py has the same in a real browser.
-import test_tabs { BrowserTab, css }
+import test_tabs { BrowserTab, css, open_tab, wait }
 import ./views/helpers {
-  acknowledge_all, close_unused, hand_back, locks_in, open_saved_samples, run_ahead_of, stage_in,
-  start_work, stored_in, undo_closing, while_behind,
+  acknowledge_all, close_unused, hand_back, locks_in, open_saved_samples, put_in_storage,
+  run_ahead_of, stage_in, start_work, stored_in, undo_closing, while_behind,
 }
 
 with test_tabs
@@ -97,4 +97,47 @@ test "a tab that's behind saves no kind of change, says so once, and can when it
 
   make(tab, change)
   expect tab.stored(:local, "register") != ahead.get("register")
+}
+
+fn begins_a_request(tab: BrowserTab) -> Bool {
+  tab.click("New request")
+  tab.address() == "/?number=1045"
+}
+
+test "a tab goes on waiting for saves, even after a reload if some of them have come since" {
+  set_time_limit(120s)
+  tab = open_saved_samples("/?number=1042")
+  before = stored_in(tab)
+  halfway = run_ahead_of(tab, 1044, other => other.type("Company", "L"))
+  put_in_storage(tab, halfway)
+  _ = run_ahead_of(tab, 1044, other => other.type("Company", "M"))
+  put_in_storage(tab, before)
+  if each(false, true) { tab.reload() }
+  expect not begins_a_request(tab)
+
+  put_in_storage(tab, halfway)
+  wait(1m)
+  expect not begins_a_request(tab)
+}
+
+test "a save that a crash lost, or storage that was cleared, doesn't stop a reloaded tab for good" {
+  set_time_limit(120s)
+  tab = open_saved_samples("/?number=1042")
+  _ = run_ahead_of(tab, 1044, other => other.type("Company", "L"))
+  is_cleared = each(false, true)
+  if is_cleared { put_in_storage(tab, Map()) }
+  tab.reload()
+  if not is_cleared { wait(3s) }
+  expect begins_a_request(tab)
+  expect begins_a_request(open_tab("/?number=1042"))
+}
+
+test "a change that can't be saved keeps no other tab waiting" {
+  set_time_limit(120s)
+  (tab, other) = (open_saved_samples("/?number=1043"), open_tab("/?number=1042"))
+  tab.set_storage_full(true)
+  prepare_for(tab, :approving)
+  make(tab, :approving)
+  tab.set_storage_full(false)
+  expect begins_a_request(other)
 }

@@ -14,6 +14,7 @@ import ./rules/register { Refusal, Register }
 import ./rules/schedule { Schedule }
 import ./rules/signatures { Acknowledgment }
 import ./samples { days_ahead, sample_register }
+import ./turns
 import ./wording { clash_text, customer_names, reference, relocking_text, worsening_text }
 
 const register_key = "register"
@@ -115,14 +116,35 @@ fn explain(refusal: Refusal) {
   toasts.show(explanation(refusal), kind: :error, duration: duration)
 }
 
-// Saves a change, or says why it was refused.
-fn attempt(change: pure fn(edit Register) fails Refusal) -> ignorable Bool {
-  @store.change(change) catch refusal {
-    explain(refusal)
-    return false
-  }
+// A tab that's behind may be too busy to draw for a while, so this stays until the next change.
+action say_behind() {
+  skip if running
 
-  true
+  _ = await toasts.show_with_button(
+    "Nothing was changed, as this tab was still catching up with another. Try again, and reload it if this goes on.",
+    "OK",
+    kind: :error,
+    duration: 0s,
+  )
+}
+
+// Every save of the register is made inside this. It returns none if the tab is behind.
+fn in_turn<R: Owned>(save: fn() -> R) -> ignorable R? {
+  outcome = turns.take_turn(register_key, save)
+  if outcome is none { say_behind() } else { say_behind.stop() }
+  outcome
+}
+
+// Saves a change and returns its result, or says why it was refused.
+fn try_change<R: Owned>(change: pure fn(edit Register) -> R fails Refusal) -> R? {
+  try in_turn(() => some(@store.change(change)) catch refusal {
+    explain(refusal)
+    none
+  })
+}
+
+fn attempt(change: pure fn(edit Register) fails Refusal) -> ignorable Bool {
+  try_change(change) is not none
 }
 
 fn say_unsaved(outcome: Str) {
@@ -141,6 +163,10 @@ fn save_whole(book: Register) -> Bool {
 
 // Saves a change to the approved work, or leaves every permit as it was and says `otherwise`.
 fn decide(otherwise: Str, change: pure fn(edit Register) fails Refusal) {
+  in_turn(() => save_decision(otherwise, change))
+}
+
+fn save_decision(otherwise: Str, change: pure fn(edit Register) fails Refusal) {
   // After a failure, the slot ignores other tabs unless it can go back to something that's saved.
   if Storage.get(:local, register_key) is none and not save_whole(copy @book) {
     say_unsaved(otherwise)
@@ -164,16 +190,18 @@ fn decide(otherwise: Str, change: pure fn(edit Register) fails Refusal) {
 }
 
 // Returns the number of an empty draft for tomorrow morning.
-pub fn begin() -> Int {
+pub fn begin() -> Int? {
   period = days_ahead(irish_time.date_of(@now), 1, 9, 4)
   empty = Plan { booking: Booking { period, breakers: [] } }
-  @store.change(book => book.begin_or_reuse(empty))
+  try_change(book => book.begin_or_reuse(empty))
 }
 
 pub fn discard(number: Int) -> Bool { attempt(book => book.discard(number)) }
 
 // `named` has the permits whose locks the question spoke of.
-pub fn reset(named: [Int]) {
+pub fn reset(named: [Int]) { in_turn(() => put_samples_back(named)) }
+
+fn put_samples_back(named: [Int]) {
   catch_up()
   if lock_holders().any(it => not named.has(it)) {
     toasts.show("Nothing was deleted, as another permit has been started meanwhile.", kind: :error)
@@ -188,17 +216,14 @@ pub fn reset(named: [Int]) {
 }
 
 pub fn revise(number: Int, change: pure fn(edit Plan)) {
-  cleared = @store.change(book => {
+  cleared = try_change(book => {
     before = book.draft(number)
     var plan = before.plan
     change(edit plan)
     book.revise(number, plan)
     after = book.draft(number)
     before.signatures.standing.keys().filter(it => not after.signatures.standing.has(it))
-  }) catch refusal {
-    explain(refusal)
-    return
-  }
+  }) else return
 
   // The customers' sections may be far down the page from what was changed.
   if not cleared.is_empty() {
