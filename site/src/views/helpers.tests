@@ -40,8 +40,8 @@ pub fn return_at(tab: BrowserTab, date: Str, clock: Str, number: Int) -> Browser
   open_tab("/?number={number}")
 }
 
-// Finishes and approves a new request for a unit that one breaker isolates.
-pub fn approve_new(tab: BrowserTab, unit: Str, breaker: Str, date: Str, start: Str, length: Str) {
+// Finishes a new request for a unit that one breaker isolates.
+pub fn finish_new(tab: BrowserTab, unit: Str, breaker: Str, date: Str, start: Str, length: Str) {
   tab.click("New request")
   tab.type("Equipment to service", unit)
   tab.click("Open {breaker}")
@@ -54,10 +54,18 @@ pub fn approve_new(tab: BrowserTab, unit: Str, breaker: Str, date: Str, start: S
   tab.type("Person in charge", "Donal Hurley")
   acknowledge_all(tab)
   tab.click("Finish request")
+}
+
+pub fn approve(tab: BrowserTab) {
   tab.type("Site engineer", "Niamh")
   tab.click("Approve")
   if tab.is_visible("Approve the outage") { tab.click("Approve the outage") }
   expect stage_in(tab) == "Approved"
+}
+
+pub fn approve_new(tab: BrowserTab, unit: Str, breaker: Str, date: Str, start: Str, length: Str) {
+  finish_new(tab, unit, breaker, date, start, length)
+  approve(tab)
 }
 
 pub fn start_work(tab: BrowserTab) {

@@ -4,8 +4,8 @@ import time
 import ../rules/permit { Signoff }
 import ../rules/register { Register }
 import ./helpers {
-  approve_new, close_unused, finish_sample, hand_back, locks_in, open_saved_samples, return_at,
-  stage_in, start_work, tuesday, undo_closing, wednesday,
+  approve, approve_new, close_unused, finish_new, finish_sample, hand_back, locks_in,
+  open_saved_samples, return_at, stage_in, start_work, tuesday, undo_closing, wednesday,
 }
 
 with test_tabs
@@ -26,7 +26,11 @@ fn record_in(tab: BrowserTab) -> List<Text> { tab.texts(css(".signoff")) }
 
 // Starts WP-1041 at 08:05 on Tuesday, hands it back at 09:20, and comes back to it at `clock`.
 fn open_handed_back(clock: Str) -> BrowserTab {
-  var tab = open_saved_samples("/?number=1041", on_tuesday_at: "08:05")
+  start_and_hand_back(open_saved_samples("/"), clock)
+}
+
+fn start_and_hand_back(monday: BrowserTab, clock: Str) -> BrowserTab {
+  var tab = return_at(monday, tuesday, "08:05", 1041)
   start_work(tab)
   tab = return_at(tab, tuesday, "09:20", 1041)
   hand_back(tab)
@@ -255,4 +259,74 @@ test "a lock doesn't go back on if an overdue permit has the other feed open" {
     "The closing can't be undone, so its crew must not be at work. With the breakers that are locked now, it would take more than its exposures show for this hour. Racks 102, 103 and 104 would have no power. WP-1045 is overdue."
   )
   expect_still_closed(tab)
+}
+
+// WP-1045 is acknowledged on Monday, for an outage with WP-1041. This tab is at WP-1041 at 09:25.
+fn open_with_other_feed_finished(length: Str) -> BrowserTab {
+  monday = open_saved_samples("/")
+  finish_new(monday, "PDU 1B", "B8", tuesday, "10:00", length)
+  start_and_hand_back(monday, "09:25")
+}
+
+fn approve_in_another_tab(number: Int) {
+  other = open_tab("/?number={number}")
+  approve(other)
+  other.close()
+}
+
+// Opens the question, and returns what it says after the words that it always has.
+fn ask_to_undo(tab: BrowserTab) -> Text {
+  tab.type("Site engineer", "Niamh Costello")
+  tab.click("Undo closing")
+  (_, rest) = tab.texts(css("dialog p"))[0].cut_text("must acknowledge again.")
+  (rest else panic("the question has those words")).trim()
+}
+
+const one_rack = "Rack 101 would have no power in the hours that are left."
+const four_racks = "Racks 101, 102, 103 and 104 would have no power in the hours that are left. The other approved work in those hours is WP-1045."
+
+test "the question names the racks that would have no power, and the other work" {
+  set_time_limit(120s)
+  var tab = open_with_other_feed_finished("2 hours")
+  approve_in_another_tab(1045)
+  tab = return_at(tab, tuesday, "10:00", 1045)
+  start_work(tab)
+  tab = return_at(tab, tuesday, "10:05", 1041)
+  expect ask_to_undo(tab) == four_racks
+  tab.click("Cancel")
+  expect stage_in(tab) == "Closed" and locks_in(tab) == [a8_is_free]
+
+  undo_closing(tab)
+  expect stage_in(tab) == "In progress" and tab.texts(css(".totals dd"))[0] == "4"
+}
+
+test "a yes is refused if a rack that the question didn't name would now lose power" {
+  set_time_limit(120s)
+  tab = open_with_other_feed_finished("2 hours")
+  expect ask_to_undo(tab) == one_rack
+  approve_in_another_tab(1045)
+  tab.click("Undo")
+  expect_still_closed(tab)
+  expect tab.has_text(
+    css("body"),
+    "Racks 102, 103 and 104 would now have no power, which the question didn't say.",
+  )
+
+  expect ask_to_undo(tab) == four_racks
+  tab.click("Undo")
+  expect stage_in(tab) == "In progress"
+}
+
+test "the question leaves out hours that are over, and an overdue permit's outage" {
+  set_time_limit(120s)
+  var tab = open_with_other_feed_finished("1 hour")
+  approve_in_another_tab(1045)
+  tab = return_at(tab, tuesday, "11:05", 1041)
+  expect ask_to_undo(tab) == one_rack
+  tab.click("Undo")
+  expect stage_in(tab) == "In progress"
+
+  tab = return_at(tab, wednesday, "09:15", 1042)
+  close_unused(tab)
+  expect ask_to_undo(tab) == ""
 }
