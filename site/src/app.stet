@@ -34,7 +34,7 @@ claim before office.undo_closing(_, _) { dialog.confirm returned true }
 claim before Register.start(_, _, _) { dialog.confirm returned true }
 claim before Register.hand_back(_, _, _) { dialog.confirm returned true }
 claim before Register.close_unused(_, _, _) { dialog.confirm returned true }
-claim before Register.undo_closing(_, _) { dialog.confirm returned true }
+claim before Register.undo_closing(_, _, _) { dialog.confirm returned true }
 claim before Schedule.advance(_, _, _, _) { dialog.confirm returned true }
 claim before Schedule.with_undone(_, _, _, _) { dialog.confirm returned true }
 

@@ -343,6 +343,6 @@ pub fn undo_closing(seen: Permit, name: Str) {
   signoff = signed_now(name)
   decide("The closing of {reference(seen.number)} wasn't undone", book => {
     check_unchanged(book, seen)
-    book.undo_closing(seen.number, signoff)
+    book.undo_closing(seen.number, signoff, [])
   })
 }

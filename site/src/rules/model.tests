@@ -294,7 +294,7 @@ fn take_real_step(edit book: Register, number: Int, step: OnSite, hour: u8) -> B
       :start => book.start(number, signed_at(hour))
       :hand_back => book.hand_back(number, signed_at(hour))
       :close_unused => book.close_unused(number, signed_at(hour))
-      :undo => book.undo_closing(number, signed_at(hour))
+      :undo => book.undo_closing(number, signed_at(hour), Rack.all)
     }
   } catch _ {
     return false

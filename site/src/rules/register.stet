@@ -2,6 +2,7 @@
 import json { Json }
 import unicode
 import ./consent { Clash, clash_in, have_consent }
+import ./exposure { loss_at }
 import ./locks {
   Surprise, holders_of, locking_surprises_nobody, loss_now, overdue_permits, same_locks_same_loss,
   surprises_of, would_surprise,
@@ -448,7 +449,8 @@ fn stage_before_closing(closed: Permit, approved: Schedule) -> Stage? {
 }
 
 // Takes a closed permit back to the stage that it was closed from, and judges all requests again.
-pub fn Register.undo_closing(edit self, number: Int, signoff: Signoff) {
+// `named` has the racks that the engineer was told would have no power.
+pub fn Register.undo_closing(edit self, number: Int, signoff: Signoff, named: [Rack]) {
   spec step = Step { act: :undo, signoff }
   claim succeeds == any i, it in old @approved.permits {
     it.number == number
@@ -490,6 +492,28 @@ pub fn Register.undo_closing(edit self, number: Int, signoff: Signoff) {
     every rack: Rack {
       after = loss_now(rack, @approved)
       after == loss_now(rack, old @approved) or @approved.has_accepted(signoff.hour(), rack, after)
+    }
+  }
+
+  // No rack that wasn't named loses its power to the locks, or has none in the hours that are left.
+  claim if succeeds {
+    every rack: Rack {
+      named.has(rack)
+        or loss_now(rack, @approved) != :power
+        or loss_now(rack, old @approved) == :power
+    }
+  }
+
+  claim if succeeds {
+    every was in old @approved.permits {
+      own = was.plan.booking
+      was.number != number or every hour in own.period.start..own.period.end() {
+        every rack: Rack {
+          named.has(rack)
+            or hour < signoff.hour()
+            or loss_at(hour, rack, own, bookings_of(old @approved.permits)) != :power
+        }
+      }
     }
   }
 

@@ -151,11 +151,11 @@ test "a closing is undone once, with a name, until the booked hours end" {
   was_started = each(true, false)
   var book = with_one_closed(was_started)
   closed = copy book.approved.permits[0]
-  expect book.undo_closing(1041, Signoff { ..signed_at(9), name: " " }) fails :unnamed
-  expect book.undo_closing(1041, signed_at(12)) fails :already_ended
+  expect book.undo_closing(1041, Signoff { ..signed_at(9), name: " " }, Rack.all) fails :unnamed
+  expect book.undo_closing(1041, signed_at(12), Rack.all) fails :already_ended
 
   signoff = signed_at(11, minute: 59)
-  book.undo_closing(1041, signoff)
+  book.undo_closing(1041, signoff, Rack.all)
   expect book.approved.permits == [
     Permit {
       ..closed,
@@ -164,7 +164,7 @@ test "a closing is undone once, with a name, until the booked hours end" {
     },
   ]
   expect book.approved.bookings() == [booked(8, 12, [:a8])]
-  expect book.undo_closing(1041, signoff) fails :moved_on
+  expect book.undo_closing(1041, signoff, Rack.all) fails :moved_on
   expect book.revoke(1041, 7) fails :already_begun
   expect json.try_decode<Register>(json.encode(book)) == book
 }
@@ -173,7 +173,7 @@ test "undoing clears the acknowledgments that it outgrows, and sends back just t
   var book = with_one_closed(each(true, false))
   overlapping = finished(edit book, plan_for(:pdu_1b, booked(11, 14, [:b8])))
   later = finished(edit book, plan_for(:pdu_1b, booked(12, 14, [:b8])))
-  book.undo_closing(1041, signed_at(9))
+  book.undo_closing(1041, signed_at(9), Rack.all)
   expect book.draft(overlapping).stage == :draft(:overtaken)
   expect book.draft(overlapping).signatures.standing.is_empty()
   expect book.requests[later].stage == :submitted
@@ -182,14 +182,12 @@ test "undoing clears the acknowledgments that it outgrows, and sends back just t
 test "a closing isn't undone while work on the other feed is approved in its freed hours" {
   var book = with_one_closed(each(true, false))
   other_feed = approve_plan(edit book, plan_for(:pdu_1b, booked(10, 11, [:b8])))
-  expect book.undo_closing(1041, signed_at(each(u8(9), 10, 11))) fails :would_clash(Clash {
-    numbers: [1041, 1042],
-    first: 10,
-    ..,
-  })
+  expect book.undo_closing(1041, signed_at(each(u8(9), 10, 11)), Rack.all) fails :would_clash(
+    Clash { numbers: [1041, 1042], first: 10, .. }
+  )
 
   book.revoke(other_feed, 9)
-  book.undo_closing(1041, signed_at(9))
+  book.undo_closing(1041, signed_at(9), Rack.all)
 }
 
 test "work that adds no loss to a closed permit's doesn't stop the undoing, or a reload after it" {
@@ -197,7 +195,7 @@ test "work that adds no loss to a closed permit's doesn't stop the undoing, or a
   (equipment, breaker) = each((Equipment.pdu_2a, Breaker.a9), (:pdu_1a, :a8), (:pdu_3, :t1))
   _ = approve_plan(edit book, plan_for(equipment, booked(9, 12, [breaker])))
   other = copy book.approved.permits[1]
-  book.undo_closing(1041, signed_at(9))
+  book.undo_closing(1041, signed_at(9), Rack.all)
   expect book.approved.permits[1] == other
   expect json.try_decode<Register>(json.encode(book)) == book
 }
@@ -211,10 +209,10 @@ test "locks don't go back on beside an overdue permit on the other feed" {
   book.start(early, signed_at(8))
   book.hand_back(early, signed_at(9))
   book.close_unused(unused, signed_at(9))
-  expect book.undo_closing(early, signed_at(10)) fails :cannot_relock([_, _, _], [1041])
+  expect book.undo_closing(early, signed_at(10), Rack.all) fails :cannot_relock([_, _, _], [1041])
 
   // This one opens nothing until it's started.
-  book.undo_closing(unused, signed_at(10))
+  book.undo_closing(unused, signed_at(10), Rack.all)
   book.hand_back(late, signed_at(10))
-  book.undo_closing(early, signed_at(10))
+  book.undo_closing(early, signed_at(10), Rack.all)
 }

@@ -2,6 +2,7 @@ import json
 import test_tabs { BrowserTab, css, open_tab, wait }
 import time
 import ../rules/permit { Signoff }
+import ../rules/plant { Rack }
 import ../rules/register { Register }
 import ./helpers {
   approve, approve_new, close_unused, finish_new, finish_sample, hand_back, locks_in,
@@ -129,7 +130,7 @@ test "a permit whose closing was undone can't be revoked with the clock put back
   expect tab.is_visible("Revoke approval")
   var book = json.decode<Register>(tab.stored(:local, "register") else panic("they were saved"))
   book.close_unused(1042, signed_on_wednesday("09:15"))
-  book.undo_closing(1042, signed_on_wednesday("11:00"))
+  book.undo_closing(1042, signed_on_wednesday("11:00"), Rack.all)
   tab.store(:local, "register", json.encode(book))
 
   expect stage_in(tab) == "Approved" and not tab.is_visible("Revoke approval")
