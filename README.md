@@ -82,6 +82,11 @@ The samples are for later days, so to try the work on site, book some for the pr
     The crew then makes a new request.
   - Its locks, with all that are on, would worsen a rack's loss to more than its exposures show for the
     present hour. As for a start, the refusal names those racks and the overdue permits.
+- **No undoing cuts a rack's power unless its question named that rack.** The question names every
+  rack that would have no power in the permit's booked hours that aren't over, and the other approved
+  permits that count in those hours. The yes is refused if by then another rack would have none. As for
+  exposures, that's by what is booked, so it leaves out a rack that only an overdue lock keeps dark. It
+  adds any whose power would go as the permit's locks went back on.
 - **Undoing judges all requests again,** as an approval does. It clears the acknowledgments that it
   outgrows, and sends back any finished request that's no longer fully acknowledged.
 - **Starting, handing back, closing as unused and undoing each take a name and a yes,** and are judged
@@ -196,8 +201,13 @@ register damaged, replaces it with the samples, and no lock or record outlasts t
 - Starting, handing back and closing as unused each need a name, record it with the time, and change
   only that permit's stage and record. Only handing back takes a lock off, and only undoing changes a
   closed permit.
-- Given a name, a closing is undone exactly when the booked hours haven't ended and neither of the two
-  refusals under "Undoing never brings a loss" applies. A refused undoing changes nothing.
+- Given a name, a closing is undone exactly when the booked hours haven't ended, neither of the two
+  refusals under "Undoing never brings a loss" applies, and every rack that would have no power was
+  named. A refused undoing changes no permit.
+- After an undoing, a rack that wasn't named hasn't lost its power to the locks, and has no outage in
+  the permit's hours that aren't over. The racks and permits that are found for the question are exactly
+  those that the rule gives (`outage.stet`). That the question shows them, and that the register is
+  given the same racks, is only tested.
 - Undoing puts a permit back at the stage that it was closed from, with the same number, plan, approval
   and acknowledgments, and adds one step to its record. Other approved permits keep their plans,
   acknowledgments, records and locks, but their exposures can grow.
@@ -254,8 +264,6 @@ out:
 - A script that isn't Stet's, and anything outside the page, such as clearing the browser's data.
 - What a dialog says. Any yes will do, and an outage is judged on the register as it was when Approve
   was pressed.
-- An outage that an undoing brings. Its customers have accepted it, but the engineer may never have
-  been asked about it.
 
 ## What's checked as the page runs
 

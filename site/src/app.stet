@@ -30,7 +30,7 @@ claim before Schedule.remove(_, _) { dialog.confirm returned true }
 claim before office.start_work(_, _) { dialog.confirm returned true }
 claim before office.hand_back(_, _) { dialog.confirm returned true }
 claim before office.close_unused(_, _) { dialog.confirm returned true }
-claim before office.undo_closing(_, _) { dialog.confirm returned true }
+claim before office.undo_closing(_, _, _) { dialog.confirm returned true }
 claim before Register.start(_, _, _) { dialog.confirm returned true }
 claim before Register.hand_back(_, _, _) { dialog.confirm returned true }
 claim before Register.close_unused(_, _, _) { dialog.confirm returned true }

@@ -9,13 +9,15 @@ import ./irish_time
 import ./rules/booking { Booking, Start }
 import ./rules/locks { holders_of }
 import ./rules/permit { Permit, Plan, Setback, Signoff }
-import ./rules/plant { Breaker, Customer }
+import ./rules/plant { Breaker, Customer, Rack }
 import ./rules/register { Refusal, Register }
 import ./rules/schedule { Schedule }
 import ./rules/signatures { Acknowledgment }
 import ./samples { days_ahead, sample_register }
 import ./turns
-import ./wording { clash_text, customer_names, reference, relocking_text, worsening_text }
+import ./wording {
+  clash_text, customer_names, reference, relocking_text, unnamed_outage_text, worsening_text,
+}
 
 const register_key = "register"
 
@@ -80,7 +82,7 @@ pub fn delete_set_aside() {
   if Storage.set(:local, set_aside_key, none) { @has_set_aside = false }
 }
 
-fn present_hour() -> Int { irish_time.hour_of(Clock.now()) }
+pub fn present_hour() -> Int { irish_time.hour_of(Clock.now()) }
 
 task keep_time {
   loop {
@@ -103,11 +105,15 @@ fn explanation(refusal: Refusal) -> Text {
     :would_worsen(racks, overdue) => worsening_text(racks, overdue)
     :cannot_relock(racks, overdue) => relocking_text(racks, overdue)
     :would_clash(clash) => clash_text(clash)
+    :outage_grew(racks) => unnamed_outage_text(racks)
   }
 }
 
 fn explain(refusal: Refusal) {
-  duration = if refusal is :would_worsen(_, _) | :cannot_relock(_, _) | :would_clash(_) {
+  duration = if refusal is :would_worsen(_, _)
+      | :cannot_relock(_, _)
+      | :would_clash(_)
+      | :outage_grew(_) {
     30s
   } else {
     5s
@@ -339,10 +345,11 @@ pub fn close_unused(seen: Permit, name: Str) {
   })
 }
 
-pub fn undo_closing(seen: Permit, name: Str) {
+// `named` has the racks that the question said would have no power.
+pub fn undo_closing(seen: Permit, name: Str, named: [Rack]) {
   signoff = signed_now(name)
   decide("The closing of {reference(seen.number)} wasn't undone", book => {
     check_unchanged(book, seen)
-    book.undo_closing(seen.number, signoff, [])
+    book.undo_closing(seen.number, signoff, named)
   })
 }

@@ -43,6 +43,10 @@ pub fn clash_text(clash: Clash) -> Text {
     + "would take more than was accepted on them.{losses_text(worst)} To go on, the crew makes a new request."
 }
 
+pub fn unnamed_outage_text(racks: [Rack]) -> Text {
+  "The closing wasn't undone. {rack_numbers(racks)} would now have no power, which the question didn't say. Press Undo closing to be asked again."
+}
+
 fn locks_text(racks: [Surprise], overdue: [Int]) -> Text {
   var text = "With the breakers that are locked now, it would take more than its exposures show "
     + "for this hour.{losses_text(racks)}"

@@ -89,7 +89,7 @@ pub fn overdue_permits(approved: Schedule, now: Int) -> List<Permit> {
   approved.permits.filter(it => it.is_overdue(now))
 }
 
-spec fn under_lock(approved: Schedule) -> [Breaker] {
+pub spec fn under_lock(approved: Schedule) -> [Breaker] {
   Breaker.all.filter(it => is_locked(it, approved))
 }
 
@@ -145,6 +145,12 @@ pub proof fn locking_surprises_nobody(
   }
 
   require every rack: Rack { not would_surprise(rack, locking, before, now) }
+
+  claim every rack: Rack {
+    loss_now(rack, after) == loss_with(rack, under_lock(before) + locking.plan.booking.breakers)
+  } by {
+    same_breakers_same_loss(under_lock(after), under_lock(before) + locking.plan.booking.breakers)
+  }
 
   claim every rack: Rack {
     loss_now(rack, after) == loss_now(rack, before)

@@ -6,6 +6,7 @@ import ./findings { Totals, totals_of }
 import ./helpers { approve_plan, booked, plan_for, sign_all, signed_at }
 import ./isolation { live_path }
 import ./locks { earlier_locks, locked_breakers }
+import ./outage { dark_racks, other_work }
 import ./plant { Breaker, Equipment, Rack }
 import ./register { Register }
 import ./supply { Loss, Supply }
@@ -256,6 +257,39 @@ fn is_all_accepted(hour: Int, cards: [Card]) -> Bool {
   }))
 }
 
+// The racks that have no power in the hours that are left, or that lose it to the locks.
+fn dark_on_paper(cards: [Card], which: Int, now: Int) -> List<Rack> {
+  card = cards[which]
+  hours = [card.start, card.start + 1].filter(it => it >= now)
+  locked = locked_on(cards)
+  Rack.all.filter(rack => {
+    is_cut = card.record.any(it => it.0 == :start)
+      and plain_loss(rack, locked) != :power
+      and plain_loss(rack, locked + card.breakers) == :power
+    is_cut or hours.any(hour => plain_loss(rack, card.breakers + booked_in(hour, cards)) == :power)
+  })
+}
+
+// The question has just those racks and the other work, and leaving out any rack stops the undoing.
+fn expect_question(take book: Register, cards: [Card], which: Int, now: u8, dark: [Rack]) {
+  (card, closed) = (cards[which], copy book.approved.permits[which])
+  hours = [card.start, card.start + 1].filter(it => it >= now)
+  others = List
+    .filled_by(cards.size, i => i)
+    .filter(i => i != which and hours.any(hour => cards[i].start <= hour < cards[i].end))
+  expect other_work(closed, book.approved, now) == others.map(i => 1041 + i)
+  expect dark_racks(closed, book.approved, now) == dark
+  for left_out in dark {
+    expect not take_real_step(
+      edit book,
+      closed.number,
+      :undo,
+      now,
+      dark.filter(it => it != left_out),
+    )
+  }
+}
+
 fn undo_on_paper(edit cards: List<Card>, which: Int, hour: Int) -> Bool {
   card = copy cards[which]
   if not card.is_closed or hour >= card.start + 2 { return false }
@@ -288,13 +322,13 @@ fn take_plain_step(edit cards: List<Card>, which: Int, step: OnSite, hour: Int) 
   true
 }
 
-fn take_real_step(edit book: Register, number: Int, step: OnSite, hour: u8) -> Bool {
+fn take_real_step(edit book: Register, number: Int, step: OnSite, hour: u8, named: [Rack]) -> Bool {
   {
     match step {
       :start => book.start(number, signed_at(hour))
       :hand_back => book.hand_back(number, signed_at(hour))
       :close_unused => book.close_unused(number, signed_at(hour))
-      :undo => book.undo_closing(number, signed_at(hour), Rack.all)
+      :undo => book.undo_closing(number, signed_at(hour), named)
     }
   } catch _ {
     return false
@@ -311,9 +345,12 @@ fn approve_both(edit book: Register, edit cards: List<Card>, choice: Isolation, 
 }
 
 fn take_both(edit book: Register, edit cards: List<Card>, which: Int, step: OnSite, hour: u8) {
+  dark = dark_on_paper(cards, which, hour)
+  if step == :undo and cards[which].is_closed { expect_question(book, cards, which, hour, dark) }
+
   is_allowed = take_plain_step(edit cards, which, step, hour)
   if is_allowed { cards[which].record.push((step, hour)) }
-  expect take_real_step(edit book, 1041 + which, step, hour) == is_allowed
+  expect take_real_step(edit book, 1041 + which, step, hour, dark) == is_allowed
   expect Set.of(locked_breakers(book.approved)) == Set.of(locked_on(cards))
 
   // Some crew is told to open each locked breaker.

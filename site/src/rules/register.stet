@@ -7,6 +7,7 @@ import ./locks {
   Surprise, holders_of, locking_surprises_nobody, loss_now, overdue_permits, same_locks_same_loss,
   surprises_of, would_surprise,
 }
+import ./outage { dark_racks, would_be_dark }
 import ./permit { Permit, Plan, Setback, Signoff, Stage, Step, is_blank, less_work_keeps_it_sound }
 import ./plant { Customer, Rack }
 import ./schedule { Schedule, bookings_of, could_be_approved }
@@ -25,6 +26,7 @@ pub type Refusal =
   | would_worsen(racks: List<Surprise>, overdue: List<Int>)
   | cannot_relock(racks: List<Surprise>, overdue: List<Int>)
   | would_clash(Clash)
+  | outage_grew(unnamed: List<Rack>)
 
 // `requests` has the drafts and those that await review, by number. However the register changes,
 // none has an acknowledgment that's been outgrown, and a finished one is isolated and acknowledged.
@@ -460,6 +462,9 @@ pub fn Register.undo_closing(edit self, number: Int, signoff: Signoff, named: [R
       and have_consent((old @approved).with_undone(i, stage, step))
       and (it.stage is :unused(_, _)
         or every rack: Rack { not would_surprise(rack, it, old @approved, signoff.hour()) })
+      and every rack: Rack {
+        named.has(rack) or not would_be_dark(rack, it, old @approved, signoff.hour())
+      }
   }
 
   claim if fails { identical(self, old self) } else { @next_number == old @next_number }
@@ -536,6 +541,10 @@ pub fn Register.undo_closing(edit self, number: Int, signoff: Signoff, named: [R
       fail Refusal.cannot_relock(racks, overdue)
     }
   }
+
+  // This comes last, as it's the one refusal that asking again gets past.
+  unnamed = dark_racks(closed, @approved, signoff.hour()).filter(it => not named.has(it))
+  if not unnamed.is_empty() { fail Refusal.outage_grew(unnamed) }
 
   @approved = Schedule.of(undone) else panic("the permits don't clash")
   proof if stage is :started(_, _, _) {

@@ -216,3 +216,12 @@ test "locks don't go back on beside an overdue permit on the other feed" {
   book.hand_back(late, signed_at(10))
   book.undo_closing(early, signed_at(10), Rack.all)
 }
+
+test "with the clock put back, locks that would cut a rack's power still need it to be named" {
+  var book = with_one_closed(true)
+  early = approve_plan(edit book, plan_for(:pdu_1b, booked(6, 8, [:b8])))
+  _ = approve_plan(edit book, plan_for(:pdu_1a, booked(6, 8, [:a8])))
+  book.start(early, signed_at(7))
+  expect book.undo_closing(1041, signed_at(7), [:r101]) fails :outage_grew([:r102, :r103, :r104])
+  book.undo_closing(1041, signed_at(7), [:r101, :r102, :r103, :r104])
+}

@@ -4,8 +4,9 @@ import widgets/dialog
 import ../irish_time
 import ../office
 import ../rules/locks { earlier_locks, locks_on }
+import ../rules/outage { dark_racks, other_work }
 import ../rules/permit { Permit }
-import ../wording { breaker_tags, reference, references }
+import ../wording { breaker_tags, rack_numbers, reference, references }
 import ./decision { is_filled }
 
 pub view OnSite(shown: Permit) {
@@ -157,10 +158,23 @@ action confirm_undoing(seen: Permit, engineer: Text) {
     "It will be Approved again"
   }
 
-  detail = "{outcome}, and count for all its booked hours. "
+  var detail = "{outcome}, and count for all its booked hours. "
     + "If a request's exposure grows, its customers must acknowledge again."
-  if await dialog.confirm(question, detail: detail, accept: "Undo") {
-    office.undo_closing(seen, engineer)
+  now = office.present_hour()
+  dark = dark_racks(seen, office.work_on_site, now)
+  if not dark.is_empty() {
+    detail.add(" {rack_numbers(dark)} would have no power in the hours that are left.")
+  }
+
+  others = other_work(seen, office.work_on_site, now)
+  if not others.is_empty() {
+    hours = if dark.is_empty() { "the hours that are left" } else { "those hours" }
+    detail.add(" The other approved work in {hours} is {references(others)}.")
+  }
+
+  is_outage = not dark.is_empty()
+  if await dialog.confirm(question, detail: detail, accept: "Undo", is_destructive: is_outage) {
+    office.undo_closing(seen, engineer, dark)
     Window.focus("heading")
   }
 }
