@@ -283,6 +283,11 @@ fn ask_to_undo(tab: BrowserTab) -> Text {
   (rest else panic("the question has those words")).trim()
 }
 
+fn warnings_in(tab: BrowserTab) -> List<Text> { tab.texts(css("#crew-not-clear strong")) }
+
+const get_clear = "Get the crew clear before A8 is closed"
+const wait_for_crew = "Leave A8 open until the crew of WP-1041 is confirmed clear."
+
 const one_rack = "Rack 101 would have no power in the hours that are left."
 const four_racks = "Racks 101, 102, 103 and 104 would have no power in the hours that are left. The other approved work in those hours is WP-1045."
 
@@ -312,10 +317,13 @@ test "a yes is refused if a rack that the question didn't name would now lose po
     css("body"),
     "Racks 102, 103 and 104 would now have no power, which the question didn't say.",
   )
+  expect warnings_in(tab) == [get_clear]
 
   expect ask_to_undo(tab) == four_racks
   tab.click("Undo")
-  expect stage_in(tab) == "In progress"
+  expect stage_in(tab) == "In progress" and warnings_in(tab) == []
+  hand_back(tab)
+  expect warnings_in(tab) == [] and locks_in(tab) == [a8_is_free]
 }
 
 test "the question leaves out hours that are over, and an overdue permit's outage" {
@@ -330,4 +338,35 @@ test "the question leaves out hours that are over, and an overdue permit's outag
   tab = return_at(tab, wednesday, "09:15", 1042)
   close_unused(tab)
   expect ask_to_undo(tab) == ""
+}
+
+// This follows links, since a reload would end the warning.
+fn go_to(tab: BrowserTab, number: Int) {
+  tab.click(css("nav a"))
+  tab.click(css("tbody a", text: "WP-{number}"))
+}
+
+test "after a refused undoing, the breaker isn't free until the crew is confirmed clear" {
+  set_time_limit(120s)
+  tab = open_handed_back("09:25")
+  approve_new(tab, "PDU 1B", "B8", tuesday, "11:00", "2 hours")
+  go_to(tab, 1041)
+  undo_closing(tab)
+  wait(1m)
+  tab.click(css("nav a"))
+  expect tab.is_visible("There are no locks on any breaker.")
+  go_to(tab, 1041)
+  expect_still_closed(tab)
+  for is_printing in [true, false] {
+    tab.set_printing(is_printing)
+    expect warnings_in(tab) == [get_clear] and locks_in(tab) == [wait_for_crew]
+  }
+
+  tab.click("Confirm that the crew is clear")
+  tab.click("Cancel")
+  expect locks_in(tab) == [wait_for_crew]
+  tab.click("Confirm that the crew is clear")
+  tab.click("The crew is clear")
+  expect warnings_in(tab) == [] and locks_in(tab) == [a8_is_free]
+  expect_still_closed(tab)
 }
