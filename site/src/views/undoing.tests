@@ -6,7 +6,8 @@ import ../rules/plant { Rack }
 import ../rules/register { Register }
 import ./helpers {
   approve, approve_new, close_unused, finish_new, finish_sample, hand_back, locks_in,
-  open_saved_samples, return_at, stage_in, start_work, tuesday, undo_closing, wednesday,
+  open_saved_samples, return_at, run_ahead_of, stage_in, start_work, tuesday, undo_closing,
+  wednesday, while_behind,
 }
 
 with test_tabs
@@ -121,16 +122,16 @@ test "a permit that was closed as unused is approved again, and can be started" 
     ]
 }
 
-fn signed_on_wednesday(clock: Str) -> Signoff {
-  Signoff { name: "Niamh", at: time.parse("{wednesday}T{clock}:00Z") else panic("a time") }
+fn signed_on(date: Str, clock: Str) -> Signoff {
+  Signoff { name: "Niamh", at: time.parse("{date}T{clock}:00Z") else panic("a time") }
 }
 
 test "a permit whose closing was undone can't be revoked with the clock put back to Monday" {
   tab = open_saved_samples("/?number=1042")
   expect tab.is_visible("Revoke approval")
   var book = json.decode<Register>(tab.stored(:local, "register") else panic("they were saved"))
-  book.close_unused(1042, signed_on_wednesday("09:15"))
-  book.undo_closing(1042, signed_on_wednesday("11:00"), Rack.all)
+  book.close_unused(1042, signed_on(wednesday, "09:15"))
+  book.undo_closing(1042, signed_on(wednesday, "11:00"), Rack.all)
   tab.store(:local, "register", json.encode(book))
 
   expect stage_in(tab) == "Approved" and not tab.is_visible("Revoke approval")
@@ -369,4 +370,78 @@ test "after a refused undoing, the breaker isn't free until the crew is confirme
   tab.click("The crew is clear")
   expect warnings_in(tab) == [] and locks_in(tab) == [a8_is_free]
   expect_still_closed(tab)
+}
+
+// This is quicker than taking the steps on the page.
+fn work_until(edit book: Register, number: Int, start: Str, end: Str?) {
+  book.start(number, signed_on(tuesday, start))
+  if end is some(clock) { book.hand_back(number, signed_on(tuesday, clock)) }
+}
+
+// Whatever can come between the question and the undoing.
+type Hitch = clash | overdue_lock | new_outage | hours_ended | closed_again | storage_full | behind
+
+// WP-1041 and WP-1045 have both been handed back from A8, and it's a minute before the hour.
+fn open_before(hitch: Hitch) -> BrowserTab {
+  monday = open_saved_samples("/")
+  approve_new(monday, "PDU 1A", "A8", tuesday, "08:00", "1 hour")
+  if hitch == :overdue_lock {
+    approve_new(monday, "PDU 1B", "B8", tuesday, "09:00", "1 hour")
+  }
+
+  if hitch == :new_outage {
+    finish_new(monday, "PDU 1B", "B8", tuesday, "11:00", "1 hour")
+  }
+
+  var book = json.decode<Register>(monday.stored(:local, "register") else panic("they were saved"))
+  work_until(edit book, 1045, "08:00", "08:30")
+  work_until(edit book, 1041, "08:05", "09:20")
+  if hitch == :overdue_lock { work_until(edit book, 1046, "09:30", none) }
+  monday.store(:local, "register", json.encode(book))
+  return_at(monday, tuesday, if hitch == :hours_ended { "11:59" } else { "09:59" }, 1041)
+}
+
+fn say_yes_despite(tab: BrowserTab, hitch: Hitch) {
+  match hitch {
+    :clash => approve_new(open_tab("/"), "PDU 1B", "B8", tuesday, "11:00", "1 hour")
+    :overdue_lock | :hours_ended => wait(1m)
+    :new_outage => approve_in_another_tab(1046)
+    :closed_again => {
+      other = open_tab("/?number=1041")
+      undo_closing(other)
+      hand_back(other)
+    }
+    :storage_full => tab.set_storage_full(true)
+    :behind => {
+      ahead = run_ahead_of(tab, 1044, other => other.type("Company", "L"))
+      while_behind(tab, ahead, it => it.click("Undo"))
+      return
+    }
+  }
+
+  tab.click("Undo")
+}
+
+test "whatever stops the undoing of a hand-back, no permit calls its breaker free" {
+  set_time_limit(240s)
+  hitch = each(Hitch.all)
+  tab = open_before(hitch)
+  _ = ask_to_undo(tab)
+  say_yes_despite(tab, hitch)
+  expect stage_in(tab) == "Closed" and locks_in(tab) == [wait_for_crew]
+  expect warnings_in(tab) == [get_clear]
+  go_to(tab, 1045)
+  expect locks_in(tab) == [wait_for_crew] and warnings_in(tab) == []
+}
+
+test "the warning ends when another tab undoes the closing, and doesn't come back" {
+  set_time_limit(120s)
+  tab = open_saved_earlier()
+  _ = ask_to_undo(tab)
+  say_yes_despite(tab, :behind)
+  expect warnings_in(tab) == [get_clear]
+  other = open_tab("/?number=1041")
+  undo_closing(other)
+  hand_back(other)
+  expect warnings_in(tab) == [] and locks_in(tab) == [a8_is_free]
 }
