@@ -87,6 +87,11 @@ The samples are for later days, so to try the work on site, book some for the pr
   permits that count in those hours. The yes is refused if by then another rack would have none. As for
   exposures, that's by what is booked, so it leaves out a rack that only an overdue lock keeps dark. It
   adds any whose power would go as the permit's locks went back on.
+- **If the undoing of a hand-back gets its yes but doesn't happen, the crew may still be at work.**
+  Whatever the reason, the permit stays Closed with no lock and no new step, and says to get the crew
+  clear before any of its breakers is closed. No permit calls those free to close until the engineer
+  confirms on that page that the crew is clear, or an undoing succeeds. This lasts only in that tab,
+  and until it's reloaded or the register is started over.
 - **Undoing judges all requests again,** as an approval does. It clears the acknowledgments that it
   outgrows, and sends back any finished request that's no longer fully acknowledged.
 - **Starting, handing back, closing as unused and undoing each take a name and a yes,** and are judged
@@ -249,8 +254,8 @@ Carrying a change over to a list that another tab has saved adds and removes jus
 changed (`lists.stet`). That the breakers and the crew are saved that way is only tested.
 
 It's also proved, on Stet's experimental model of a page, that discarding, revoking, starting over,
-deleting unreadable permits, approving an outage, starting work, handing back, closing as unused and
-undoing each come after a yes in a dialog (`site/src/app.stet`). Only the samples are approved any
+deleting unreadable permits, approving an outage, starting work, handing back, closing as unused,
+undoing and confirming that a crew is clear each come after a yes in a dialog (`site/src/app.stet`). Only the samples are approved any
 other way. No code writes to the storage but the fifteen functions of `office.stet` that are listed
 there, and the one that keeps the engineer's reason. So a new control that saves over the register by
 another route doesn't compile. Those that save the register all do it through three more. That leaves
@@ -295,6 +300,7 @@ out:
   one that was saved before undoing.
 - All that the page draws, and the rest of what its controls do, including in two tabs at once and in
   a tab that has missed another's change.
+- The warning to get a crew clear, after each of the seven things that can stop an undoing.
 - That an approval, a revocation, a start, a closing, an undoing or starting over that can't be saved
   changes no permit, then or at a later save.
 

@@ -38,6 +38,9 @@ claim before Register.undo_closing(_, _, _) { dialog.confirm returned true }
 claim before Schedule.advance(_, _, _, _) { dialog.confirm returned true }
 claim before Schedule.with_undone(_, _, _, _) { dialog.confirm returned true }
 
+// After an undoing has failed, a crew isn't taken to be clear without a yes.
+claim before office.confirm_crew_clear(_) { dialog.confirm returned true }
+
 // An outage is never approved without a yes.
 claim before office.approve(number, _, reviewed) {
   count_outages(reviewed, number) returned 0 or dialog.confirm returned true

@@ -352,4 +352,23 @@ pub fn undo_closing(seen: Permit, name: Str, named: [Rack]) {
     check_unchanged(book, seen)
     book.undo_closing(seen.number, signoff, named)
   })
+
+  if seen.is_handed_back() { @doubted.push(seen.number) }
+  drop_settled_doubts()
 }
+
+// The numbers of permits whose hand-back the engineer tried to undo. Their crews may be at work.
+var doubted: List<Int> = []
+
+pub live crews_not_clear = @work_on_site.permits.filter(it => it.is_handed_back() and @doubted.has(it.number))
+
+// A permit may be handed back again, after an undoing or after starting over.
+fn drop_settled_doubts() { @doubted = @crews_not_clear.map(it => it.number) }
+
+task follow_the_hand_backs {
+  restart on @crews_not_clear
+
+  drop_settled_doubts()
+}
+
+pub fn confirm_crew_clear(number: Int) { @doubted.retain(it => it != number) }

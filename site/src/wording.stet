@@ -27,7 +27,7 @@ pub fn worsening_text(racks: [Surprise], overdue: [Int]) -> Text {
   "The work can't start. {locks_text(racks, overdue)}"
 }
 
-const not_undone = "The closing can't be undone, so its crew must not be at work."
+const not_undone = "The closing can't be undone, so get its crew clear of the equipment."
 
 pub fn relocking_text(racks: [Surprise], overdue: [Int]) -> Text {
   "{not_undone} {locks_text(racks, overdue)}"

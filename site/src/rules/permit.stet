@@ -148,6 +148,8 @@ pub fn Permit.counted_booking(self) -> Booking {
 
 pub fn Permit.holds_locks(self) -> Bool { @stage is :started(_, _, _) }
 
+pub fn Permit.is_handed_back(self) -> Bool { @stage is :handed_back(_, _, _) }
+
 pub fn Permit.joined(self) -> List<Int> {
   if @stage is :started(_, _, joined) { joined } else { [] }
 }

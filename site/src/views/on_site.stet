@@ -6,6 +6,7 @@ import ../office
 import ../rules/locks { earlier_locks, locks_on }
 import ../rules/outage { dark_racks, other_work }
 import ../rules/permit { Permit }
+import ../rules/plant { Breaker }
 import ../wording { breaker_tags, rack_numbers, reference, references }
 import ./decision { is_filled }
 
@@ -24,7 +25,12 @@ pub view OnSite(shown: Permit) {
       <Locking started={shown}/>
       <HandBackForm started={shown}/>
     }
-    :handed_back(_, _, _) => <Unlocking closed={shown}/>
+    :handed_back(_, _, _) => {
+      if office.crews_not_clear.any(it => it.number == shown.number) {
+        <CrewNotClear closed={shown}/>
+      }
+      <Unlocking closed={shown}/>
+    }
     else => {}
   }
 
@@ -121,16 +127,54 @@ view HandBackForm(started: Permit) {
   </section>
 }
 
+action confirm_clear(number: Int) {
+  skip if running
+
+  question = "Is the crew of {reference(number)} clear?"
+  detail = "Confirm that nobody is still working under it."
+  if await dialog.confirm(question, detail: detail, accept: "The crew is clear") {
+    office.confirm_crew_clear(number)
+    Window.focus("heading")
+  }
+}
+
+view CrewNotClear(closed: Permit) {
+  breakers = closed.plan.booking.breakers
+  any_of = if breakers.size == 1 { "" } else { "any of " }
+
+  <div id="crew-not-clear" class="callout is-danger" role="alert">
+    <strong>
+      <Icon name={icons.triangle_alert}/>
+      "Get the crew clear before {any_of}{breaker_tags(breakers)} is closed"
+    </strong>
+    <p>"The hand-back wasn't undone, so they may still be working, with no lock on."</p>
+    <button type="button" class="small screen-only" on.click={confirm_clear(closed.number)}>
+      "Confirm that the crew is clear"
+    </button>
+  </div>
+}
+
+// The numbers of the permits whose crews may be relying on this breaker without a lock.
+fn unlocked_crews_on(breaker: Breaker, not_clear: [Permit]) -> List<Int> {
+  not_clear.filter(it => it.plan.booking.breakers.has(breaker)).map(it => it.number)
+}
+
 view Unlocking(closed: Permit) {
   marks = locks_on(closed.plan.booking.breakers, office.work_on_site)
+  is_needed = marks.any(it => {
+    not it.holders.is_empty() or not unlocked_crews_on(it.breaker, office.crews_not_clear).is_empty()
+  })
 
-  <div id="locks" class="callout" class.is-danger={marks.any(it => not it.holders.is_empty())}>
+  <div id="locks" class="callout" class.is-danger={is_needed}>
     <strong><Icon name={icons.lock_open}/>"This permit's locks are off"</strong>
     <ul aria-live="polite">
       for it in marks {
+        crews = unlocked_crews_on(it.breaker, office.crews_not_clear)
         <li>
           if not it.holders.is_empty() {
             "Leave " <b>{it.breaker.tag}</b> " open for {references(it.holders)}."
+          } else if not crews.is_empty() {
+            "Leave " <b>{it.breaker.tag}</b> " open until the crew of {references(crews)} is confirmed clear."
           } else if office.has_set_aside {
             "Leave "
             <b>{it.breaker.tag}</b>

@@ -211,7 +211,7 @@ test "a closing isn't undone over work that was approved on the other feed meanw
   stored = tab.stored(:local, "register")
   undo_closing(tab)
   expect tab.is_visible(
-    "The closing can't be undone, so its crew must not be at work. From Tue 2 Mar, 11:00, WP-1041 and WP-1045 together would take more than was accepted on them. Racks 102, 103 and 104 would have no power. To go on, the crew makes a new request."
+    "The closing can't be undone, so get its crew clear of the equipment. From Tue 2 Mar, 11:00, WP-1041 and WP-1045 together would take more than was accepted on them. Racks 102, 103 and 104 would have no power. To go on, the crew makes a new request."
   )
   expect_still_closed(tab)
   expect tab.stored(:local, "register") == stored
@@ -258,7 +258,7 @@ test "a lock doesn't go back on if an overdue permit has the other feed open" {
 
   undo_closing(tab)
   expect tab.is_visible(
-    "The closing can't be undone, so its crew must not be at work. With the breakers that are locked now, it would take more than its exposures show for this hour. Racks 102, 103 and 104 would have no power. WP-1045 is overdue."
+    "The closing can't be undone, so get its crew clear of the equipment. With the breakers that are locked now, it would take more than its exposures show for this hour. Racks 102, 103 and 104 would have no power. WP-1045 is overdue."
   )
   expect_still_closed(tab)
 }
