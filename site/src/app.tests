@@ -113,6 +113,43 @@ test "starting over deletes unreadable permits that haven't been set aside yet" 
   expect tab.count(css(".alert")) == 0 and tab.stored_keys(:local) == ["register", "saves"]
 }
 
+fn start_over(tab: BrowserTab) {
+  tab.click(css("nav a"))
+  tab.click("Start over")
+  tab.click("Delete all")
+}
+
+test "starting over that can't be saved keeps the unreadable permits, and says how to make room" {
+  set_time_limit(120s)
+  var tab = open_saved_samples("/?number=1044")
+  saved = tab.stored(:local, "register") else panic("the samples were saved")
+  damaged = saved.first_bytes(saved.size - 20)
+  tab.store(:local, "register", damaged)
+  tab.reload()
+  tab.type("Company", "L")
+  tab = return_at(tab, "2027-03-02", "08:05", 1041)
+  start_work(tab)
+  hand_back(tab)
+
+  tab.set_storage_full(true)
+  start_over(tab)
+  said = tab.texts(css("[data-kind]")).join(" ")
+  tab.back()
+  for _ in 0..2 {
+    expect locks_in(tab)
+      == ["Leave A8 open, as the permits that couldn't be read may have a lock on it."]
+    tab.click("Download them")
+    expect tab.downloads().last()?.text() == damaged
+    tab.reload()
+  }
+
+  expect said.contains("Nothing was deleted") and said.contains("Delete them")
+  tab.set_storage_full(false)
+  start_over(tab)
+  expect tab.count(css(".alert")) == 0 and tab.stored(:local, "register.unread") is none
+  expect tab.texts(css("tbody .badge")) == ["Draft", "Awaiting review", "Approved", "Approved"]
+}
+
 test "what's typed about a permit stays with that permit, through a reload or a visit elsewhere" {
   (number, field) = each(
     (1044, "Work to be done"),
