@@ -6,7 +6,7 @@ import ./rules/permit { Plan }
 import ./rules/register { Register }
 import ./views/helpers {
   acknowledge_all, approve_new, finish_sample, locks_in, open_saved_samples, return_at, stage_in,
-  tuesday,
+  stored_in, tuesday,
 }
 
 with test_tabs
@@ -201,7 +201,7 @@ test "a revocation that can't be saved doesn't happen" {
 
 // Each way of changing the approved work, and each state that the storage can be in beforehand.
 type Decision = approval | revocation | starting_over
-type Earlier = nothing_saved | saved | unsaved_edit | missed_save | damaged
+type Earlier = nothing_saved | saved | unsaved_edit | missed_save | damaged | set_aside
 
 // These follow links, since a reload would lose what wasn't saved.
 fn rows_in(tab: BrowserTab) -> List<Text> {
@@ -236,11 +236,11 @@ test "a decision that can't be saved changes no permit, then or at a later save"
   set_time_limit(120s)
   (decision, earlier) = (each(Decision.all), each(Earlier.all))
   tab = open_blank_tab()
-  if earlier == :damaged { tab.store(:local, "register", "damaged") }
+  if earlier is :damaged | :set_aside { tab.store(:local, "register", "damaged") }
   tab.visit("/")
 
   // Approving WP-1043 would send this back, and starting over would lose it.
-  if earlier is :saved | :unsaved_edit | :missed_save {
+  if earlier is :saved | :unsaved_edit | :missed_save | :set_aside {
     tab.type("Length", "30 hours")
     finish_sample(tab)
   }
@@ -256,9 +256,9 @@ test "a decision that can't be saved changes no permit, then or at a later save"
     })
   }
 
-  stored = tab.stored(:local, "register")
+  stored = stored_in(tab)
   decide_in(tab, decision)
-  expect rows_in(tab) == before and tab.stored(:local, "register") == stored
+  expect rows_in(tab) == before and stored_in(tab) == stored
   expect tab.has_text(css("body"), "couldn't save")
 
   tab.set_storage_full(false)
