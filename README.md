@@ -106,6 +106,8 @@ The samples are for later days, so to try the work on site, book some for the pr
   browser can't save doesn't happen, and nor does starting over. The page says so, and every permit
   stays as it was. Any other change that can't be saved shows, beside a notice, until a reload. The
   samples on a first visit, two of which are approved, aren't saved until something is changed.
+- **Starting over that can't be saved deletes nothing,** including permits that couldn't be read. If
+  only deleting those would make room for the samples, it's refused, and says to delete them first.
 - **A tab that's behind saves nothing.** A busy tab can take many seconds to hear of another's saves.
   Until it has, and while another is saving, it refuses every change and says so. It finds that out
   from a cookie, which holds only a count of the saves, and which the page's host gets too.

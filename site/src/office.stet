@@ -214,9 +214,17 @@ fn put_samples_back(named: [Int]) {
     return
   }
 
-  // This comes first, as it may free the room that the samples need.
-  delete_set_aside()
-  if not save_whole(sample_register(irish_time.date_of(@now))) {
+  if save_whole(sample_register(irish_time.date_of(@now))) {
+    delete_set_aside()
+  } else if @has_set_aside {
+    // Deleting them might make room, but they couldn't be put back if it didn't.
+    toasts.show(
+      "Nothing was deleted, as the browser couldn't save the samples. If its storage is full, download the permits that "
+        + "couldn't be read, and then press Delete them or clear this site's data before starting over.",
+      kind: :error,
+      duration: 30s,
+    )
+  } else {
     say_unsaved("The samples weren't put back")
   }
 }
@@ -360,7 +368,8 @@ pub fn undo_closing(seen: Permit, name: Str, named: [Rack]) {
 // The numbers of permits whose hand-back the engineer tried to undo. Their crews may be at work.
 var doubted: List<Int> = []
 
-pub live crews_not_clear = @work_on_site.permits.filter(it => it.is_handed_back() and @doubted.has(it.number))
+pub live crews_not_clear =
+  @work_on_site.permits.filter(it => it.is_handed_back() and @doubted.has(it.number))
 
 // A permit may be handed back again, after an undoing or after starting over.
 fn drop_settled_doubts() { @doubted = @crews_not_clear.map(it => it.number) }
