@@ -1,4 +1,5 @@
-import test_tabs { open_tab }
+import test_tabs { BrowserTab, css, open_tab }
+import ./helpers { finish_sample }
 
 test "a form that's left half filled is still there after a reload" with test_tabs {
   tab = open_tab("/")
@@ -12,4 +13,43 @@ test "a form that's left half filled is still there after a reload" with test_ta
   expect tab.value("Company") == ""
   expect tab.value("Person in charge") == "Róisín Daly"
   expect tab.is_visible("Lukas Petraitis") and tab.is_visible("Seán Óg")
+}
+
+fn enter(tab: BrowserTab, name: Str) {
+  tab.type("Rest of the crew", name)
+  tab.press("enter")
+}
+
+fn says_listed(tab: BrowserTab, name: Str) -> Bool {
+  tab.has_text(
+    css("body"),
+    "{name} is listed already. If this is someone else, add something that tells the two apart.",
+  )
+}
+
+test "each entry is one person, and a name that's listed already is asked about" with test_tabs {
+  set_time_limit(120s)
+  tab = open_tab("/")
+  for name in ["Walsh, Pat", "Walsh, Mary", "Seán Murphy"] { enter(tab, name) }
+  expect not says_listed(tab, "Seán Murphy")
+  enter(tab, "Seán Murphy")
+  expect says_listed(tab, "Seán Murphy") and tab.value("Rest of the crew") == "Seán Murphy"
+  enter(tab, "Seán Murphy (Cork)")
+  expect not says_listed(tab, "Seán Murphy")
+
+  finish_sample(tab)
+  tab.reload()
+  for is_printing in [false, true] {
+    tab.set_printing(is_printing)
+    expect tab.texts(css("#facts li")) == [
+      "Ciarán Byrne (in charge)",
+      "Lukas Petraitis",
+      "Walsh, Pat",
+      "Walsh, Mary",
+      "Seán Murphy",
+      "Seán Murphy (Cork)",
+    ]
+    rows = tab.bounding_boxes(css("#facts li"))
+    for i in 1..rows.size { expect rows[i].y >= rows[i - 1].y + rows[i - 1].height }
+  }
 }
