@@ -1,4 +1,6 @@
+import json
 import test_tabs { BrowserTab, css, open_tab }
+import ../rules/register { Register }
 import ./helpers { finish_sample }
 
 test "a form that's left half filled is still there after a reload" with test_tabs {
@@ -52,4 +54,34 @@ test "each entry is one person, and a name that's listed already is asked about"
     rows = tab.bounding_boxes(css("#facts li"))
     for i in 1..rows.size { expect rows[i].y >= rows[i - 1].y + rows[i - 1].height }
   }
+}
+
+fn saved_crew(tab: BrowserTab) -> List<Text> {
+  saved = tab.stored(:local, "register") else panic("a name was saved")
+  json.decode<Register>(saved).draft(1044).plan.job.crew
+}
+
+// The ways in which a name can be put in.
+type Way = enter_key | leaving | pasting
+
+fn put_in(tab: BrowserTab, name: Str, way: Way) {
+  tab.type("Rest of the crew", if way == :pasting { "" } else { name })
+  if way == :pasting { tab.paste("Rest of the crew", name) }
+  if way == :leaving { tab.focus("Company") } else { tab.press("enter") }
+}
+
+test "whatever is in a name, it's kept whole or is said to be listed already" with test_tabs {
+  set_time_limit(120s)
+  way = each(Way.all)
+  tab = open_tab("/")
+  names = `,;"'/&|+.:()<>\`.bytes.map(mark => "A{Char(mark)} B") + [`"Red" Hugh`, "Pat and Mary"]
+  for name in names { put_in(tab, name, way) }
+  expect saved_crew(tab) == ["Lukas Petraitis"] + names
+
+  for name in ["A, B", "pat AND  mary", "Ciarán Byrne"] {
+    put_in(tab, name, way)
+    expect says_listed(tab, name.replace("  ", " "))
+  }
+
+  expect saved_crew(tab).size == names.size + 1
 }
