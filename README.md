@@ -108,6 +108,10 @@ The samples are for later days, so to try the work on site, book some for the pr
   samples on a first visit, two of which are approved, aren't saved until something is changed.
 - **Starting over that can't be saved deletes nothing,** including permits that couldn't be read. If
   only deleting those would make room for the samples, it's refused, and says to delete them first.
+- **Each entry in the crew is one person,** commas and all, and the permit numbers them, one to a line.
+  A name that's listed already, in the crew or in charge, isn't added, and the form asks for something
+  that tells the two apart. Case and spacing don't. A pasted list has one person on each line, or
+  between tabs. Changing the person in charge to a name in the crew only brings that message.
 - **A tab that's behind saves nothing.** A busy tab can take many seconds to hear of another's saves.
   Until it has, and while another is saving, it refuses every change and says so. It finds that out
   from a cookie, which holds only a count of the saves, and which the page's host gets too.
@@ -253,7 +257,10 @@ register damaged, replaces it with the samples, and no lock or record outlasts t
   acknowledgment. Writing it as JSON and reading that back are only tested.
 
 Carrying a change over to a list that another tab has saved adds and removes just the items that were
-changed (`lists.stet`). That the breakers and the crew are saved that way is only tested.
+changed (`lists.stet`). That the breakers are saved that way is only tested.
+
+Entering a name adds it whole, or corrects one entry, and drops nobody else. It's refused exactly when
+it's listed already (`crew.stet`). Which names count as the same is only tested.
 
 It's also proved, on Stet's experimental model of a page, that discarding, revoking, starting over,
 deleting unreadable permits, approving an outage, starting work, handing back, closing as unused,
@@ -311,8 +318,9 @@ out:
 `site/src/rules/` has no state or views. `office.stet` keeps the register in the browser,
 `turns.stet` stops it saving in a tab that's behind, and `views/` draws it.
 
-The page uses Stet's look, icons, data_table, zoomable, dialog, toasts, tooltips and MultiSelect. It
-leaves out tabs, because the form's steps affect each other and need to be seen together, and panes,
+The page uses Stet's look, icons, data_table, zoomable, dialog, toasts, tooltips and MultiSelect. The
+crew's field isn't a MultiSelect, which ends an entry at a comma and drops a repeated one in silence.
+The page leaves out tabs, because the form's steps affect each other and need to be seen together, and panes,
 because the diagram's width follows the window's height and the two columns stack on a phone. Start
 and Length aren't comboboxes, since their arrow keys step the value and a phone should offer its own
 list. The timeline and the week are charts, for which Stet has no part.

@@ -229,15 +229,16 @@ fn put_samples_back(named: [Int]) {
   }
 }
 
-pub fn revise(number: Int, change: pure fn(edit Plan)) {
-  cleared = try_change(book => {
+// Returns what `change` does, or none if the draft can't be changed.
+pub fn revise<R: Owned>(number: Int, change: pure fn(edit Plan) -> R) -> ignorable R? {
+  (outcome, cleared) = try try_change(book => {
     before = book.draft(number)
     var plan = before.plan
-    change(edit plan)
+    answer = change(edit plan)
     book.revise(number, plan)
     after = book.draft(number)
-    before.signatures.standing.keys().filter(it => not after.signatures.standing.has(it))
-  }) else return
+    (answer, before.signatures.standing.keys().filter(it => not after.signatures.standing.has(it)))
+  })
 
   // The customers' sections may be far down the page from what was changed.
   if not cleared.is_empty() {
@@ -246,6 +247,8 @@ pub fn revise(number: Int, change: pure fn(edit Plan)) {
       kind: :warning,
     )
   }
+
+  outcome
 }
 
 pub fn set_breaker(number: Int, breaker: Breaker, is_open: Bool) {

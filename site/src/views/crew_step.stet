@@ -1,16 +1,11 @@
 // What the work is, and who will do it.
-import widgets/combobox { MultiSelect, Option }
 import ../office
-import ../rules/lists { carry_over }
+import ../rules/crew { is_same_name }
 import ../rules/permit { Job, is_blank }
+import ./crew_field { CrewField, listed_text }
 import ./step { Step }
 
 pub view CrewStep(number: Int, job: Job) {
-  fn choose_crew(names: [Text]) {
-    shown = copy job.crew
-    office.revise(number, plan => plan.job.crew = carry_over(plan.job.crew, shown, names))
-  }
-
   <Step
     position={3}
     title="Job and crew"
@@ -42,16 +37,9 @@ pub view CrewStep(number: Int, job: Job) {
         />
       </label>
     </div>
-    <div class="labeled">
-      <label for="crew">"Rest of the crew"</label>
-      <MultiSelect
-        id="crew"
-        placeholder="Type a name, then Enter"
-        allows_custom={true}
-        options={[]}
-        chosen={job.crew.map(name => Option { value: name, label: name })}
-        on.change={choose_crew(value.map(it => it.label))}
-      />
-    </div>
+    if job.crew.any(it => is_same_name(it, job.lead)) {
+      <small class="danger" role="status">{listed_text(job.lead)}</small>
+    }
+    <CrewField number={number} job={job}/>
   </Step>
 }

@@ -85,3 +85,42 @@ test "whatever is in a name, it's kept whole or is said to be listed already" wi
 
   expect saved_crew(tab).size == names.size + 1
 }
+
+test "an entry is corrected in its place, and stays until then" with test_tabs {
+  tab = open_tab("/")
+  enter(tab, "Pat")
+  tab.press("backspace")
+  expect tab.value("Rest of the crew") == "Pat"
+  tab.press("escape")
+  expect tab.value("Rest of the crew") == ""
+
+  tab.click("Lukas Petraitis")
+  enter(tab, "pat")
+  expect says_listed(tab, "pat") and saved_crew(tab) == ["Lukas Petraitis", "Pat"]
+  enter(tab, "Petraitis, Lukas")
+  expect saved_crew(tab) == ["Petraitis, Lukas", "Pat"]
+  tab.click("Remove: Pat")
+  expect saved_crew(tab) == ["Petraitis, Lukas"]
+}
+
+test "a pasted list has one person on each line, and says which is repeated" with test_tabs {
+  tab = open_tab("/")
+  tab.paste("Rest of the crew", "Walsh, Pat\r\nWalsh, Mary\n\nWalsh, Pat\n")
+  expect saved_crew(tab) == ["Lukas Petraitis", "Walsh, Pat", "Walsh, Mary"]
+  expect says_listed(tab, "Walsh, Pat")
+}
+
+test "a name that another tab added unheard is said to be listed already" with test_tabs {
+  tab = open_tab("/")
+  enter(tab, "Mary")
+  saved = tab.stored(:local, "register") else panic("a name was saved")
+  tab.store(:local, "register", saved.replace(`"Mary"`, `"Mary","Pat"`), is_heard: false)
+  enter(tab, "Pat")
+  expect says_listed(tab, "Pat") and saved_crew(tab) == ["Lukas Petraitis", "Mary", "Pat"]
+}
+
+test "a person in charge who is in the crew too is said to be listed already" with test_tabs {
+  tab = open_tab("/")
+  tab.type("Person in charge", "Lukas Petraitis")
+  expect says_listed(tab, "Lukas Petraitis")
+}

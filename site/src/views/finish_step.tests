@@ -54,7 +54,8 @@ test "a finished request is summed up, and its breakers are fixed" {
     "Retorque the busbar joints",
     "Output board B, isolated with B5, B6, B7 and T1 open",
     "Tue 2 Mar 2027, 11:00–15:00",
-    "Ciarán Byrne (in charge) and Lukas Petraitis, of Dodder Switchgear",
+    "Dodder Switchgear",
+    "Ciarán Byrne (in charge) Lukas Petraitis",
   ]
   expect tab.count(css("#signers dd", text: "Acknowledged by Orla Keane")) == 5
   expect tab.is_disabled("Breaker B7")

@@ -162,7 +162,8 @@ fn unlocked_crews_on(breaker: Breaker, not_clear: [Permit]) -> List<Int> {
 view Unlocking(closed: Permit) {
   marks = locks_on(closed.plan.booking.breakers, office.work_on_site)
   is_needed = marks.any(it => {
-    not it.holders.is_empty() or not unlocked_crews_on(it.breaker, office.crews_not_clear).is_empty()
+    not it.holders.is_empty()
+      or not unlocked_crews_on(it.breaker, office.crews_not_clear).is_empty()
   })
 
   <div id="locks" class="callout" class.is-danger={is_needed}>
@@ -174,7 +175,9 @@ view Unlocking(closed: Permit) {
           if not it.holders.is_empty() {
             "Leave " <b>{it.breaker.tag}</b> " open for {references(it.holders)}."
           } else if not crews.is_empty() {
-            "Leave " <b>{it.breaker.tag}</b> " open until the crew of {references(crews)} is confirmed clear."
+            "Leave "
+            <b>{it.breaker.tag}</b>
+            " open until the crew of {references(crews)} is confirmed clear."
           } else if office.has_set_aside {
             "Leave "
             <b>{it.breaker.tag}</b>

@@ -25,3 +25,5 @@ dt { font-size: inherit; color: var(--muted-foreground); font-weight: 400; }
   gap: 0.3rem 0.75rem;
   overflow-wrap: anywhere;
 }
+.facts ol { margin: 0; padding-inline-start: 1.6em; }
+.facts li { margin: 0; }

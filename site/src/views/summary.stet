@@ -4,7 +4,7 @@ import ../rules/exposure { affected_customers }
 import ../rules/findings { totals_of }
 import ../rules/permit { Permit }
 import ../rules/plant { Customer }
-import ../wording { breaker_tags, in_words, period_text }
+import ../wording { breaker_tags, period_text }
 import ./period_step { OtherWork }
 
 pub view Summary(shown: Permit, assessed: Assessment) {
@@ -27,7 +27,14 @@ pub view Summary(shown: Permit, assessed: Assessment) {
       "{shown.plan.equipment?.label else ""}, isolated with {breaker_tags(assessed.own.breakers)} open"
     </dd>
     <dt>"Period"</dt><dd>{period_text(shown.plan.booking.period)}</dd>
-    <dt>"Crew"</dt><dd>"{in_words(["{job.lead} (in charge)"] + job.crew)}, of {job.company}"</dd>
+    <dt>"Company"</dt><dd>{job.company}</dd>
+    <dt>"Crew"</dt>
+    <dd>
+      <ol>
+        <li>"{job.lead} (in charge)"</li>
+        for i, name in job.crew key i { <li>{name}</li> }
+      </ol>
+    </dd>
   </dl>
   <OtherWork assessed={assessed}/>
   <dl id="signers" class="facts">
