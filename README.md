@@ -163,7 +163,8 @@ These limits are left when several tabs are open.
   reloaded. So a tab that has just loaded gives up on the saves that it's missing if it hears of none
   in two seconds of idling, or at once if its storage has no count. If they come after all, a change
   that it made meanwhile replaces them.
-- A tab that's behind shows the permits and locks that it has heard of so far.
+- A tab that's behind shows the permits and locks that it has heard of so far. Typing in a field saves
+  all that the field shows, in place of anything that another tab has just typed in the same one.
 
 ## What's proved
 
@@ -308,7 +309,8 @@ out:
 - That a register reads back the same from its JSON, including one that the first version saved, and
   one that was saved before undoing.
 - All that the page draws, and the rest of what its controls do, including in two tabs at once and in
-  a tab that has missed another's change.
+  a tab that has missed another's change. The page tests imitate a tab that's behind, and
+  `slow/two_tabs.py` has a real one.
 - The warning to get a crew clear, after each of the seven things that can stop an undoing.
 - That an approval, a revocation, a start, a closing, an undoing or starting over that can't be saved
   changes no permit, then or at a later save.
