@@ -110,8 +110,8 @@ The samples are for later days, so to try the work on site, book some for the pr
   only deleting those would make room for the samples, it's refused, and says to delete them first.
 - **Each entry in the crew is one person,** commas and all, and the permit numbers them, one to a line.
   A name that's listed already, in the crew or in charge, isn't added, and the form asks for something
-  that tells the two apart. Case and spacing don't. A pasted list has one person on each line, or
-  between tabs. Changing the person in charge to a name in the crew only brings that message.
+  that tells the two apart, which case or spacing alone doesn't. A pasted list is split at its line
+  breaks and tabs. Changing the person in charge to a name in the crew only brings that message.
 - **A tab that's behind saves nothing.** A busy tab can take many seconds to hear of another's saves.
   Until it has, and while another is saving, it refuses every change and says so. It finds that out
   from a cookie, which holds only a count of the saves, and which the page's host gets too.
@@ -265,11 +265,11 @@ it's listed already (`crew.stet`). Which names count as the same is only tested.
 
 It's also proved, on Stet's experimental model of a page, that discarding, revoking, starting over,
 deleting unreadable permits, approving an outage, starting work, handing back, closing as unused,
-undoing and confirming that a crew is clear each come after a yes in a dialog (`site/src/app.stet`). Only the samples are approved any
-other way. No code writes to the storage but the fifteen functions of `office.stet` that are listed
-there, and the one that keeps the engineer's reason. So a new control that saves over the register by
-another route doesn't compile. Those that save the register all do it through three more. That leaves
-out:
+undoing and confirming that a crew is clear each come after a yes in a dialog (`site/src/app.stet`).
+Only the samples are approved any other way. No code writes to the storage but the fifteen functions of
+`office.stet` that are listed there, and the one that keeps the engineer's reason. So a new control
+that saves over the register by another route doesn't compile. Every save of the register goes through
+`try_change`, `decide` or `reset`. That leaves out:
 
 - An edit to one of those functions, or a new name on the list. A test catches that if a button on
   one of seven screens (a draft, a request, the list, and a permit that's approved, due, in progress or
@@ -322,7 +322,7 @@ out:
 
 The page uses Stet's look, icons, data_table, zoomable, dialog, toasts, tooltips and MultiSelect. The
 crew's field isn't a MultiSelect, which ends an entry at a comma and drops a repeated one in silence.
-The page leaves out tabs, because the form's steps affect each other and need to be seen together, and panes,
-because the diagram's width follows the window's height and the two columns stack on a phone. Start
-and Length aren't comboboxes, since their arrow keys step the value and a phone should offer its own
-list. The timeline and the week are charts, for which Stet has no part.
+The page leaves out tabs, because the form's steps affect each other and need to be seen together, and
+panes, because the diagram's width follows the window's height and the two columns stack on a phone.
+Start and Length aren't comboboxes, since their arrow keys step the value and a phone should offer its
+own list. The timeline and the week are charts, for which Stet has no part.
