@@ -269,3 +269,27 @@ test "a visitor can try the work on site in the present hour, as README.md says"
   expect tab.texts(css("tbody .badge"))[..5]
     == ["Approved", "Expired", "Closed", "Closed", "Overdue"]
 }
+
+test "with no permits left, the page opens on the empty list, which then has a new request" {
+  set_time_limit(120s)
+  tab = open_saved_samples("/?number=1043")
+  tab.click("Reopen to edit")
+  for number in 1041..=1044 {
+    tab.visit("/?number={number}")
+    if number <= 1042 {
+      tab.click("Revoke approval")
+      tab.click("Revoke")
+    }
+
+    tab.click("Discard draft")
+    tab.click("Discard")
+  }
+
+  tab.visit("/")
+  expect tab.texts(css("h1")) == ["All permits"]
+  expect tab.is_visible("There are no permits. Begin with New request.")
+  tab.click("New request")
+  tab.click("All permits")
+  expect tab.texts(css("tbody tr"))
+    == ["WP-1045 Not described yet Not chosen Tue 2 Mar 2027, 09:00–13:00 Protected Draft"]
+}

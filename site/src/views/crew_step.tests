@@ -124,3 +124,18 @@ test "a person in charge who is in the crew too is said to be listed already" wi
   tab.type("Person in charge", "Lukas Petraitis")
   expect says_listed(tab, "Lukas Petraitis")
 }
+
+test "a pasted list is split at tabs too, and an erased name goes only on Enter" with test_tabs {
+  tab = open_tab("/")
+  tab.paste("Rest of the crew", "Walsh, Pat\tAoife Ryan\nTom Daly")
+  names = css("#crew-list li > :first-child")
+  pasted: List<Text> = ["Lukas Petraitis", "Walsh, Pat", "Aoife Ryan", "Tom Daly"]
+  expect tab.texts(names) == pasted
+
+  tab.click("Aoife Ryan")
+  tab.type("Rest of the crew", "")
+  expect tab.texts(names) == pasted
+  tab.press("enter")
+  tab.reload()
+  expect tab.texts(names) == ["Lukas Petraitis", "Walsh, Pat", "Tom Daly"]
+}

@@ -1,5 +1,7 @@
 import test_tabs { BrowserTab, css, open_tab, wait }
-import ./helpers { acknowledge_all, finish_sample, open_saved_samples, stage_in }
+import ./helpers {
+  acknowledge_all, finish_new, finish_sample, open_saved_samples, stage_in, wednesday,
+}
 
 with test_tabs
 
@@ -184,4 +186,17 @@ test "work that has ended can't be revoked, and its page says why" {
   tab = open_saved_samples("/?number=1041", on_tuesday_at: "12:00")
   expect not tab.is_visible("Revoke approval")
   expect tab.texts(css("#irrevocable")) == ["It can't be revoked, as its work period has ended."]
+}
+
+test "the engineer is told of each request that awaits review in the same hours" {
+  set_time_limit(120s)
+  tab = open_saved_samples("/")
+  finish_new(tab, "PDU 2A", "A9", wednesday, "16:00", "2 hours")
+  finish_new(tab, "PDU 2B", "B9", wednesday, "17:00", "2 hours")
+  finish_new(tab, "PDU 3", "T1", wednesday, "18:00", "1 hour")
+  expect stage_in(tab) == "Awaiting review"
+  tab.visit("/?number=1043")
+  expect tab.texts(css("#rivals")) == [
+    "Also awaiting review in these hours: WP-1045 and WP-1046. Approving this permit sends back any whose exposure it grows.",
+  ]
 }

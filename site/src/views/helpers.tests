@@ -17,6 +17,9 @@ pub fn finish_sample(tab: BrowserTab) {
 
 pub fn stage_in(tab: BrowserTab) -> Text { tab.texts(css("h1 + .badge")).join("") }
 
+// The open question's title and detail, or nothing if there's no question.
+pub fn question_in(tab: BrowserTab) -> List<Text> { tab.texts(css("dialog :is(h2, p)")) }
+
 // Saves the samples on Monday, so that they keep their dates, and then opens a tab.
 pub fn open_saved_samples(address: Str, on_tuesday_at: Str? = none) -> BrowserTab {
   first = open_tab("/")

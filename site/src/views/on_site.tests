@@ -1,7 +1,7 @@
 import test_tabs { BrowserTab, css, open_tab, wait }
 import ./helpers {
-  acknowledge_all, approve_new, close_unused, hand_back, locks_in, open_saved_samples, return_at,
-  stage_in, start_work, tuesday, wait_until, wednesday,
+  acknowledge_all, approve_new, close_unused, hand_back, locks_in, open_saved_samples, question_in,
+  return_at, stage_in, start_work, tuesday, wait_until, wednesday,
 }
 
 with test_tabs
@@ -248,4 +248,34 @@ test "a permit isn't closed as unused if that can't be saved, or if it has just 
   tab.click("The crew opened nothing")
   expect stage_in(tab) == "In progress"
     and tab.is_visible("That permit has changed since you last saw it.")
+}
+
+test "each step asks its own question, takes a name of its own, and moves the focus" {
+  set_time_limit(120s)
+  tab = return_at(open_saved_samples("/"), wednesday, "08:05", 1042)
+  tab.type("Site engineer", "Niamh Costello")
+  tab.click("Close as unused")
+  expect question_in(tab) == [
+    "Close WP-1042 as unused?",
+    "Confirm that its crew opened nothing. It can't then be started, unless that's undone.",
+  ]
+  tab.click("Cancel")
+
+  tab.click("Start work")
+  expect question_in(tab)
+    == ["Start WP-1042?", "It will have a lock on B3, B4 and B5 until it's handed back."]
+  tab.click("Start")
+  expect tab.is_focused(css("#heading")) and tab.value("Site engineer") == ""
+
+  tab.click("Hand back")
+  expect tab.is_visible("Enter your name first.") and question_in(tab) == []
+  expect tab.is_focused("Site engineer")
+
+  tab.type("Site engineer", "Donal Hurley")
+  tab.click("Hand back")
+  expect question_in(tab)
+    == ["Hand back WP-1042?", "Confirm that its crew is clear. Its locks then come off."]
+  tab.click("The crew is clear")
+  expect locks_in(tab) == ["B3", "B4", "B5"].map(it => "{it} is free to close.")
+  expect tab.is_focused(css("#heading")) and tab.value("Site engineer") == ""
 }

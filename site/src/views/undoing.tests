@@ -6,8 +6,8 @@ import ../rules/plant { Rack }
 import ../rules/register { Register }
 import ./helpers {
   approve, approve_new, close_unused, finish_new, finish_sample, hand_back, locks_in,
-  open_saved_samples, return_at, run_ahead_of, stage_in, start_work, tuesday, undo_closing,
-  wednesday, while_behind,
+  open_saved_samples, question_in, return_at, run_ahead_of, stage_in, start_work, tuesday,
+  undo_closing, wednesday, while_behind,
 }
 
 with test_tabs
@@ -444,4 +444,90 @@ test "the warning ends when another tab undoes the closing, and doesn't come bac
   undo_closing(other)
   hand_back(other)
   expect warnings_in(tab) == [] and locks_in(tab) == [a8_is_free]
+}
+
+test "with no outage, the question still names the other work in the hours that are left" {
+  set_time_limit(120s)
+  monday = open_saved_samples("/")
+  approve_new(monday, "PDU 2A", "A9", wednesday, "12:00", "2 hours")
+  tab = return_at(monday, wednesday, "09:15", 1042)
+  close_unused(tab)
+  _ = ask_to_undo(tab)
+  expect question_in(tab) == [
+    "Undo the closing of WP-1042?",
+    "It will be Approved again, and count for all its booked hours. If a request's exposure grows, its customers must acknowledge again. The other approved work in the hours that are left is WP-1045.",
+  ]
+  tab.click("Undo")
+  expect stage_in(tab) == "Approved"
+}
+
+test "the warning covers each of a permit's breakers, in that tab only and until it's reloaded" {
+  set_time_limit(120s)
+  var tab = return_at(open_saved_samples("/"), wednesday, "08:05", 1042)
+  start_work(tab)
+  tab = return_at(tab, wednesday, "09:20", 1042)
+  hand_back(tab)
+  tab.set_storage_full(true)
+  undo_closing(tab)
+  tab.click("Confirm that the crew is clear")
+  expect question_in(tab)[0] == "Is the crew of WP-1042 clear?"
+  tab.click("Cancel")
+
+  breakers = ["B3", "B4", "B5"]
+  expect warnings_in(tab) == ["Get the crew clear before any of B3, B4 and B5 is closed"]
+  expect locks_in(tab)
+    == breakers.map(it => "Leave {it} open until the crew of WP-1042 is confirmed clear.")
+
+  all_free = breakers.map(it => "{it} is free to close.")
+  other = open_tab("/?number=1042")
+  expect warnings_in(other) == [] and locks_in(other) == all_free
+  tab.reload()
+  expect warnings_in(tab) == [] and locks_in(tab) == all_free
+}
+
+test "with full storage, an unused permit stays closed, and there is no warning about its crew" {
+  set_time_limit(120s)
+  tab = return_at(open_saved_samples("/"), wednesday, "09:15", 1042)
+  close_unused(tab)
+  tab.set_storage_full(true)
+  undo_closing(tab)
+  expect stage_in(tab) == "Closed" and record_in(tab).size == 1 and warnings_in(tab) == []
+  expect tab.has_text(css("body"), "The closing of WP-1042 wasn't undone")
+
+  tab.click(css("nav a"))
+  tab.click("Start over")
+  tab.click("Delete all")
+  expect tab.texts(css("[data-kind]"))
+    .any(it => it.starts_with("The samples weren't put back, as the browser couldn't save that."))
+  go_to(tab, 1042)
+  expect stage_in(tab) == "Closed"
+}
+
+test "a yes that comes after another tab's undoing leaves no warning for the next hand-back" {
+  set_time_limit(120s)
+  tab = open_saved_earlier()
+  _ = ask_to_undo(tab)
+  undo_closing(open_tab("/?number=1041"))
+  tab.click("Undo")
+  expect tab.is_visible("That permit has changed since you last saw it.")
+  hand_back(tab)
+  expect warnings_in(tab) == [] and locks_in(tab) == [a8_is_free]
+}
+
+test "the list of breakers turns red for a lock or a crew, but not for unreadable permits" {
+  set_time_limit(120s)
+  tab = open_before(:storage_full)
+  red = css("#locks.is-danger")
+  expect tab.count(red) == 0
+  tab.store(:local, "register.unread", "damaged")
+  expect locks_in(tab)[0].contains("couldn't be read") and tab.count(red) == 0
+
+  _ = ask_to_undo(tab)
+  say_yes_despite(tab, :storage_full)
+  expect locks_in(tab) == [wait_for_crew] and tab.count(red) == 1
+
+  tab.set_storage_full(false)
+  undo_closing(tab)
+  go_to(tab, 1045)
+  expect locks_in(tab) == ["Leave A8 open for WP-1041."] and tab.count(red) == 1
 }
