@@ -2,11 +2,12 @@
 import json
 import storage
 import tab
-import time { Date }
 import unicode
 import widgets/toasts
+import ./clock
 import ./irish_time
-import ./rules/booking { Booking, Start }
+import ./refusals
+import ./rules/booking { Booking }
 import ./rules/locks { holders_of }
 import ./rules/permit { Permit, Plan, Setback, Signoff }
 import ./rules/plant { Breaker, Customer, Rack }
@@ -15,18 +16,14 @@ import ./rules/schedule { Schedule }
 import ./rules/signatures { Acknowledgment }
 import ./samples { days_ahead, sample_register }
 import ./turns
-import ./wording {
-  clash_text, customer_names, reference, relocking_text, unnamed_outage_text, worsening_text,
-}
+import ./wording { customer_names, reference }
 
 const register_key = "register"
 
 // The slot moves a register that it can't read to here, before it saves over it.
 const set_aside_key = "register.unread"
 
-pub var now = present_hour()
-
-live store = storage.slot(register_key, sample_register(irish_time.date_of(@now)))
+live store = storage.slot(register_key, sample_register(irish_time.date_of(clock.now)))
 
 pub live book = @store.value
 pub live permits = @book.permits()
@@ -82,46 +79,6 @@ pub fn delete_set_aside() {
   if Storage.set(:local, set_aside_key, none) { @has_set_aside = false }
 }
 
-pub fn present_hour() -> Int { irish_time.hour_of(Clock.now()) }
-
-task keep_time {
-  loop {
-    // A permit is overdue as soon as the hour turns.
-    moment = Clock.now()
-    await sleep(min(10s, irish_time.moment_of(irish_time.hour_of(moment) + 1) - moment))
-    @now = present_hour()
-  }
-}
-
-fn explanation(refusal: Refusal) -> Text {
-  match refusal {
-    :moved_on => "That permit has changed since you last saw it."
-    :incomplete => "The request isn't ready to finish."
-    :unnamed => "Enter your name first."
-    :exposure_grew => "The exposure has just grown. Read it again before you acknowledge it."
-    :not_yet_begun => "The work period hasn't begun yet."
-    :already_begun => "The work period has already begun, so the permit can't be revoked."
-    :already_ended => "The work period has already ended."
-    :would_worsen(racks, overdue) => worsening_text(racks, overdue)
-    :cannot_relock(racks, overdue) => relocking_text(racks, overdue)
-    :would_clash(clash) => clash_text(clash)
-    :outage_grew(racks) => unnamed_outage_text(racks)
-  }
-}
-
-fn explain(refusal: Refusal) {
-  duration = if refusal is :would_worsen(_, _)
-      | :cannot_relock(_, _)
-      | :would_clash(_)
-      | :outage_grew(_) {
-    30s
-  } else {
-    5s
-  }
-
-  toasts.show(explanation(refusal), kind: :error, duration: duration)
-}
-
 // A tab that's behind may be too busy to draw for a while, so this stays until the next change.
 action say_behind() {
   skip if running
@@ -144,7 +101,7 @@ fn in_turn<R: Owned>(save: fn() -> R) -> ignorable R? {
 // Saves a change and returns its result, or says why it was refused.
 fn try_change<R: Owned>(change: pure fn(edit Register) -> R fails Refusal) -> R? {
   try in_turn(() => some(@store.change(change)) catch refusal {
-    explain(refusal)
+    refusals.explain(refusal)
     none
   })
 }
@@ -184,7 +141,7 @@ fn save_decision(otherwise: Str, change: pure fn(edit Register) fails Refusal) {
     change(edit book)
     was
   }) catch refusal {
-    explain(refusal)
+    refusals.explain(refusal)
     return
   }
 
@@ -197,7 +154,7 @@ fn save_decision(otherwise: Str, change: pure fn(edit Register) fails Refusal) {
 
 // Returns the number of an empty draft for tomorrow morning.
 pub fn begin() -> Int? {
-  period = days_ahead(irish_time.date_of(@now), 1, 9, 4)
+  period = days_ahead(irish_time.date_of(clock.now), 1, 9, 4)
   empty = Plan { booking: Booking { period, breakers: [] } }
   try_change(book => book.begin_or_reuse(empty))
 }
@@ -214,7 +171,7 @@ fn put_samples_back(named: [Int]) {
     return
   }
 
-  if save_whole(sample_register(irish_time.date_of(@now))) {
+  if save_whole(sample_register(irish_time.date_of(clock.now))) {
     delete_set_aside()
   } else if @has_set_aside {
     // Deleting them might make room, but they couldn't be put back if it didn't.
@@ -259,34 +216,6 @@ pub fn set_breaker(number: Int, breaker: Breaker, is_open: Bool) {
   })
 }
 
-pub fn move_start(number: Int, start: Start) {
-  revise(number, plan => plan.booking.period.start = start)
-}
-
-// Keeps the saved date, even if this tab offered the hours of another.
-pub fn move_to_hour(number: Int, offered: Int) {
-  revise(number, plan => {
-    date = irish_time.date_of(plan.booking.period.start)
-    hour = if date == irish_time.date_of(offered) {
-      offered
-    } else {
-      irish_time.hour_on(date, irish_time.hour_of_day(offered))
-    }
-
-    if Start.of(hour) is some(start) { plan.booking.period.start = start }
-  })
-}
-
-// Keeps the hour on the clock. A date that a period can't have changes nothing.
-pub fn move_to_date(number: Int, date: Date) {
-  revise(number, plan => {
-    start = plan.booking.period.start
-    if date == irish_time.date_of(start) { return }
-    plan.booking.period.start =
-      Start.of(irish_time.hour_on(date, irish_time.hour_of_day(start))) else start
-  })
-}
-
 pub fn acknowledge(number: Int, customer: Customer, signed: Acknowledgment) -> Bool {
   attempt(book => book.acknowledge(number, customer, signed))
 }
@@ -296,7 +225,7 @@ pub fn withdraw_acknowledgment(number: Int, customer: Customer) {
 }
 
 pub fn finish(number: Int) -> Bool {
-  hour = present_hour()
+  hour = clock.present_hour()
   attempt(book => book.finish(number, hour))
 }
 
@@ -306,7 +235,7 @@ pub fn reopen(number: Int, setback: Setback?) -> ignorable Bool {
 
 // `reviewed` is the register as the engineer saw it.
 pub fn approve(number: Int, engineer: Str, reviewed: Register) {
-  hour = present_hour()
+  hour = clock.present_hour()
   decide("{reference(number)} wasn't approved", book => {
     is_as_reviewed = book.requests.get(number) == reviewed.requests.get(number)
       and book.approved == reviewed.approved
@@ -316,7 +245,7 @@ pub fn approve(number: Int, engineer: Str, reviewed: Register) {
 }
 
 pub fn revoke(number: Int) {
-  hour = present_hour()
+  hour = clock.present_hour()
   decide("{reference(number)} wasn't revoked", book => book.revoke(number, hour))
 }
 

@@ -4,6 +4,7 @@ import storage
 import unicode
 import widgets/dialog
 import widgets/toasts
+import ../clock
 import ../irish_time
 import ../office
 import ../rules/assessment { count_outages }
@@ -118,9 +119,9 @@ view Revoking(approved: Permit) {
     <p id="irrevocable">"It can't be revoked, as it has been started."</p>
   } else if not approved.record().is_empty() {
     <p id="irrevocable">"It can't be revoked, as it has been closed before."</p>
-  } else if booking.period.end() <= office.now {
+  } else if booking.period.end() <= clock.now {
     <p id="irrevocable">"It can't be revoked, as its work period has ended."</p>
-  } else if booking.period.start <= office.now {
+  } else if booking.period.start <= clock.now {
     <p id="irrevocable">
       "It can't be revoked, as its work period has begun and {breaker_tags(booking.breakers)} may be open. "
       "It counts for all its hours, unless it's closed."

@@ -1,6 +1,7 @@
 // What a request still lacks, and the button that hands it to the site engineer.
 import router
 import widgets/dialog
+import ../clock
 import ../office
 import ../rules/permit { Obstacle, Permit }
 import ../wording { customer_names, reference }
@@ -40,7 +41,7 @@ action confirm_discarding(number: Int) {
 }
 
 pub view FinishStep(draft: Permit) {
-  live obstacles = draft.obstacles(office.book.approved.bookings(), office.now)
+  live obstacles = draft.obstacles(office.book.approved.bookings(), clock.now)
 
   <Step position={5} title="Finish" is_done={false}>
     if @obstacles.is_empty() {

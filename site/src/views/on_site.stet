@@ -1,6 +1,7 @@
 // What happens on site once a permit is approved, and what to do with its breakers.
 import icons { Icon }
 import widgets/dialog
+import ../clock
 import ../irish_time
 import ../office
 import ../rules/locks { earlier_locks, locks_on }
@@ -14,10 +15,10 @@ pub view OnSite(shown: Permit) {
   period = shown.plan.booking.period
 
   match shown.stage {
-    :approved(_) if office.now < period.start => <p id="on-site" class="callout screen-only">
+    :approved(_) if clock.now < period.start => <p id="on-site" class="callout screen-only">
       "It can be started from {irish_time.day_and_clock(period.start)}."
     </p>
-    :approved(_) if period.has(office.now) => <StartForm due={shown}/>
+    :approved(_) if period.has(clock.now) => <StartForm due={shown}/>
     :approved(_) => <p id="on-site" class="callout">
       "Its hours ended before it was started, so it can't be started or closed."
     </p>
@@ -34,7 +35,7 @@ pub view OnSite(shown: Permit) {
     else => {}
   }
 
-  if shown.is_closed() and office.now < period.end() { <UndoForm closed={shown}/> }
+  if shown.is_closed() and clock.now < period.end() { <UndoForm closed={shown}/> }
 }
 
 fn is_named(engineer: Str) -> Bool { is_filled(engineer, "engineer", "Enter your name first.") }
@@ -207,7 +208,7 @@ action confirm_undoing(seen: Permit, engineer: Text) {
 
   var detail = "{outcome}, and count for all its booked hours. "
     + "If a request's exposure grows, its customers must acknowledge again."
-  now = office.present_hour()
+  now = clock.present_hour()
   dark = dark_racks(seen, office.work_on_site, now)
   if not dark.is_empty() {
     detail.add(" {rack_numbers(dark)} would have no power in the hours that are left.")

@@ -1,10 +1,12 @@
 // When the breakers will be open, and what else is booked then.
 import icons { Icon }
 import time { Date }
+import ../clock
 import ../irish_time
 import ../office
 import ../rules/assessment { Assessment }
 import ../rules/booking { Period, max_length }
+import ../rules/moving
 import ../wording { breaker_tags, period_text, reference }
 import ./hours_list { Choice, HoursList }
 import ./step { Step }
@@ -12,12 +14,16 @@ import ./step { Step }
 pub view PeriodStep(number: Int, assessed: Assessment) {
   period = assessed.own.period
 
-  <Step position={2} title="Work period" is_done={period.start >= office.now}>
+  <Step position={2} title="Work period" is_done={period.start >= clock.now}>
     <PeriodFields number={number} period={period}/>
-    if period.start < office.now { <p class="danger">"That start has already passed."</p> }
+    if period.start < clock.now { <p class="danger">"That start has already passed."</p> }
     <OtherWork assessed={assessed}>
       if period.next_clear_start(office.book.approved.bookings()) is some(start) {
-        <button type="button" class="small" on.click={office.move_start(number, start)}>
+        <button
+          type="button"
+          class="small"
+          on.click={office.revise(number, plan => plan.booking.period.start = start)}
+        >
           "Move clear of it, to {irish_time.day_and_clock(start)}"
         </button>
       }
@@ -46,7 +52,10 @@ view PeriodFields(number: Int, period: Period) {
     show_saved_date()
   }
 
-  fn move_to_date() { office.move_to_date(number, @date else return) }
+  fn move_to_date() {
+    chosen = copy @date else return
+    office.revise(number, plan => moving.move_to_date(edit plan.booking.period, chosen))
+  }
 
   // Acting on each half-typed date would clear acknowledgments for days that nobody meant.
   action move_after_a_pause() {
@@ -76,7 +85,10 @@ view PeriodFields(number: Int, period: Period) {
       label="Start"
       choices={starts_on(irish_time.date_of(period.start))}
       saved={period.start}
-      on.choose={office.move_to_hour(number, value)}
+      on.choose={office.revise(
+        number,
+        plan => moving.move_to_hour(edit plan.booking.period, value),
+      )}
     />
     <HoursList
       id="length"

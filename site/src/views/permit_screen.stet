@@ -1,4 +1,5 @@
 // One permit, beside the site as its work would leave it.
+import ../clock
 import ../office
 import ../rules/assessment { Assessment }
 import ../rules/permit { Permit }
@@ -26,7 +27,7 @@ pub view PermitScreen(shown: Permit) {
       <div class="paper">
         <header class="row">
           <h1 id="heading" tabindex="-1">"Work permit {reference(shown.number)}"</h1>
-          <StatusBadge status={status_of(shown, office.now)}/>
+          <StatusBadge status={status_of(shown, clock.now)}/>
         </header>
         <SharedBreakers shown={shown}/>
         match shown.stage {

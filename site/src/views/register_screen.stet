@@ -2,6 +2,7 @@
 import fields
 import extra/data_table { column }
 import widgets/dialog
+import ../clock
 import ../irish_time
 import ../office
 import ../rules/assessment { Assessment }
@@ -70,13 +71,13 @@ pub view RegisterScreen() {
       <button type="button" class="ghost" on.click={confirm_reset()}>"Start over"</button>
     </header>
     <div><SiteNow/></div>
-    <Week now={office.now} permits={office.permits}/>
+    <Week now={clock.now} permits={office.permits}/>
     <PermitTable/>
   </main>
 }
 
 view PermitTable() {
-  live entries = office.permits.map(it => entry_for(it, office.book.approved, office.now))
+  live entries = office.permits.map(it => entry_for(it, office.book.approved, clock.now))
   live columns = [
     column("reference", "Permit", width: 100),
     column("title", "Work", cell_class: "wrap"),
