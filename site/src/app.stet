@@ -9,6 +9,8 @@ import ./rules/assessment { count_outages }
 import ./rules/register { Register }
 import ./rules/schedule { Schedule }
 import ./samples { sample_register }
+import ./store
+import ./unreadable
 import ./views/decision
 import ./views/overdue_notice { OverdueNotice }
 import ./views/permit_screen { PermitScreen }
@@ -19,7 +21,7 @@ import ./views/unreadable_notice { UnreadableNotice }
 claim before office.discard(_) { dialog.confirm returned true }
 claim before office.revoke(_) { dialog.confirm returned true }
 claim before office.reset(_) { dialog.confirm returned true }
-claim before office.delete_set_aside() { dialog.confirm returned true }
+claim before unreadable.delete() { dialog.confirm returned true }
 
 // These hold for a new control, or a new method of the register, that goes round the office.
 claim before Register.discard(_, _) { dialog.confirm returned true }
@@ -52,7 +54,7 @@ claim never uses Register.approve except [office.approve, sample_register]
 // No other code can write to the storage, and so none can save over the register. Apart from the
 // first three, each of these leaves the approved work in it.
 claim never uses Storage.set except [
-  office.revoke, office.reset, office.delete_set_aside,
+  office.revoke, office.reset, unreadable.delete,
   office.begin, office.revise, office.discard, office.acknowledge, office.withdraw_acknowledgment,
   office.finish, office.reopen, office.approve, office.start_work, office.hand_back,
   office.close_unused, office.undo_closing, decision.keep_reason,
@@ -60,10 +62,10 @@ claim never uses Storage.set except [
 
 // The register is saved only by the first three of these, which refuse in a tab that's behind.
 claim never uses Storage.set except [
-  office.try_change,
-  office.decide,
+  store.save_edit,
+  store.save_decision,
   office.reset,
-  office.delete_set_aside,
+  unreadable.delete,
   decision.keep_reason,
 ]
 
@@ -72,7 +74,7 @@ fn begin_request() {
 }
 
 view Frame(children: view()) {
-  live waiting = office.permits.count(it => it.stage == :submitted)
+  live waiting = store.permits.count(it => it.stage == :submitted)
 
   <div class="shell">
     <header>
@@ -88,7 +90,7 @@ view Frame(children: view()) {
         <Icon name={icons.plus}/>"New request"
       </button>
     </header>
-    if office.is_unreadable or office.has_set_aside { <UnreadableNotice/> }
+    if store.is_unreadable or unreadable.is_set_aside { <UnreadableNotice/> }
     <OverdueNotice/>
     children()
   </div>
@@ -101,7 +103,7 @@ view Page(number: Int? = none, all: Bool = false) at "/" in Frame {
   task open_newest {
     run while number is none and not all
 
-    match office.permits.last() {
+    match store.permits.last() {
       some(newest) => router.replace("/?number={newest.number}")
       none => router.replace("/?all=true")
     }
@@ -109,7 +111,7 @@ view Page(number: Int? = none, all: Bool = false) at "/" in Frame {
 
   if all {
     <RegisterScreen/>
-  } else if office.permits.first_where(it => it.number == number) is some(shown) {
+  } else if store.permits.first_where(it => it.number == number) is some(shown) {
     <PermitScreen key={shown.number} shown={shown}/>
   } else if number is not none {
     <main class="flow narrow">

@@ -9,6 +9,7 @@ import ../irish_time
 import ../office
 import ../rules/assessment { count_outages }
 import ../rules/permit { Permit, Setback, Signoff, is_blank }
+import ../store
 import ../wording { breaker_tags, in_words, reference }
 
 pub view Review(request: Permit) {
@@ -64,7 +65,7 @@ action confirm_approval(number: Int, engineer: Text) {
   skip if running
 
   // Another tab may change the request, or approve other work, while the question is open.
-  reviewed = copy office.book
+  reviewed = copy store.book
   racks_without_power = count_outages(reviewed, number)
   if racks_without_power > 0 {
     racks = racks_without_power.with_noun("rack", "racks")
@@ -77,7 +78,7 @@ action confirm_approval(number: Int, engineer: Text) {
 }
 
 view Rivals(request: Permit) {
-  waiting = office.permits.filter(it => it.stage == :submitted and it.number != request.number)
+  waiting = store.permits.filter(it => it.stage == :submitted and it.number != request.number)
   rivals = waiting.filter(it => it.plan.booking.period.overlaps(request.plan.booking.period))
 
   if not rivals.is_empty() {

@@ -4,6 +4,7 @@ import widgets/dialog
 import ../clock
 import ../office
 import ../rules/permit { Obstacle, Permit }
+import ../store
 import ../wording { customer_names, reference }
 import ./step { Step }
 
@@ -41,7 +42,7 @@ action confirm_discarding(number: Int) {
 }
 
 pub view FinishStep(draft: Permit) {
-  live obstacles = draft.obstacles(office.book.approved.bookings(), clock.now)
+  live obstacles = draft.obstacles(store.book.approved.bookings(), clock.now)
 
   <Step position={5} title="Finish" is_done={false}>
     if @obstacles.is_empty() {

@@ -8,6 +8,8 @@ import ../rules/locks { earlier_locks, locks_on }
 import ../rules/outage { dark_racks, other_work }
 import ../rules/permit { Permit }
 import ../rules/plant { Breaker }
+import ../store
+import ../unreadable
 import ../wording { breaker_tags, rack_numbers, reference, references }
 import ./decision { is_filled }
 
@@ -89,7 +91,7 @@ view Locking(started: Permit) {
   <div id="locks" class="callout is-warning">
     <strong><Icon name={icons.lock}/>"This permit's locks"</strong>
     <ul>
-      for it in earlier_locks(started, office.work_on_site) {
+      for it in earlier_locks(started, store.work_on_site) {
         <li>
           if it.holders.is_empty() {
             "Open and lock " <b>{it.breaker.tag}</b> "."
@@ -161,7 +163,7 @@ fn unlocked_crews_on(breaker: Breaker, not_clear: [Permit]) -> List<Int> {
 }
 
 view Unlocking(closed: Permit) {
-  marks = locks_on(closed.plan.booking.breakers, office.work_on_site)
+  marks = locks_on(closed.plan.booking.breakers, store.work_on_site)
   is_needed = marks.any(it => {
     not it.holders.is_empty()
       or not unlocked_crews_on(it.breaker, office.crews_not_clear).is_empty()
@@ -179,7 +181,7 @@ view Unlocking(closed: Permit) {
             "Leave "
             <b>{it.breaker.tag}</b>
             " open until the crew of {references(crews)} is confirmed clear."
-          } else if office.has_set_aside {
+          } else if unreadable.is_set_aside {
             "Leave "
             <b>{it.breaker.tag}</b>
             " open, as the permits that couldn't be read may have a lock on it."
@@ -209,12 +211,12 @@ action confirm_undoing(seen: Permit, engineer: Text) {
   var detail = "{outcome}, and count for all its booked hours. "
     + "If a request's exposure grows, its customers must acknowledge again."
   now = clock.present_hour()
-  dark = dark_racks(seen, office.work_on_site, now)
+  dark = dark_racks(seen, store.work_on_site, now)
   if not dark.is_empty() {
     detail.add(" {rack_numbers(dark)} would have no power in the hours that are left.")
   }
 
-  others = other_work(seen, office.work_on_site, now)
+  others = other_work(seen, store.work_on_site, now)
   if not others.is_empty() {
     hours = if dark.is_empty() { "the hours that are left" } else { "those hours" }
     detail.add(" The other approved work in {hours} is {references(others)}.")

@@ -1,12 +1,12 @@
 // Permits whose breakers are still open, though exposures no longer count them.
 import ../clock
 import ../irish_time
-import ../office
 import ../rules/locks { overdue_permits }
+import ../store
 import ../wording { breaker_tags, reference }
 
 pub view OverdueNotice() {
-  overdue = overdue_permits(office.work_on_site, clock.now)
+  overdue = overdue_permits(store.work_on_site, clock.now)
 
   if overdue.is_empty() { return }
 

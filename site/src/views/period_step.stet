@@ -7,6 +7,7 @@ import ../office
 import ../rules/assessment { Assessment }
 import ../rules/booking { Period, max_length }
 import ../rules/moving
+import ../store
 import ../wording { breaker_tags, period_text, reference }
 import ./hours_list { Choice, HoursList }
 import ./step { Step }
@@ -18,7 +19,7 @@ pub view PeriodStep(number: Int, assessed: Assessment) {
     <PeriodFields number={number} period={period}/>
     if period.start < clock.now { <p class="danger">"That start has already passed."</p> }
     <OtherWork assessed={assessed}>
-      if period.next_clear_start(office.book.approved.bookings()) is some(start) {
+      if period.next_clear_start(store.book.approved.bookings()) is some(start) {
         <button
           type="button"
           class="small"

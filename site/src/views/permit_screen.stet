@@ -1,9 +1,9 @@
 // One permit, beside the site as its work would leave it.
 import ../clock
-import ../office
 import ../rules/assessment { Assessment }
 import ../rules/permit { Permit }
 import ../rules/status { status_of }
+import ../store
 import ../wording { reference }
 import ./crew_step { CrewStep }
 import ./customers_step { CustomersStep }
@@ -19,7 +19,7 @@ import ./status_badge { StatusBadge }
 import ./summary { Summary }
 
 pub view PermitScreen(shown: Permit) {
-  live assessed = Assessment(shown, office.book.approved)
+  live assessed = Assessment(shown, store.book.approved)
 
   <title>"{reference(shown.number)} · Cloonmore work permits"</title>
   <main class="permit-screen">

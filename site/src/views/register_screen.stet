@@ -10,6 +10,7 @@ import ../rules/permit { Permit, is_blank }
 import ../rules/schedule { Schedule }
 import ../rules/status { Status, status_of }
 import ../rules/supply { Loss }
+import ../store
 import ../wording { period_text, reference, references }
 import ./site_panel { SiteNow }
 import ./status_badge { StatusBadge }
@@ -71,13 +72,13 @@ pub view RegisterScreen() {
       <button type="button" class="ghost" on.click={confirm_reset()}>"Start over"</button>
     </header>
     <div><SiteNow/></div>
-    <Week now={clock.now} permits={office.permits}/>
+    <Week now={clock.now} permits={store.permits}/>
     <PermitTable/>
   </main>
 }
 
 view PermitTable() {
-  live entries = office.permits.map(it => entry_for(it, office.book.approved, clock.now))
+  live entries = store.permits.map(it => entry_for(it, store.book.approved, clock.now))
   live columns = [
     column("reference", "Permit", width: 100),
     column("title", "Work", cell_class: "wrap"),

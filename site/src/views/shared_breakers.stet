@@ -1,12 +1,12 @@
 // The warning on a permit whose breakers another crew relies on too.
 import icons { Icon }
-import ../office
 import ../rules/permit { Permit }
 import ../rules/sharing { Sharing, sharings_of }
+import ../store
 import ../wording { breaker_tags, in_words, period_text, reference }
 
 pub view SharedBreakers(shown: Permit) {
-  sharings = sharings_of(shown, office.book.approved)
+  sharings = sharings_of(shown, store.book.approved)
 
   if sharings.is_empty() { return }
 

@@ -6,6 +6,7 @@ import ../rules/assessment { Assessment }
 import ../rules/locks { locked_breakers, locks_on }
 import ../rules/permit { Permit }
 import ../rules/supply { Loss }
+import ../store
 import ../wording { reference }
 import ./diagram { Diagram }
 import ./timeline { Timeline }
@@ -48,7 +49,7 @@ pub view SitePanel(shown: Permit, assessed: Assessment) {
 
 // The site as the locks have it, whatever is booked.
 pub view SiteNow() {
-  live locked = locked_breakers(office.work_on_site)
+  live locked = locked_breakers(store.work_on_site)
 
   <section id="site-now" class="site-panel dark" aria-label="The site now">
     <header>
@@ -57,7 +58,7 @@ pub view SiteNow() {
     </header>
     <ul class="locks" aria-label="Locked breakers">
       if @locked.is_empty() { <li>"There are no locks on any breaker."</li> }
-      for it in locks_on(@locked, office.work_on_site) {
+      for it in locks_on(@locked, store.work_on_site) {
         <li>
           <b>{it.breaker.tag}</b>
           " is locked for "

@@ -2,10 +2,11 @@
 // someone deletes them.
 import browser
 import widgets/dialog
-import ../office
+import ../store
+import ../unreadable
 
 fn download() {
-  if office.unreadable_text() is some(text) {
+  if unreadable.saved_text() is some(text) {
     Files.download(File([text], "unreadable-permits.json"))
   }
 }
@@ -15,7 +16,7 @@ action confirm_deleting() {
 
   question = "Delete the permits that couldn't be read?"
   is_sure = await dialog.confirm(question, accept: "Delete", is_destructive: true)
-  if is_sure { office.delete_set_aside() }
+  if is_sure { unreadable.delete() }
 }
 
 pub view UnreadableNotice() {
@@ -26,7 +27,7 @@ pub view UnreadableNotice() {
     </p>
     <div class="row screen-only">
       <button type="button" class="small" on.click={download()}>"Download them"</button>
-      if not office.is_unreadable {
+      if not store.is_unreadable {
         <button type="button" class="small" on.click={confirm_deleting()}>"Delete them"</button>
       }
     </div>
