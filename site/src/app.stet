@@ -4,6 +4,7 @@ import router
 import widgets/dialog
 import widgets/toasts
 import widgets/tooltips
+import ./doubts
 import ./office
 import ./rules/assessment { count_outages }
 import ./rules/register { Register }
@@ -29,10 +30,7 @@ claim before Register.revoke(_, _, _) { dialog.confirm returned true }
 claim before Schedule.remove(_, _) { dialog.confirm returned true }
 
 // No work is started, handed back or closed, and no closing is undone, without a yes.
-claim before office.start_work(_, _) { dialog.confirm returned true }
-claim before office.hand_back(_, _) { dialog.confirm returned true }
-claim before office.close_unused(_, _) { dialog.confirm returned true }
-claim before office.undo_closing(_, _, _) { dialog.confirm returned true }
+claim before office.take_step(_, _, _, _) { dialog.confirm returned true }
 claim before Register.start(_, _, _) { dialog.confirm returned true }
 claim before Register.hand_back(_, _, _) { dialog.confirm returned true }
 claim before Register.close_unused(_, _, _) { dialog.confirm returned true }
@@ -41,7 +39,7 @@ claim before Schedule.advance(_, _, _, _) { dialog.confirm returned true }
 claim before Schedule.with_undone(_, _, _, _) { dialog.confirm returned true }
 
 // After an undoing has failed, a crew isn't taken to be clear without a yes.
-claim before office.confirm_crew_clear(_) { dialog.confirm returned true }
+claim before doubts.confirm_crew_clear(_) { dialog.confirm returned true }
 
 // An outage is never approved without a yes.
 claim before office.approve(number, _, reviewed) {
@@ -56,8 +54,7 @@ claim never uses Register.approve except [office.approve, sample_register]
 claim never uses Storage.set except [
   office.revoke, office.reset, unreadable.delete,
   office.begin, office.revise, office.discard, office.acknowledge, office.withdraw_acknowledgment,
-  office.finish, office.reopen, office.approve, office.start_work, office.hand_back,
-  office.close_unused, office.undo_closing, decision.keep_reason,
+  office.finish, office.reopen, office.approve, office.take_step, decision.keep_reason,
 ]
 
 // The register is saved only by the first three of these, which refuse in a tab that's behind.

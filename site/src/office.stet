@@ -2,10 +2,11 @@
 import unicode
 import widgets/toasts
 import ./clock
+import ./doubts
 import ./irish_time
 import ./rules/booking { Booking }
 import ./rules/locks { holders_of }
-import ./rules/permit { Permit, Plan, Setback, Signoff }
+import ./rules/permit { Act, Permit, Plan, Setback, Signoff }
 import ./rules/plant { Breaker, Customer, Rack }
 import ./rules/register { Refusal, Register }
 import ./rules/signatures { Acknowledgment }
@@ -113,7 +114,31 @@ pub fn revoke(number: Int) {
   store.save_decision("{reference(number)} wasn't revoked", book => book.revoke(number, hour))
 }
 
-fn signed_now(name: Str) -> Signoff { Signoff { name: unicode.trim(name), at: Clock.now() } }
+// Takes a step on site. `seen` is the permit as the engineer was asked about it, and `named` has
+// the racks that the question said would have no power.
+pub fn take_step(act: Act, seen: Permit, engineer: Str, named: [Rack]) {
+  signoff = Signoff { name: unicode.trim(engineer), at: Clock.now() }
+  is_taken = store.save_decision(not_taken_text(act, seen.number), book => {
+    check_unchanged(book, seen)
+    match act {
+      :start => book.start(seen.number, signoff)
+      :hand_back => book.hand_back(seen.number, signoff)
+      :close_unused => book.close_unused(seen.number, signoff)
+      :undo => book.undo_closing(seen.number, signoff, named)
+    }
+  })
+
+  if act == :undo and seen.is_handed_back() and not is_taken { doubts.raise(seen.number) }
+}
+
+fn not_taken_text(act: Act, number: Int) -> Text {
+  match act {
+    :start => "{reference(number)} wasn't started"
+    :hand_back => "{reference(number)} wasn't handed back"
+    :close_unused => "{reference(number)} wasn't closed"
+    :undo => "The closing of {reference(number)} wasn't undone"
+  }
+}
 
 // Another tab may have changed a permit, or given its number to another, since it was asked about.
 fn check_unchanged(book: Register, seen: Permit) {
@@ -124,56 +149,3 @@ fn check_unchanged(book: Register, seen: Permit) {
   stage = if seen.holds_locks() and saved.holds_locks() { saved.stage } else { seen.stage }
   if saved != (Permit { ..seen, stage }) { fail Refusal.moved_on }
 }
-
-pub fn start_work(seen: Permit, name: Str) {
-  signoff = signed_now(name)
-  store.save_decision("{reference(seen.number)} wasn't started", book => {
-    check_unchanged(book, seen)
-    book.start(seen.number, signoff)
-  })
-}
-
-pub fn hand_back(seen: Permit, name: Str) {
-  signoff = signed_now(name)
-  store.save_decision("{reference(seen.number)} wasn't handed back", book => {
-    check_unchanged(book, seen)
-    book.hand_back(seen.number, signoff)
-  })
-}
-
-pub fn close_unused(seen: Permit, name: Str) {
-  signoff = signed_now(name)
-  store.save_decision("{reference(seen.number)} wasn't closed", book => {
-    check_unchanged(book, seen)
-    book.close_unused(seen.number, signoff)
-  })
-}
-
-// `named` has the racks that the question said would have no power.
-pub fn undo_closing(seen: Permit, name: Str, named: [Rack]) {
-  signoff = signed_now(name)
-  store.save_decision("The closing of {reference(seen.number)} wasn't undone", book => {
-    check_unchanged(book, seen)
-    book.undo_closing(seen.number, signoff, named)
-  })
-
-  if seen.is_handed_back() { @doubted.push(seen.number) }
-  drop_settled_doubts()
-}
-
-// The numbers of permits whose hand-back the engineer tried to undo. Their crews may be at work.
-var doubted: List<Int> = []
-
-pub live crews_not_clear =
-  store.work_on_site.permits.filter(it => it.is_handed_back() and @doubted.has(it.number))
-
-// A permit may be handed back again, after an undoing or after starting over.
-fn drop_settled_doubts() { @doubted = @crews_not_clear.map(it => it.number) }
-
-task follow_the_hand_backs {
-  restart on @crews_not_clear
-
-  drop_settled_doubts()
-}
-
-pub fn confirm_crew_clear(number: Int) { @doubted.retain(it => it != number) }

@@ -2,6 +2,7 @@
 import icons { Icon }
 import widgets/dialog
 import ../clock
+import ../doubts
 import ../irish_time
 import ../office
 import ../rules/locks { earlier_locks, locks_on }
@@ -29,7 +30,7 @@ pub view OnSite(shown: Permit) {
       <HandBackForm started={shown}/>
     }
     :handed_back(_, _, _) => {
-      if office.crews_not_clear.any(it => it.number == shown.number) {
+      if doubts.crews_not_clear.any(it => it.number == shown.number) {
         <CrewNotClear closed={shown}/>
       }
       <Unlocking closed={shown}/>
@@ -54,7 +55,7 @@ action confirm_starting(seen: Permit, engineer: Text) {
   detail =
     "It will have a lock on {breaker_tags(seen.plan.booking.breakers)} until it's handed back."
   if await dialog.confirm(question, detail: detail, accept: "Start") {
-    office.start_work(seen, engineer)
+    office.take_step(:start, seen, engineer, [])
     Window.focus("heading")
   }
 }
@@ -66,7 +67,7 @@ action confirm_unused(seen: Permit, engineer: Text) {
   question = "Close {reference(seen.number)} as unused?"
   detail = "Confirm that its crew opened nothing. It can't then be started, unless that's undone."
   if await dialog.confirm(question, detail: detail, accept: "The crew opened nothing") {
-    office.close_unused(seen, engineer)
+    office.take_step(:close_unused, seen, engineer, [])
     Window.focus("heading")
   }
 }
@@ -112,7 +113,7 @@ action confirm_handing_back(seen: Permit, engineer: Text) {
   question = "Hand back {reference(seen.number)}?"
   detail = "Confirm that its crew is clear. Its locks then come off."
   if await dialog.confirm(question, detail: detail, accept: "The crew is clear") {
-    office.hand_back(seen, engineer)
+    office.take_step(:hand_back, seen, engineer, [])
     Window.focus("heading")
   }
 }
@@ -136,7 +137,7 @@ action confirm_clear(number: Int) {
   question = "Is the crew of {reference(number)} clear?"
   detail = "Confirm that nobody is still working under it."
   if await dialog.confirm(question, detail: detail, accept: "The crew is clear") {
-    office.confirm_crew_clear(number)
+    doubts.confirm_crew_clear(number)
     Window.focus("heading")
   }
 }
@@ -166,14 +167,14 @@ view Unlocking(closed: Permit) {
   marks = locks_on(closed.plan.booking.breakers, store.work_on_site)
   is_needed = marks.any(it => {
     not it.holders.is_empty()
-      or not unlocked_crews_on(it.breaker, office.crews_not_clear).is_empty()
+      or not unlocked_crews_on(it.breaker, doubts.crews_not_clear).is_empty()
   })
 
   <div id="locks" class="callout" class.is-danger={is_needed}>
     <strong><Icon name={icons.lock_open}/>"This permit's locks are off"</strong>
     <ul aria-live="polite">
       for it in marks {
-        crews = unlocked_crews_on(it.breaker, office.crews_not_clear)
+        crews = unlocked_crews_on(it.breaker, doubts.crews_not_clear)
         <li>
           if not it.holders.is_empty() {
             "Leave " <b>{it.breaker.tag}</b> " open for {references(it.holders)}."
@@ -224,7 +225,7 @@ action confirm_undoing(seen: Permit, engineer: Text) {
 
   is_outage = not dark.is_empty()
   if await dialog.confirm(question, detail: detail, accept: "Undo", is_destructive: is_outage) {
-    office.undo_closing(seen, engineer, dark)
+    office.take_step(:undo, seen, engineer, dark)
     Window.focus("heading")
   }
 }
