@@ -5,10 +5,10 @@ import ../clock
 import ../doubts
 import ../irish_time
 import ../office
-import ../rules/locks { earlier_locks, locks_on }
+import ../rules/locks { earlier_locks }
 import ../rules/outage { dark_racks, other_work }
 import ../rules/permit { Permit }
-import ../rules/plant { Breaker }
+import ../rules/unlocking { advice_on }
 import ../store
 import ../unreadable
 import ../wording { breaker_tags, rack_numbers, reference, references }
@@ -158,36 +158,29 @@ view CrewNotClear(closed: Permit) {
   </div>
 }
 
-// The numbers of the permits whose crews may be relying on this breaker without a lock.
-fn unlocked_crews_on(breaker: Breaker, not_clear: [Permit]) -> List<Int> {
-  not_clear.filter(it => it.plan.booking.breakers.has(breaker)).map(it => it.number)
-}
-
 view Unlocking(closed: Permit) {
-  marks = locks_on(closed.plan.booking.breakers, store.work_on_site)
-  is_needed = marks.any(it => {
-    not it.holders.is_empty()
-      or not unlocked_crews_on(it.breaker, doubts.crews_not_clear).is_empty()
+  advised = closed.plan.booking.breakers.map(breaker => {
+    (breaker, advice_on(breaker, store.work_on_site, doubts.crews_not_clear, unreadable.is_set_aside))
   })
 
-  <div id="locks" class="callout" class.is-danger={is_needed}>
+  <div id="locks" class="callout" class.is-danger={advised.any(((_, it)) => it.is_relied_on())}>
     <strong><Icon name={icons.lock_open}/>"This permit's locks are off"</strong>
     <ul aria-live="polite">
-      for it in marks {
-        crews = unlocked_crews_on(it.breaker, doubts.crews_not_clear)
+      for (breaker, advice) in advised key breaker {
         <li>
-          if not it.holders.is_empty() {
-            "Leave " <b>{it.breaker.tag}</b> " open for {references(it.holders)}."
-          } else if not crews.is_empty() {
-            "Leave "
-            <b>{it.breaker.tag}</b>
-            " open until the crew of {references(crews)} is confirmed clear."
-          } else if unreadable.is_set_aside {
-            "Leave "
-            <b>{it.breaker.tag}</b>
-            " open, as the permits that couldn't be read may have a lock on it."
-          } else {
-            <b>{it.breaker.tag}</b> " is free to close."
+          match advice {
+            :free_to_close => { <b>{breaker.tag}</b> " is free to close." }
+            :locked(holders) => { "Leave " <b>{breaker.tag}</b> " open for {references(holders)}." }
+            :crew_not_clear(numbers) => {
+              "Leave "
+              <b>{breaker.tag}</b>
+              " open until the crew of {references(numbers)} is confirmed clear."
+            }
+            :locks_unknown => {
+              "Leave "
+              <b>{breaker.tag}</b>
+              " open, as the permits that couldn't be read may have a lock on it."
+            }
           }
         </li>
       }
