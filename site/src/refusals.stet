@@ -21,7 +21,7 @@ pub fn explain(refusal: Refusal) {
   toasts.show(explanation(refusal), kind: :error, duration: duration)
 }
 
-fn explanation(refusal: Refusal) -> Text {
+pub fn explanation(refusal: Refusal) -> Text {
   match refusal {
     :moved_on => "That permit has changed since you last saw it."
     :incomplete => "The request isn't ready to finish."

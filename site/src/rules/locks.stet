@@ -47,7 +47,6 @@ pub fn locks_on(breakers: [Breaker], approved: Schedule) -> List<Locks> {
     }
   }
 
-  // A breaker is free to close only if no crew has a lock on it.
   claim every it in result { it.holders.is_empty() == not is_locked(it.breaker, approved) }
 
   breakers.map(breaker => Locks { breaker, holders: holders_of([breaker], approved) })

@@ -3,14 +3,14 @@ import icons { Icon }
 import storage
 import unicode
 import widgets/dialog
-import widgets/toasts
 import ../clock
 import ../irish_time
 import ../office
 import ../rules/assessment { count_outages }
-import ../rules/permit { Permit, Setback, Signoff, is_blank }
+import ../rules/permit { Permit, Setback, Signoff }
 import ../store
 import ../wording { breaker_tags, in_words, reference }
+import ./required { EngineerField, require_engineer, require_field }
 
 pub view Review(request: Permit) {
   var engineer = ""
@@ -19,13 +19,13 @@ pub view Review(request: Permit) {
   live reason = storage.slot("reason-{request.number}", "", area: :session)
 
   fn approve() {
-    if not is_filled(@engineer, "engineer", "Enter your name first.") { return }
+    if not require_engineer(@engineer) { return }
     confirm_approval(request.number, @engineer)
   }
 
   fn send_back() {
-    if not is_filled(@engineer, "engineer", "Enter your name first.") { return }
-    if not is_filled(@reason.value, "reason", "Tell the contractor what to change.") { return }
+    if not require_engineer(@engineer) { return }
+    if not require_field(@reason.value, "reason", "Tell the contractor what to change.") { return }
     setback = Setback.sent_back(unicode.trim(@engineer), unicode.trim(@reason.value))
     if office.reopen(request.number, setback) { keep_reason(@reason, "") }
   }
@@ -34,9 +34,7 @@ pub view Review(request: Permit) {
     <Rivals request={request}/>
     <p>"Read the " <a href="#hourly">"exposures by hour"</a> ", and then decide."</p>
     <div class="fields">
-      <label>
-        "Site engineer" <input id="engineer" placeholder="Your name" value={edit @engineer}/>
-      </label>
+      <EngineerField name={edit @engineer}/>
       <label>
         "Reason, if sending back"
         <input id="reason" value={@reason.value} on.input={keep_reason(@reason, value)}/>
@@ -53,13 +51,6 @@ pub view Review(request: Permit) {
 }
 
 fn keep_reason(reason: storage.slot<Text>, text: Str) { reason.set(text) }
-
-pub fn is_filled(text: Str, id: Str, complaint: Str) -> Bool {
-  if not is_blank(text) { return true }
-  toasts.show(complaint, kind: :error)
-  Window.focus(id)
-  false
-}
 
 action confirm_approval(number: Int, engineer: Text) {
   skip if running
