@@ -2,15 +2,15 @@
 import widgets/toasts
 import ./irish_time
 import ./rules/consent { Clash }
-import ./rules/locks { Surprise }
+import ./rules/locks { Worsening }
 import ./rules/plant { Rack }
 import ./rules/register { Refusal }
-import ./rules/supply { Loss }
+import ./rules/supply { Loss, RackLoss }
 import ./wording { rack_numbers, references }
 
 pub fn explain(refusal: Refusal) {
-  duration = if refusal is :would_worsen(_, _)
-      | :cannot_relock(_, _)
+  duration = if refusal is :would_worsen(_)
+      | :cannot_relock(_)
       | :would_clash(_)
       | :outage_grew(_) {
     30s
@@ -30,27 +30,23 @@ pub fn explanation(refusal: Refusal) -> Text {
     :not_yet_begun => "The work period hasn't begun yet."
     :already_begun => "The work period has already begun, so the permit can't be revoked."
     :already_ended => "The work period has already ended."
-    :would_worsen(racks, overdue) => worsening_text(racks, overdue)
-    :cannot_relock(racks, overdue) => relocking_text(racks, overdue)
+    :would_worsen(worsening) => worsening_text(worsening)
+    :cannot_relock(worsening) => relocking_text(worsening)
     :would_clash(clash) => clash_text(clash)
     :outage_grew(racks) => unnamed_outage_text(racks)
   }
 }
 
-fn worsening_text(racks: [Surprise], overdue: [Int]) -> Text {
-  "The work can't start. {locks_text(racks, overdue)}"
-}
+fn worsening_text(worsening: Worsening) -> Text { "The work can't start. {locks_text(worsening)}" }
 
 const not_undone = "The closing can't be undone, so get its crew clear of the equipment."
 
-fn relocking_text(racks: [Surprise], overdue: [Int]) -> Text {
-  "{not_undone} {locks_text(racks, overdue)}"
-}
+fn relocking_text(worsening: Worsening) -> Text { "{not_undone} {locks_text(worsening)}" }
 
 fn clash_text(clash: Clash) -> Text {
   worst = Rack.all.filter_map(rack => {
     loss = try clash.losses.filter(it => it.rack == rack).map(it => it.loss).max_by(it => Int(it))
-    Surprise { rack, loss }
+    RackLoss { rack, loss }
   })
 
   "{not_undone} From {irish_time.day_and_clock(clash.first)}, {references(clash.numbers)} together "
@@ -61,9 +57,10 @@ fn unnamed_outage_text(racks: [Rack]) -> Text {
   "The closing wasn't undone. {rack_numbers(racks)} would now have no power, which the question didn't say. Press Undo closing to be asked again."
 }
 
-fn locks_text(racks: [Surprise], overdue: [Int]) -> Text {
+fn locks_text(worsening: Worsening) -> Text {
+  overdue = worsening.overdue
   var text = "With the breakers that are locked now, it would take more than its exposures show "
-    + "for this hour.{losses_text(racks)}"
+    + "for this hour.{losses_text(worsening.racks)}"
   if not overdue.is_empty() {
     text.add(" {references(overdue)} {if overdue.size == 1 { "is" } else { "are" }} overdue.")
   }
@@ -71,7 +68,7 @@ fn locks_text(racks: [Surprise], overdue: [Int]) -> Text {
   text
 }
 
-fn losses_text(racks: [Surprise]) -> Text {
+fn losses_text(racks: [RackLoss]) -> Text {
   var text = ""
   for loss in Loss.all.reversed() {
     losing = racks.filter(it => it.loss == loss).map(it => it.rack)
@@ -83,8 +80,8 @@ fn losses_text(racks: [Surprise]) -> Text {
 }
 
 test "a refused start names each kind of loss, worst first, and every overdue permit" {
-  racks = [Surprise { rack: :r102, loss: :both }, Surprise { rack: :r204, loss: :power }]
-  expect worsening_text(racks, [1041, 1042]).ends_with(
+  racks = [RackLoss { rack: :r102, loss: :both }, RackLoss { rack: :r204, loss: :power }]
+  expect worsening_text(Worsening { racks, overdue: [1041, 1042] }).ends_with(
     "hour. Rack 204 would have no power. Rack 102 would have one feed and no battery. WP-1041 and WP-1042 are overdue."
   )
 }

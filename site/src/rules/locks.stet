@@ -4,7 +4,7 @@ import ./exposure { loss_at }
 import ./permit { Permit }
 import ./plant { Breaker, Rack }
 import ./schedule { Schedule, bookings_of, no_customer_is_surprised }
-import ./supply { Loss, Supply, loss_with, opening_never_helps, same_breakers_same_loss }
+import ./supply { Loss, RackLoss, Supply, loss_with, opening_never_helps, same_breakers_same_loss }
 
 pub spec fn is_locked(breaker: Breaker, approved: Schedule) -> Bool {
   any it in approved.permits {
@@ -96,33 +96,54 @@ pub spec fn loss_now(rack: Rack, approved: Schedule) -> Loss {
   loss_with(rack, under_lock(approved))
 }
 
-// A loss that a start would bring, and that the permit's exposures don't show.
-pub data Surprise { rack: Rack, loss: Loss }
+// The supply under the locks that are on, and then with these breakers locked too.
+pub fn supply_before_and_after(locking: [Breaker], approved: Schedule) -> (Supply, Supply) {
+  claim every rack: Rack { result.0.loss(rack) == loss_now(rack, approved) }
+  claim every rack: Rack {
+    result.1.loss(rack) == loss_with(rack, under_lock(approved) + locking)
+  }
 
-pub spec fn would_surprise(rack: Rack, starting: Permit, approved: Schedule, now: Int) -> Bool {
-  after = loss_with(rack, under_lock(approved) + starting.plan.booking.breakers)
-  shown = loss_at(now, rack, starting.plan.booking, bookings_of(approved.permits))
+  locked = locked_breakers(approved)
+  proof same_breakers_same_loss(locked, under_lock(approved))
+  proof same_breakers_same_loss(locked + locking, under_lock(approved) + locking)
+  (Supply(locked), Supply(locked + locking))
+}
+
+// Putting this permit's locks on, by a start or an undoing, would worsen the rack's loss to more
+// than the permit's exposures show.
+pub spec fn would_surprise(rack: Rack, locking: Permit, approved: Schedule, now: Int) -> Bool {
+  after = loss_with(rack, under_lock(approved) + locking.plan.booking.breakers)
+  shown = loss_at(now, rack, locking.plan.booking, bookings_of(approved.permits))
   after != loss_now(rack, approved) and not after.is_within(shown)
 }
 
-pub fn surprises_of(starting: Permit, approved: Schedule, now: Int) -> List<Surprise> {
+fn surprises_of(locking: Permit, approved: Schedule, now: Int) -> List<RackLoss> {
   claim every rack: Rack {
-    (any it in result { it.rack == rack }) == would_surprise(rack, starting, approved, now)
+    (any it in result { it.rack == rack }) == would_surprise(rack, locking, approved, now)
   }
 
   claim every it in result {
-    it.loss == loss_with(it.rack, under_lock(approved) + starting.plan.booking.breakers)
+    it.loss == loss_with(it.rack, under_lock(approved) + locking.plan.booking.breakers)
   }
 
-  own = starting.plan.booking
-  locked = locked_breakers(approved)
-  proof same_breakers_same_loss(locked, under_lock(approved))
-  proof same_breakers_same_loss(locked + own.breakers, under_lock(approved) + own.breakers)
-  (before, after) = (Supply(locked), Supply(locked + own.breakers))
+  own = locking.plan.booking
+  (before, after) = supply_before_and_after(own.breakers, approved)
   shown = Supply(open_at(now, own, approved.bookings()))
   Rack.all
-    .map(rack => Surprise { rack, loss: after.loss(rack) })
+    .map(rack => RackLoss { rack, loss: after.loss(rack) })
     .filter(it => it.loss != before.loss(it.rack) and not it.loss.is_within(shown.loss(it.rack)))
+}
+
+// Why a permit's locks can't go on: what racks would lose, and the numbers of the overdue permits.
+pub data Worsening { racks: List<RackLoss>, overdue: List<Int> }
+
+pub fn worsening_by(locking: Permit, approved: Schedule, now: Int) -> Worsening? {
+  claim (result is none) == every rack: Rack { not would_surprise(rack, locking, approved, now) }
+
+  racks = surprises_of(locking, approved, now)
+  if racks.is_empty() { return none }
+  prove would_surprise(racks[0].rack, locking, approved, now)
+  Worsening { racks, overdue: overdue_permits(approved, now).map(it => it.number) }
 }
 
 // What a permit's exposures show for an hour was accepted on some permit that counts in it.

@@ -2,9 +2,10 @@ import json
 import ./helpers { approve_plan, booked, plan_for, signed_at }
 import ./permit { Signoff }
 import ./register { Refusal, Register }
+import ./supply { Loss }
 
-fn losing(loss: Loss, racks: [Rack]) -> List<Surprise> {
-  racks.map(rack => Surprise { rack, loss })
+fn losing(loss: Loss, racks: [Rack]) -> List<RackLoss> {
+  racks.map(rack => RackLoss { rack, loss })
 }
 
 test "a permit starts once, with a name, from its first hour until its last is over" {
@@ -44,7 +45,7 @@ test "an overdue lock stops a start that would darken racks, until that's been a
 
   // Rack 101 has no power already, so neither start worsens it.
   expect refusal_to_start(book, other_feed, 12)
-    == :would_worsen(losing(:power, [:r102, :r103, :r104]), [late])
+    == :would_worsen(Worsening { racks: losing(:power, [:r102, :r103, :r104]), overdue: [late] })
   book.start(other_row, signed_at(12))
 
   _ = approve_plan(edit book, plan_for(:pdu_1a, booked(12, 14, [:a8])))
@@ -58,7 +59,7 @@ test "losing a battery too is more than losing a feed" {
   next = approve_plan(edit book, plan_for(:pdu_1a, booked(16, 18, [:a8])))
   book.start(late, signed_at(8))
   expect refusal_to_start(book, next, 16)
-    == :would_worsen(losing(:both, [:r102, :r103, :r104]), [late])
+    == :would_worsen(Worsening { racks: losing(:both, [:r102, :r103, :r104]), overdue: [late] })
 }
 
 test "what was accepted for another hour doesn't allow a start in this one" {
@@ -67,7 +68,7 @@ test "what was accepted for another hour doesn't allow a start in this one" {
   next = approve_plan(edit book, plan_for(:pdu_1b, booked(11, 14, [:b8])))
   book.start(late, signed_at(8))
   expect refusal_to_start(book, next, 11) is none
-  expect refusal_to_start(book, next, 12) is some(:would_worsen(_, _))
+  expect refusal_to_start(book, next, 12) is some(:would_worsen(_))
 }
 
 fn refusal_to_start(take book: Register, number: Int, hour: u8) -> Refusal? {

@@ -1,10 +1,10 @@
 // What the engineer has to be told before a closing is undone, in the hour `now`.
 import ./exposure { exposures_of, loss_at }
-import ./locks { locked_breakers, loss_now, under_lock }
+import ./locks { loss_now, supply_before_and_after, under_lock }
 import ./permit { Permit }
 import ./plant { Rack }
 import ./schedule { Schedule, bookings_of }
-import ./supply { Supply, loss_with, same_breakers_same_loss }
+import ./supply { loss_with }
 
 // The rack would have no power in one of the booked hours that aren't over, or would lose it as the
 // locks go back on. That adds a rack only beside overdue work, or if the clock has been put back.
@@ -27,10 +27,7 @@ pub fn dark_racks(closed: Permit, approved: Schedule, now: Int) -> List<Rack> {
 
   own = closed.plan.booking
   exposures = exposures_of(own, approved.bookings())
-  locked = locked_breakers(approved)
-  proof same_breakers_same_loss(locked, under_lock(approved))
-  proof same_breakers_same_loss(locked + own.breakers, under_lock(approved) + own.breakers)
-  (before, after) = (Supply(locked), Supply(locked + own.breakers))
+  (before, after) = supply_before_and_after(own.breakers, approved)
   Rack.all.filter(rack => {
     exposures.any(it => it.rack == rack and it.loss == :power and it.hour >= now)
       or (closed.stage is :handed_back(_, _, _)

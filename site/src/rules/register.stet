@@ -5,8 +5,8 @@ import unicode
 import ./consent { Clash, clash_in, have_consent }
 import ./exposure { loss_at }
 import ./locks {
-  Surprise, holders_of, locking_surprises_nobody, loss_now, overdue_permits, same_locks_same_loss,
-  surprises_of, would_surprise,
+  Worsening, holders_of, locking_surprises_nobody, loss_now, same_locks_same_loss, worsening_by,
+  would_surprise,
 }
 import ./outage { dark_racks, would_be_dark }
 import ./permit { Permit, Plan, Setback, Signoff, Stage, Step, is_blank, less_work_keeps_it_sound }
@@ -26,8 +26,8 @@ pub type Refusal =
   | not_yet_begun
   | already_begun
   | already_ended
-  | would_worsen(racks: List<Surprise>, overdue: List<Int>)
-  | cannot_relock(racks: List<Surprise>, overdue: List<Int>)
+  | would_worsen(Worsening)
+  | cannot_relock(Worsening)
   | would_clash(Clash)
   | outage_grew(unnamed: List<Rack>)
 

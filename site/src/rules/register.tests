@@ -209,7 +209,10 @@ test "locks don't go back on beside an overdue permit on the other feed" {
   book.start(early, signed_at(8))
   book.hand_back(early, signed_at(9))
   book.close_unused(unused, signed_at(9))
-  expect book.undo_closing(early, signed_at(10), Rack.all) fails :cannot_relock([_, _, _], [1041])
+  expect book.undo_closing(early, signed_at(10), Rack.all) fails :cannot_relock(Worsening {
+    racks: [_, _, _],
+    overdue: [1041],
+  })
 
   // This one opens nothing until it's started.
   book.undo_closing(unused, signed_at(10), Rack.all)

@@ -32,6 +32,8 @@ pub fn Loss.is_within(self, accepted: Loss) -> Bool {
 claim every accepted: Loss { Loss.power.is_within(accepted) == (accepted == :power) }
 claim every loss: Loss { loss.is_within(:nothing) == (loss == :nothing) }
 
+pub data RackLoss { rack: Rack, loss: Loss }
+
 // A rack that has only ever had one feed has no second one to lose.
 table loss_from(has_a: Bool, has_b: Bool, had_both: Bool, has_battery: Bool) -> Loss {
   false | false | _     | _     => :power

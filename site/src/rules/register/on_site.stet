@@ -45,12 +45,7 @@ pub fn Register.start(edit self, number: Int, signoff: Signoff) {
 
   (position, engineer) = @due(number, signoff)
   starting = @approved.permits[position]
-  racks = surprises_of(starting, @approved, signoff.hour())
-  if not racks.is_empty() {
-    prove would_surprise(racks[0].rack, starting, @approved, signoff.hour())
-    overdue = overdue_permits(@approved, signoff.hour()).map(it => it.number)
-    fail Refusal.would_worsen(racks, overdue)
-  }
+  if worsening_by(starting, @approved, signoff.hour()) is some(it) { fail Refusal.would_worsen(it) }
 
   joined = holders_of(starting.plan.booking.breakers, @approved)
   @approved.advance(position, :started(engineer, signoff, joined), Step { act: :start, signoff })
