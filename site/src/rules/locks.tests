@@ -1,6 +1,6 @@
 import json
 import ./helpers { approve_plan, booked, plan_for, signed_at }
-import ./permit { Signoff }
+import ./permit { Signoff, Step }
 import ./register { Refusal, Register }
 import ./supply { Loss }
 
@@ -137,11 +137,22 @@ test "a permit that was saved without a list of steps has the same record, and a
   book.hand_back(1043, signed_at(10))
   book.close_unused(1044, signed_at(11))
 
-  var loaded = json.decode<Register>(json.encode(book).replace(`"steps"`, `"unknown"`))
-  expect loaded.approved.permits.all(it => it.steps.is_empty())
-  expect loaded.approved.permits.map(it => it.record()) == book.approved.permits.map(it => it.steps)
+  saved = json.encode(book)
+  var loaded =
+    json.decode<Register>(saved.replace(`"steps"`, each(`"unknown"`, `"steps":[],"unknown"`)))
+  expect saved.contains(`"steps"`) and loaded == book
 
   loaded.hand_back(1042, signed_at(7))
-  expect loaded.approved.permits[1].record().map(it => (it.act, it.signoff.hour()))
+  expect loaded.approved.permits[1].steps.map(it => (it.act, it.signoff.hour()))
     == [(:start, 8), (:hand_back, 7)]
+}
+
+test "a permit whose saved steps and stage disagree still loads, and keeps both" {
+  var book = Register()
+  number = approve_plan(edit book, plan_for(:pdu_1a, booked(8, 12, [:a8])))
+  book.close_unused(number, signed_at(9))
+
+  loaded = json.decode<Register>(json.encode(book).replace(`"close_unused"`, `"start"`))
+  expect loaded.approved.permits[0].steps == [Step { act: :start, signoff: signed_at(9) }]
+  expect loaded.approved.bookings() == [booked(8, 10, [:a8])]
 }

@@ -405,7 +405,7 @@ test "undoing is the plain model's, whatever was approved in the freed hours" (
 
 fn expect_same(book: Register, cards: [Card]) {
   for i, card in cards {
-    expect book.approved.permits[i].record().map(it => (it.act.name, it.signoff.hour()))
+    expect book.approved.permits[i].steps.map(it => (it.act.name, it.signoff.hour()))
       == card.record.map(it => (it.0.name, it.1))
     assessed = Assessment(book.approved.permits[i], book.approved)
     for hour in 0..6 {

@@ -38,8 +38,11 @@ pub Act is Json
 
 pub data Step is Json { act: Act, signoff: Signoff }
 
-// `engineer` gave the approval. `joined` has the numbers of the permits that had a lock on one of
-// this one's breakers as its own went on.
+// Where a permit stands now. `engineer` gave the approval, and `joined` has the numbers of the
+// permits that had a lock on one of this one's breakers as its own went on.
+//
+// `start` and `end` are only copies from the permit's steps. `end` is the closing that's in force,
+// and so sets the hours that count. `start` decides nothing, but it's part of the saved form.
 pub type Stage =
   | draft(Setback?)
   | submitted
@@ -61,7 +64,8 @@ pub fn Stage.closing(self) -> read Signoff? {
 pub Setback is Json
 pub Stage is Json
 
-// Read `steps` through `record`.
+// `steps` is the permit's record: every step that has been taken on site, in order. Its history is
+// read from there, and never from `stage`.
 pub data Permit is Json {
   key number: Int,
   plan: Plan,
@@ -70,39 +74,22 @@ pub data Permit is Json {
   steps: List<Step> = [],
 }
 
-// Every step that has been taken on site, in order.
-pub fn Permit.record(self) -> List<Step> {
-  if not @steps.is_empty() { return @steps }
-
-  // A permit that was saved before the steps were listed has them only in its stage.
-  match @stage {
-    :started(_, start, _) => [Step { act: :start, signoff: start }]
-    :handed_back(_, start, end) => [
-      Step { act: :start, signoff: start },
-      Step { act: :hand_back, signoff: end },
-    ]
-    :unused(_, end) => [Step { act: :close_unused, signoff: end }]
-    else => []
-  }
-}
-
 pub fn Permit.has_undoing(self) -> Bool { @steps.any(it => it.act == :undo) }
 
 // This has all the steps that `before` had, just as they were, and may have more after them.
 pub spec fn Permit.has_record_from(self, before: Permit) -> Bool {
-  before.record().size <= @record().size and @record()[..before.record().size] == before.record()
+  before.steps.size <= @steps.size and @steps[..before.steps.size] == before.steps
 }
 
 // This is `before` at another stage, with one more step at the end of its record.
 pub spec fn Permit.follows(self, before: Permit, stage: Stage, step: Step) -> Bool {
-  identical(self, Permit { ..before, stage, steps: @steps })
-    and @record() == before.record() + [step]
+  identical(self, Permit { ..before, stage, steps: @steps }) and @steps == before.steps + [step]
 }
 
 pub fn Permit.take_step(edit self, stage: Stage, step: Step) {
   claim @follows(old self, stage, step)
 
-  @steps = @record() + [step]
+  @steps.push(step)
   @stage = stage
 }
 

@@ -2,7 +2,7 @@
 // can change.
 import json { Json }
 import unicode
-import ./consent { Clash, clash_in, have_consent }
+import ./consent { Clash, clash_in, have_consent, less_work_keeps_consent }
 import ./exposure { loss_at }
 import ./locks {
   Worsening, holders_of, locking_surprises_nobody, loss_now, same_locks_same_loss, worsening_by,
@@ -43,6 +43,8 @@ pub type Register {
   claim every number, request in @requests { request.number == number and number < @next_number }
   claim every it in @approved.permits { not @requests.has(it.number) and it.number < @next_number }
   claim @approved.permits.all_distinct(it => it.number)
+  // A permit that has been started or closed has a record, whichever version saved it.
+  claim every it in @approved.permits { it.stage is :approved(_) or not it.steps.is_empty() }
   // Nothing else takes a permit out of the approved work.
   claim every method except [revoke] {
     every was in old @approved.permits {
@@ -70,7 +72,7 @@ pub type Register {
   // No step is removed from a record or altered, so a permit that has one is never revoked.
   claim every method {
     every was in old @approved.permits {
-      was.record().is_empty()
+      was.steps.is_empty()
         or any it in @approved.permits { it.number == was.number and it.has_record_from(was) }
     }
   }

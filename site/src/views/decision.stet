@@ -92,7 +92,7 @@ action confirm_revoking(number: Int) {
 pub view Approval(approved: Permit, engineer: Str) {
   <div class="callout is-safe">
     <strong><Icon name={icons.badge_check}/>"Approved by {engineer}"</strong>
-    for i, step in approved.record() key i {
+    for i, step in approved.steps key i {
       <Signed step={step.act.label} signoff={step.signoff}/>
     }
     <Revoking approved={approved}/>
@@ -109,7 +109,7 @@ view Revoking(approved: Permit) {
     </p>
   } else if approved.holds_locks() {
     <p id="irrevocable">"It can't be revoked, as it has been started."</p>
-  } else if not approved.record().is_empty() {
+  } else if not approved.steps.is_empty() {
     <p id="irrevocable">"It can't be revoked, as it has been closed before."</p>
   } else if booking.period.end() <= clock.now {
     <p id="irrevocable">"It can't be revoked, as its work period has ended."</p>

@@ -50,7 +50,7 @@ pub fn Register.revoke(edit self, number: Int, now: Int) {
   claim succeeds == any it in old @approved.permits {
     it.number == number
       and it.stage is :approved(_)
-      and it.record().is_empty()
+      and it.steps.is_empty()
       and now < it.plan.booking.period.start
   }
 
@@ -78,7 +78,7 @@ pub fn Register.revoke(edit self, number: Int, now: Int) {
 
   position = @position_of(number)
   named = @approved.permits[position]
-  if not named.record().is_empty() or named.plan.booking.period.start <= now {
+  if not named.steps.is_empty() or named.plan.booking.period.start <= now {
     fail Refusal.already_begun
   }
 

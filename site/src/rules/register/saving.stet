@@ -21,7 +21,7 @@ pub Register is StandIn {
   fn from_stand_in(take saved: Saved) -> Register? {
     claim if saved.keeps_the_rules() { result is not none }
     claim if result is some(book) {
-      book.approved.stands_as(saved.approved)
+      book.approved.stands_as(saved.approved.map(with_steps))
         and book.next_number == saved.next_number
         and (every it in saved.requests {
           is_judged(book.requests.get(it.number), it, book.approved)
@@ -36,7 +36,14 @@ pub Register is StandIn {
       return none
     }
 
-    approved = try Schedule.of(saved.approved)
+    spec as_saved = saved.approved
+    var permits = saved.approved
+    for edit it in permits {
+      if it.steps.is_empty() { it.steps = steps_in(it.stage) }
+    }
+
+    proof if have_consent(as_saved) { less_work_keeps_consent(permits, as_saved) }
+    approved = try Schedule.of(permits)
     var requests = Map.of(saved.requests, it => (it.number, it))
     if not requests.all(
       (_, it) => it.stage is :draft(_) or (it.stage == :submitted and it.plan.danger() is none)
@@ -47,6 +54,24 @@ pub Register is StandIn {
     judge_all(edit requests, approved)
     Register { approved, requests, next_number: saved.next_number }
   }
+}
+
+// The versions before undoing saved no steps, so a permit's stage was its whole history. Loading
+// writes that out as steps, and no other code has to know of it.
+fn steps_in(stage: Stage) -> List<Step> {
+  match stage {
+    :started(_, start, _) => [Step { act: :start, signoff: start }]
+    :handed_back(_, start, end) => [
+      Step { act: :start, signoff: start },
+      Step { act: :hand_back, signoff: end },
+    ]
+    :unused(_, end) => [Step { act: :close_unused, signoff: end }]
+    else => []
+  }
+}
+
+spec fn with_steps(saved: Permit) -> Permit {
+  if saved.steps.is_empty() { Permit { ..saved, steps: steps_in(saved.stage) } } else { saved }
 }
 
 // A reload is never the reason that a permit, an approval or an acknowledgment is lost.
