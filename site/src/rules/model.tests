@@ -117,14 +117,15 @@ test "each unit is isolated by its nearest breakers, and needs every one of them
 type Few = u8 where it < 4
 type Isolation = u8 where it < 14
 
-type Step =
+// What happens to permits in the office, before any work on site.
+type Paperwork =
   | request(Isolation, Few)
   | approve(Few)
   | revoke(Few, hours_before_two: Few)
   | resubmit(Few)
 
-fn take_step(edit book: Register, step: Step) {
-  match step {
+fn do_paperwork(edit book: Register, paperwork: Paperwork) {
+  match paperwork {
     :request(choice, start) => {
       (equipment, open) = isolations[choice]
       submit(edit book, book.begin(plan_for(equipment, booked(start, start + 2, open))))
@@ -149,13 +150,13 @@ fn submit(edit book: Register, number: Int) {
   book.finish(number, 0)
 }
 
-test "after any steps, every approved loss was accepted, and the register reads back" (
-  steps: List<Step>,
+test "after any paperwork, every approved loss was accepted, and the register reads back" (
+  paperwork: List<Paperwork>,
 ) {
   set_time_limit(120s)
   var book = Register()
-  for step in steps {
-    take_step(edit book, step) catch :moved_on {}
+  for it in paperwork {
+    do_paperwork(edit book, it) catch :moved_on {}
   }
 
   for hour in 0..6 {
@@ -181,7 +182,7 @@ test "each permit's rows, timeline and totals are the plain model's, with no rac
   set_time_limit(120s)
   var book = Register()
   for i, (choice, start, is_approved) in jobs {
-    take_step(edit book, :request(choice, start))
+    do_paperwork(edit book, :request(choice, start))
     if is_approved { book.approve(1041 + i, "Niamh", 0) }
   }
 
@@ -304,7 +305,7 @@ fn undo_on_paper(edit cards: List<Card>, which: Int, hour: Int) -> Bool {
   true
 }
 
-// Returns whether the ticket allows the step.
+// Returns whether the rules in README.md allow the step.
 fn take_plain_step(edit cards: List<Card>, which: Int, step: OnSite, hour: Int) -> Bool {
   if step == :undo { return undo_on_paper(edit cards, which, hour) }
 

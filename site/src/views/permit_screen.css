@@ -30,7 +30,7 @@ h1 { margin: 0; font-size: 1.5rem; outline: none; }
   .workspace { grid-template-columns: minmax(0, 1fr); gap: 1rem; }
   .beside { position: static; max-height: none; }
 
-  /* In one column, the diagram comes just after the step that lists the breakers. */
+  /* In one column, the diagram comes just after the section that lists the breakers. */
   .paper { display: contents; }
-  .paper :global(.step ~ .step) { order: 1; }
+  .paper :global(.section ~ .section) { order: 1; }
 }

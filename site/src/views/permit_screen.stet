@@ -5,14 +5,14 @@ import ../rules/permit { Permit }
 import ../rules/status { status_of }
 import ../store
 import ../wording { reference }
-import ./crew_step { CrewStep }
-import ./customers_step { CustomersStep }
+import ./crew_section { CrewSection }
+import ./customers_section { CustomersSection }
 import ./decision { Approval, Review, SetbackNotice }
-import ./finish_step { FinishStep }
+import ./finish_section { FinishSection }
 import ./hourly_table { HourlyTable }
-import ./isolation_step { IsolationStep }
+import ./isolation_section { IsolationSection }
 import ./on_site { OnSite }
-import ./period_step { PeriodStep }
+import ./period_section { PeriodSection }
 import ./shared_breakers { SharedBreakers }
 import ./site_panel { SitePanel }
 import ./status_badge { StatusBadge }
@@ -65,9 +65,9 @@ view RequestForm(draft: Permit, assessed: Assessment) {
   <p class="muted">
     "Say what you'll switch off, and when. Every rack's supply is traced as you go, together with the work that's already approved."
   </p>
-  <IsolationStep number={draft.number} equipment={draft.plan.equipment} assessed={assessed}/>
-  <PeriodStep number={draft.number} assessed={assessed}/>
-  <CrewStep number={draft.number} job={draft.plan.job}/>
-  <CustomersStep draft={draft} assessed={assessed}/>
-  <FinishStep draft={draft}/>
+  <IsolationSection number={draft.number} equipment={draft.plan.equipment} assessed={assessed}/>
+  <PeriodSection number={draft.number} assessed={assessed}/>
+  <CrewSection number={draft.number} job={draft.plan.job}/>
+  <CustomersSection draft={draft} assessed={assessed}/>
+  <FinishSection draft={draft}/>
 }

@@ -5,7 +5,7 @@ import ../rules/findings { totals_of }
 import ../rules/permit { Permit }
 import ../rules/plant { Customer }
 import ../wording { breaker_tags, period_text }
-import ./period_step { OtherWork }
+import ./overlaps { Overlaps }
 
 pub view Summary(shown: Permit, assessed: Assessment) {
   totals = totals_of(assessed.hourly)
@@ -36,7 +36,7 @@ pub view Summary(shown: Permit, assessed: Assessment) {
       </ol>
     </dd>
   </dl>
-  <OtherWork assessed={assessed}/>
+  <Overlaps assessed={assessed}/>
   <dl id="signers" class="facts">
     for customer in Customer.all {
       // A closed permit keeps the acknowledgments for hours that it no longer counts.

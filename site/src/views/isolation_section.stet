@@ -7,10 +7,10 @@ import ../rules/assessment { Assessment }
 import ../rules/lists { carry_over }
 import ../rules/plant { Breaker, Equipment, sources }
 import ../wording { breaker_tags }
-import ./step { Step }
+import ./section { Section }
 
-pub view IsolationStep(number: Int, equipment: Equipment?, assessed: Assessment) {
-  <Step
+pub view IsolationSection(number: Int, equipment: Equipment?, assessed: Assessment) {
+  <Section
     position={1}
     title="Equipment and isolation"
     is_done={equipment is not none and assessed.live_path is none}
@@ -34,7 +34,7 @@ pub view IsolationStep(number: Int, equipment: Equipment?, assessed: Assessment)
         <Verdict number={number} serviced={serviced} assessed={assessed}/>
       }
     </div>
-  </Step>
+  </Section>
 }
 
 fn option_for(breaker: Breaker) -> Option {

@@ -1,5 +1,4 @@
 // When the breakers will be open, and what else is booked then.
-import icons { Icon }
 import time { Date }
 import ../clock
 import ../irish_time
@@ -8,17 +7,18 @@ import ../rules/assessment { Assessment }
 import ../rules/booking { Period, max_length }
 import ../rules/moving
 import ../store
-import ../wording { breaker_tags, period_text, reference }
+import ../wording { period_text }
 import ./hours_list { Choice, HoursList }
-import ./step { Step }
+import ./overlaps { Overlaps }
+import ./section { Section }
 
-pub view PeriodStep(number: Int, assessed: Assessment) {
+pub view PeriodSection(number: Int, assessed: Assessment) {
   period = assessed.own.period
 
-  <Step position={2} title="Work period" is_done={period.start >= clock.now}>
+  <Section position={2} title="Work period" is_done={period.start >= clock.now}>
     <PeriodFields number={number} period={period}/>
     if period.start < clock.now { <p class="danger">"That start has already passed."</p> }
-    <OtherWork assessed={assessed}>
+    <Overlaps assessed={assessed}>
       if period.next_clear_start(store.book.approved.bookings()) is some(start) {
         <button
           type="button"
@@ -28,8 +28,8 @@ pub view PeriodStep(number: Int, assessed: Assessment) {
           "Move clear of it, to {irish_time.day_and_clock(start)}"
         </button>
       }
-    </OtherWork>
-  </Step>
+    </Overlaps>
+  </Section>
 }
 
 const lengths = List.filled_by(max_length, i => Choice {
@@ -100,27 +100,4 @@ view PeriodFields(number: Int, period: Period) {
     />
   </div>
   <p id="period" class="muted">"{period_text(period)}, Irish time"</p>
-}
-
-// `children` is drawn only if there is other work.
-pub view OtherWork(assessed: Assessment, children: view()) {
-  if assessed.overlapping.is_empty() {
-    <p class="callout">"No other approved work shares these hours."</p>
-    return
-  }
-
-  <div id="other-work" class="callout is-warning">
-    <strong>
-      <Icon name={icons.layers}/>
-      "Judged together with {assessed.overlapping.size.with_noun("approved permit", "approved permits")}"
-    </strong>
-    for other in assessed.overlapping {
-      theirs = other.counted_booking()
-      <p>
-        <a href="?number={other.number}">{reference(other.number)}</a>
-        " opens {breaker_tags(theirs.breakers)} on {irish_time.span(theirs.period.start, theirs.period.end())}."
-      </p>
-    }
-    children()
-  </div>
 }

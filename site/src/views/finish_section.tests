@@ -61,7 +61,7 @@ test "a finished request is summed up, and its breakers are fixed" {
   expect tab.is_disabled("Breaker B7")
 }
 
-test "a step is ticked only while it needs nothing more" {
+test "a section is ticked only while it needs nothing more" {
   tab = open_tab("/")
   expect tab.texts(css(".done h2")) == ["Work period", "Job and crew"]
   tab.type("Date", "2027-02-01")

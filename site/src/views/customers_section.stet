@@ -10,13 +10,13 @@ import ../rules/permit { Permit }
 import ../rules/plant { Customer }
 import ../rules/signatures { Acknowledgment }
 import ../wording { rack_numbers }
-import ./step { Step }
+import ./section { Section }
 
-pub view CustomersStep(draft: Permit, assessed: Assessment) {
+pub view CustomersSection(draft: Permit, assessed: Assessment) {
   affected = affected_customers(assessed.exposures)
   signed = affected.count(it => draft.signatures.standing.has(it))
 
-  <Step
+  <Section
     position={4}
     title="Customer acknowledgments"
     is_done={signed == affected.size and not assessed.own.breakers.is_empty()}
@@ -29,12 +29,12 @@ pub view CustomersStep(draft: Permit, assessed: Assessment) {
       }
     </p>
     for customer in affected {
-      <CustomerSection draft={draft} customer={customer} assessed={assessed}/>
+      <CustomerCard draft={draft} customer={customer} assessed={assessed}/>
     }
-  </Step>
+  </Section>
 }
 
-view CustomerSection(draft: Permit, customer: Customer, assessed: Assessment) {
+view CustomerCard(draft: Permit, customer: Customer, assessed: Assessment) {
   var signer = ""
 
   fn sign() {

@@ -6,7 +6,7 @@ import ../office
 import ../rules/permit { Obstacle, Permit }
 import ../store
 import ../wording { customer_names, reference }
-import ./step { Step }
+import ./section { Section }
 
 fn advice_for(obstacle: Obstacle) -> Text {
   match obstacle {
@@ -41,10 +41,10 @@ action confirm_discarding(number: Int) {
   if is_sure and office.discard(number) { router.replace("/?all=true") }
 }
 
-pub view FinishStep(draft: Permit) {
+pub view FinishSection(draft: Permit) {
   live obstacles = draft.obstacles(store.book.approved.bookings(), clock.now)
 
-  <Step position={5} title="Finish" is_done={false}>
+  <Section position={5} title="Finish" is_done={false}>
     if @obstacles.is_empty() {
       <p class="callout is-safe">
         "It's ready. The site engineer will get its exposures, hour by hour."
@@ -76,5 +76,5 @@ pub view FinishStep(draft: Permit) {
         "Discard draft"
       </button>
     </div>
-  </Step>
+  </Section>
 }

@@ -1,4 +1,4 @@
-.step {
+.section {
   display: grid;
   grid-template-columns: 1.6rem minmax(0, 1fr);
   gap: 0.75rem 0.6rem;

@@ -3,10 +3,10 @@ import ../office
 import ../rules/crew { is_same_name }
 import ../rules/permit { Job, is_blank }
 import ./crew_field { CrewField, listed_text }
-import ./step { Step }
+import ./section { Section }
 
-pub view CrewStep(number: Int, job: Job) {
-  <Step
+pub view CrewSection(number: Int, job: Job) {
+  <Section
     position={3}
     title="Job and crew"
     is_done={not (is_blank(job.title) or is_blank(job.company) or is_blank(job.lead))}
@@ -41,5 +41,5 @@ pub view CrewStep(number: Int, job: Job) {
       <small class="danger" role="status">{listed_text(job.lead)}</small>
     }
     <CrewField number={number} job={job}/>
-  </Step>
+  </Section>
 }
