@@ -1,9 +1,8 @@
-import json
 import test_tabs { BrowserTab, css, open_tab, wait }
-import ./rules/register { Register }
 import ./views/helpers {
-  acknowledge_all, approve_new, close_unused, hand_back, locks_in, open_saved_samples, return_at,
-  stage_in, start_work, undo_closing,
+  acknowledge_all, approve_new, close_unused, discard_draft, hand_back, locks_in,
+  open_saved_samples, press_approve, return_at, revoke_approval, saved_register, saved_text,
+  stage_in, start_over, start_work, undo_closing,
 }
 
 with test_tabs
@@ -21,8 +20,7 @@ test "a request goes from an empty form to approval" {
   expect tab.texts(css(".customer li")) == ["No battery Rack 101 Tue 2 Mar, 12:00–16:00"]
   acknowledge_all(tab)
   tab.click("Finish request")
-  tab.type("Site engineer", "Niamh")
-  tab.click("Approve")
+  press_approve(tab)
   tab.reload()
   expect stage_in(tab) == "Approved"
 }
@@ -54,18 +52,16 @@ test "a new request doesn't begin with another's acknowledgments" {
 
 test "a discarded draft is gone from every tab, until the samples are put back" {
   (tab, other) = (open_tab("/"), open_tab("/"))
-  tab.click("Discard draft")
-  tab.click("Discard")
+  discard_draft(tab)
   expect tab.count(css("tbody a")) == 3 and other.is_visible("There's no such permit")
-  tab.click("Start over")
-  tab.click("Delete all")
+  start_over(tab)
   expect tab.count(css("tbody a")) == 4 and stage_in(other) == "Draft"
 }
 
 test "a draft that's marked finished by hand in storage isn't believed" {
   tab = open_tab("/")
   tab.type("Company", "Cowboy Sparks")
-  saved = tab.stored(:local, "register") else panic("the change was saved")
+  saved = saved_text(tab)
   tab.store(:local, "register", saved.replace(`{"draft":null}`, `"submitted"`))
   tab.reload()
   expect stage_in(tab) == "Draft" and tab.has_text(css(".alert"), "couldn't be read")
@@ -81,7 +77,7 @@ test "the warning about unreadable permits outlasts the next keystroke" {
 test "unreadable permits can be downloaded whole, whatever is saved afterward" {
   tab = open_tab("/")
   tab.type("Company", "Lee Power")
-  saved = tab.stored(:local, "register") else panic("the change was saved")
+  saved = saved_text(tab)
   damaged = each("{saved.first_bytes(900)}", saved.replace("pdu_1a", "ups_a"))
   (is_heard, is_saved_over) = each((true, false), (true, true), (false, true))
   tab.store(:local, "register", damaged, is_heard: is_heard)
@@ -108,21 +104,14 @@ test "unreadable permits go when they're deleted, or when everything is" {
 test "starting over deletes unreadable permits that haven't been set aside yet" {
   tab = open_tab("/?all=true")
   tab.store(:local, "register", "damaged", is_heard: each(true, false))
-  tab.click("Start over")
-  tab.click("Delete all")
+  start_over(tab)
   expect tab.count(css(".alert")) == 0 and tab.stored_keys(:local) == ["register", "saves"]
-}
-
-fn start_over(tab: BrowserTab) {
-  tab.click(css("nav a"))
-  tab.click("Start over")
-  tab.click("Delete all")
 }
 
 test "starting over that can't be saved keeps the unreadable permits, and says how to make room" {
   set_time_limit(120s)
   var tab = open_saved_samples("/?number=1044")
-  saved = tab.stored(:local, "register") else panic("the samples were saved")
+  saved = saved_text(tab)
   damaged = saved.first_bytes(saved.size - 20)
   tab.store(:local, "register", damaged)
   tab.reload()
@@ -211,8 +200,8 @@ test "no button undoes a closing without a yes" {
 
 // Presses each one and says no, and expects the saved approved work to stay as it was.
 fn press_every_button(tab: BrowserTab, address: Str) {
-  samples = tab.stored(:local, "register") else panic("the samples were saved")
-  approved = json.decode<Register>(samples).approved
+  samples = saved_text(tab)
+  approved = saved_register(tab).approved
   buttons = buttons_in(tab, "body").filter(it => tab.is_enabled(css(it)))
   expect approved.permits.size == 2 and buttons.size > 1
 
@@ -224,7 +213,7 @@ fn press_every_button(tab: BrowserTab, address: Str) {
     tab.click(css(button))
     tab.press("escape")
     wait(2s)
-    expect json.try_decode<Register>(tab.stored(:local, "register") else "")?.approved == approved
+    expect saved_register(tab).approved == approved
     tab.store(:local, "register", samples)
     tab.visit(address)
   }
@@ -276,13 +265,9 @@ test "with no permits left, the page opens on the empty list, which then has a n
   tab.click("Reopen to edit")
   for number in 1041..=1044 {
     tab.visit("/?number={number}")
-    if number <= 1042 {
-      tab.click("Revoke approval")
-      tab.click("Revoke")
-    }
+    if number <= 1042 { revoke_approval(tab) }
 
-    tab.click("Discard draft")
-    tab.click("Discard")
+    discard_draft(tab)
   }
 
   tab.visit("/")

@@ -1,8 +1,9 @@
 // A tab whose copy of the storage is behind. slow/two_tabs.py has the same in a real browser.
 import test_tabs { BrowserTab, css, open_tab, wait }
 import ./views/helpers {
-  acknowledge_all, close_unused, hand_back, locks_in, open_saved_samples, put_in_storage,
-  run_ahead_of, stage_in, start_work, stored_in, undo_closing, while_behind,
+  acknowledge_all, approve_outage, close_unused, discard_draft, hand_back, locks_in,
+  open_saved_samples, put_in_storage, revoke_approval, run_ahead_of, stage_in, start_over,
+  start_work, stored_in, undo_closing, while_behind,
 }
 
 with test_tabs
@@ -57,28 +58,23 @@ fn prepare_for(tab: BrowserTab, change: Change) {
     }
     :handing_back => start_work(tab)
     :undoing => close_unused(tab)
-    :approving => tab.type("Site engineer", "Niamh")
     :signing => tab.type("Name for Tonn Media", "Aoife")
     else => {}
   }
 }
 
-fn press_all(tab: BrowserTab, buttons: [Str]) {
-  for it in buttons { tab.click(it) }
-}
-
 fn make(tab: BrowserTab, change: Change) {
   match change {
     :beginning => tab.click("New request")
-    :starting_over => press_all(tab, ["Start over", "Delete all"])
+    :starting_over => start_over(tab)
     :typing => tab.type("Person in charge", "Una")
-    :discarding => press_all(tab, ["Discard draft", "Discard"])
+    :discarding => discard_draft(tab)
     :signing => tab.click("Acknowledge for Tonn Media")
     :withdrawing => tab.click("Withdraw for Tonn Media")
     :finishing => tab.click("Finish request")
     :reopening => tab.click("Reopen to edit")
-    :approving => press_all(tab, ["Approve", "Approve the outage"])
-    :revoking => press_all(tab, ["Revoke approval", "Revoke"])
+    :approving => approve_outage(tab)
+    :revoking => revoke_approval(tab)
     :starting => start_work(tab)
     :closing => close_unused(tab)
     :handing_back => hand_back(tab)
@@ -136,8 +132,7 @@ test "a change that can't be saved keeps no other tab waiting" {
   set_time_limit(120s)
   (tab, other) = (open_saved_samples("/?number=1043"), open_tab("/?number=1042"))
   tab.set_storage_full(true)
-  prepare_for(tab, :approving)
-  make(tab, :approving)
+  approve_outage(tab)
   tab.set_storage_full(false)
   expect begins_a_request(other)
 }

@@ -1,12 +1,11 @@
 // Several people at one register. A tab that's frozen in the background misses the others' saves,
 // and so may act on a register that's out of date.
-import json
 import test_tabs { BrowserTab, css, open_blank_tab, open_tab, wait }
 import ./rules/permit { Plan }
-import ./rules/register { Register }
 import ./views/helpers {
-  acknowledge_all, approve_new, finish_sample, locks_in, open_saved_samples, return_at, stage_in,
-  stored_in, tuesday,
+  acknowledge_all, add_to_crew, approve_new, approve_outage, close_unused, finish_sample, go_to,
+  hand_back, locks_in, open_saved_samples, open_two_on_a8, press_approve, revoke_approval,
+  saved_register, stage_in, start_over, start_work, stored_in, tuesday, undo_closing,
 }
 
 with test_tabs
@@ -17,12 +16,6 @@ fn behind_the_back_of(frozen: BrowserTab, number: Int, steps: fn(BrowserTab)) {
   other.store(:local, "register", frozen.stored(:local, "register"))
   steps(other)
   frozen.store(:local, "register", other.stored(:local, "register"), is_heard: false)
-}
-
-fn approve_outage(tab: BrowserTab) {
-  tab.type("Site engineer", "Niamh")
-  tab.click("Approve")
-  tab.click("Approve the outage")
 }
 
 test "typing in a tab that missed an approval doesn't undo it" {
@@ -59,19 +52,12 @@ test "a tab that missed a breaker being taken off the list can't finish the requ
 
 test "a request isn't approved if other approved work changes while the engineer is confirming" {
   (engineer, colleague) = (open_tab("/?number=1043"), open_tab("/?number=1042"))
-  engineer.type("Site engineer", "Niamh")
-  engineer.click("Approve")
-  colleague.click("Revoke approval")
-  colleague.click("Revoke")
+  press_approve(engineer)
+  revoke_approval(colleague)
 
   engineer.click("Approve the outage")
   expect engineer.is_visible("That permit has changed since you last saw it.")
   expect stage_in(engineer) == "Awaiting review"
-}
-
-fn add_to_crew(tab: BrowserTab, name: Str) {
-  tab.type("Rest of the crew", name)
-  tab.press("enter")
 }
 
 fn list_breaker(tab: BrowserTab, label: Str) {
@@ -118,8 +104,7 @@ fn edit_everything(tab: BrowserTab) {
 }
 
 fn saved_plan(tab: BrowserTab) -> Plan {
-  saved = tab.stored(:local, "register") else panic("an edit was saved")
-  var plan = json.decode<Register>(saved).draft(1044).plan
+  var plan = saved_register(tab).draft(1044).plan
   plan.job.crew.sort()
   plan
 }
@@ -169,11 +154,6 @@ test "the warning names just those whom this edit cleared, whatever its tab miss
   }
 }
 
-fn revoke_approval(tab: BrowserTab) {
-  tab.click("Revoke approval")
-  tab.click("Revoke")
-}
-
 test "an approval that can't be saved doesn't happen, until it can be" {
   set_time_limit(120s)
   tab = open_saved_samples("/?number=1043")
@@ -203,15 +183,10 @@ test "a revocation that can't be saved doesn't happen" {
 type Decision = approval | revocation | starting_over
 type Earlier = nothing_saved | saved | unsaved_edit | missed_save | damaged | set_aside
 
-// These follow links, since a reload would lose what wasn't saved.
+// This follows a link, since a reload would lose what wasn't saved.
 fn rows_in(tab: BrowserTab) -> List<Text> {
   tab.click(css("nav a"))
   tab.texts(css("tbody tr"))
-}
-
-fn go_to(tab: BrowserTab, number: Int) {
-  tab.click(css("nav a"))
-  tab.click("WP-{number}")
 }
 
 fn decide_in(tab: BrowserTab, decision: Decision) {
@@ -224,11 +199,7 @@ fn decide_in(tab: BrowserTab, decision: Decision) {
       go_to(tab, 1041)
       revoke_approval(tab)
     }
-    :starting_over => {
-      tab.click(css("nav a"))
-      tab.click("Start over")
-      tab.click("Delete all")
-    }
+    :starting_over => start_over(tab)
   }
 }
 
@@ -319,11 +290,9 @@ test "an edit that couldn't be saved is kept by the next approval that can be" {
 
 // WP-1041 has been handed back, and WP-1045 is due to start on the same breaker.
 fn open_freed_breaker() -> BrowserTab {
-  monday = open_saved_samples("/")
-  approve_new(monday, "PDU 1A", "A8", tuesday, "10:00", "6 hours")
-  tab = return_at(monday, tuesday, "10:00", 1041)
-  helpers.start_work(tab)
-  helpers.hand_back(tab)
+  tab = open_two_on_a8("10:00", 1041)
+  start_work(tab)
+  hand_back(tab)
   expect locks_in(tab) == ["A8 is free to close."]
   tab
 }
@@ -337,7 +306,7 @@ test "a tab with an unsaved edit follows another tab's locks, and can't save ove
   go_to(tab, 1041)
 
   other = open_tab("/?number=1045")
-  helpers.start_work(other)
+  start_work(other)
   expect locks_in(tab) == ["Leave A8 open for WP-1045."]
   go_to(tab, 1044)
   tab.type("Company", "Lee Power")
@@ -351,19 +320,17 @@ test "a tab that missed a start doesn't call the breaker free once it's looked a
   set_time_limit(120s)
   tab = open_freed_breaker()
   tab.hide()
-  behind_the_back_of(tab, 1045, helpers.start_work)
+  behind_the_back_of(tab, 1045, start_work)
   tab.show()
   expect locks_in(tab) == ["Leave A8 open for WP-1045."]
 }
 
 test "a hand-back in a tab that missed a start leaves the breaker open for it" {
   set_time_limit(120s)
-  monday = open_saved_samples("/")
-  approve_new(monday, "PDU 1A", "A8", tuesday, "10:00", "6 hours")
-  tab = return_at(monday, tuesday, "10:00", 1041)
-  helpers.start_work(tab)
-  behind_the_back_of(tab, 1045, helpers.start_work)
-  helpers.hand_back(tab)
+  tab = open_two_on_a8("10:00", 1041)
+  start_work(tab)
+  behind_the_back_of(tab, 1045, start_work)
+  hand_back(tab)
   expect locks_in(tab) == ["Leave A8 open for WP-1045."]
 }
 
@@ -372,9 +339,9 @@ test "starting over doesn't take off a lock that its question didn't name" {
   tab = open_saved_samples("/?all=true", on_tuesday_at: "08:05")
   tab.click("Start over")
   if each(true, false) {
-    helpers.start_work(open_tab("/?number=1041"))
+    start_work(open_tab("/?number=1041"))
   } else {
-    behind_the_back_of(tab, 1041, helpers.start_work)
+    behind_the_back_of(tab, 1041, start_work)
   }
 
   tab.click("Delete all")
@@ -401,15 +368,15 @@ test "no breaker is called free while permits that couldn't be read may have a l
 test "of two engineers who are asked at once, only the first to say yes undoes a closing" {
   set_time_limit(120s)
   first = open_saved_samples("/?number=1041", on_tuesday_at: "08:05")
-  helpers.close_unused(first)
+  close_unused(first)
   second = open_tab("/?number=1041")
   second.type("Site engineer", "Donal")
   second.click("Undo closing")
 
   // A later closing isn't the one that the question was about.
-  helpers.undo_closing(first)
+  undo_closing(first)
   is_closed_again = each(false, true)
-  if is_closed_again { helpers.close_unused(first) }
+  if is_closed_again { close_unused(first) }
   second.click("Undo")
   expect second.is_visible("That permit has changed since you last saw it.")
   expect second.count(css(".signoff")) == if is_closed_again { 3 } else { 2 }
@@ -418,24 +385,22 @@ test "of two engineers who are asked at once, only the first to say yes undoes a
 test "a tab that missed an approval on the other feed can't undo a closing over it" {
   set_time_limit(120s)
   tab = open_saved_samples("/?number=1041", on_tuesday_at: "08:05")
-  helpers.close_unused(tab)
+  close_unused(tab)
   behind_the_back_of(
     tab,
     1044,
     other => approve_new(other, "PDU 1B", "B8", tuesday, "10:00", "1 hour"),
   )
-  helpers.undo_closing(tab)
+  undo_closing(tab)
   expect stage_in(tab) == "Closed" and tab.has_text(css("body"), "WP-1041 and WP-1045 together")
 }
 
 // WP-1041 and then WP-1045 have been started on A8, and this tab is at the second.
 fn open_second_lock() -> BrowserTab {
-  monday = open_saved_samples("/")
-  approve_new(monday, "PDU 1A", "A8", tuesday, "10:00", "6 hours")
-  tab = return_at(monday, tuesday, "10:00", 1041)
-  helpers.start_work(tab)
+  tab = open_two_on_a8("10:00", 1041)
+  start_work(tab)
   tab.visit("/?number=1045")
-  helpers.start_work(tab)
+  start_work(tab)
   tab
 }
 
@@ -450,8 +415,8 @@ test "a lock that's put back is the later one, even in a tab with an unsaved edi
   }
 
   other = open_tab("/?number=1041")
-  helpers.hand_back(other)
-  helpers.undo_closing(other)
+  hand_back(other)
+  undo_closing(other)
   expect locks_in(tab) == ["Open and lock A8."]
   expect locks_in(other)
     == ["A8 is already locked for WP-1045, and only needs this permit's lock too."]
@@ -461,10 +426,10 @@ test "a hand-back isn't refused because another crew's was undone while the ques
   set_time_limit(120s)
   tab = open_second_lock()
   other = open_tab("/?number=1041")
-  helpers.hand_back(other)
+  hand_back(other)
   tab.type("Site engineer", "Donal")
   tab.click("Hand back")
-  helpers.undo_closing(other)
+  undo_closing(other)
   tab.click("The crew is clear")
   expect stage_in(tab) == "Closed" and locks_in(tab) == ["Leave A8 open for WP-1041."]
 }

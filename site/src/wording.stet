@@ -20,7 +20,7 @@ pub fn rack_numbers(racks: [Rack]) -> Text {
   "{noun} {in_words(racks.map(it => "{it.number}"))}"
 }
 
-pub fn in_words(items: [Text]) -> Text {
+fn in_words(items: [Text]) -> Text {
   if items.size < 2 { return items.join("") }
   "{items[..items.size - 1].join(", ")} and {items[items.size - 1]}"
 }

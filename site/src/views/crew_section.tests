@@ -1,25 +1,17 @@
-import json
 import test_tabs { BrowserTab, css, open_tab }
-import ../rules/register { Register }
-import ./helpers { finish_sample }
+import ./helpers { add_to_crew, finish_sample, saved_register, saved_text }
 
 test "a form that's left half filled is still there after a reload" with test_tabs {
   tab = open_tab("/")
   tab.type("Work to be done", "Thermal scan")
   tab.type("Company", "")
   tab.type("Person in charge", "Róisín Daly")
-  tab.type("Rest of the crew", "Seán Óg")
-  tab.press("enter")
+  add_to_crew(tab, "Seán Óg")
   tab.reload()
   expect tab.value("Work to be done") == "Thermal scan"
   expect tab.value("Company") == ""
   expect tab.value("Person in charge") == "Róisín Daly"
   expect tab.is_visible("Lukas Petraitis") and tab.is_visible("Seán Óg")
-}
-
-fn enter(tab: BrowserTab, name: Str) {
-  tab.type("Rest of the crew", name)
-  tab.press("enter")
 }
 
 fn says_listed(tab: BrowserTab, name: Str) -> Bool {
@@ -32,11 +24,11 @@ fn says_listed(tab: BrowserTab, name: Str) -> Bool {
 test "each entry is one person, and a name that's listed already is asked about" with test_tabs {
   set_time_limit(120s)
   tab = open_tab("/")
-  for name in ["Walsh, Pat", "Walsh, Mary", "Seán Murphy"] { enter(tab, name) }
+  for name in ["Walsh, Pat", "Walsh, Mary", "Seán Murphy"] { add_to_crew(tab, name) }
   expect not says_listed(tab, "Seán Murphy")
-  enter(tab, "Seán Murphy")
+  add_to_crew(tab, "Seán Murphy")
   expect says_listed(tab, "Seán Murphy") and tab.value("Rest of the crew") == "Seán Murphy"
-  enter(tab, "Seán Murphy (Cork)")
+  add_to_crew(tab, "Seán Murphy (Cork)")
   expect not says_listed(tab, "Seán Murphy")
 
   finish_sample(tab)
@@ -56,10 +48,7 @@ test "each entry is one person, and a name that's listed already is asked about"
   }
 }
 
-fn saved_crew(tab: BrowserTab) -> List<Text> {
-  saved = tab.stored(:local, "register") else panic("a name was saved")
-  json.decode<Register>(saved).draft(1044).plan.job.crew
-}
+fn saved_crew(tab: BrowserTab) -> List<Text> { saved_register(tab).draft(1044).plan.job.crew }
 
 // The ways in which a name can be put in.
 type Way = enter_key | leaving | pasting
@@ -88,16 +77,16 @@ test "whatever is in a name, it's kept whole or is said to be listed already" wi
 
 test "an entry is corrected in its place, and stays until then" with test_tabs {
   tab = open_tab("/")
-  enter(tab, "Pat")
+  add_to_crew(tab, "Pat")
   tab.press("backspace")
   expect tab.value("Rest of the crew") == "Pat"
   tab.press("escape")
   expect tab.value("Rest of the crew") == ""
 
   tab.click("Lukas Petraitis")
-  enter(tab, "pat")
+  add_to_crew(tab, "pat")
   expect says_listed(tab, "pat") and saved_crew(tab) == ["Lukas Petraitis", "Pat"]
-  enter(tab, "Petraitis, Lukas")
+  add_to_crew(tab, "Petraitis, Lukas")
   expect saved_crew(tab) == ["Petraitis, Lukas", "Pat"]
   tab.click("Remove: Pat")
   expect saved_crew(tab) == ["Petraitis, Lukas"]
@@ -112,10 +101,10 @@ test "a pasted list has one person on each line, and says which is repeated" wit
 
 test "a name that another tab added unheard is said to be listed already" with test_tabs {
   tab = open_tab("/")
-  enter(tab, "Mary")
-  saved = tab.stored(:local, "register") else panic("a name was saved")
+  add_to_crew(tab, "Mary")
+  saved = saved_text(tab)
   tab.store(:local, "register", saved.replace(`"Mary"`, `"Mary","Pat"`), is_heard: false)
-  enter(tab, "Pat")
+  add_to_crew(tab, "Pat")
   expect says_listed(tab, "Pat") and saved_crew(tab) == ["Lukas Petraitis", "Mary", "Pat"]
 }
 

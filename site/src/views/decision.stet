@@ -9,7 +9,7 @@ import ../office
 import ../rules/assessment { count_outages }
 import ../rules/permit { Permit, Setback, Signoff }
 import ../store
-import ../wording { breaker_tags, in_words, reference }
+import ../wording { breaker_tags, reference, references }
 import ./required { EngineerField, require_engineer, require_field }
 
 pub view Review(request: Permit) {
@@ -74,7 +74,7 @@ view Rivals(request: Permit) {
 
   if not rivals.is_empty() {
     <p id="rivals" class="warning">
-      "Also awaiting review in these hours: {in_words(rivals.map(it => reference(it.number)))}. "
+      "Also awaiting review in these hours: {references(rivals.map(it => it.number))}. "
       "Approving this permit sends back any whose exposure it grows."
     </p>
   }

@@ -1,14 +1,10 @@
 import test_tabs { BrowserTab, css, open_tab, wait }
 import ./helpers {
-  acknowledge_all, finish_new, finish_sample, open_saved_samples, stage_in, wednesday,
+  acknowledge_all, approve_outage, finish_new, finish_sample, open_saved_samples, press_approve,
+  revoke_approval, stage_in, wednesday,
 }
 
 with test_tabs
-
-fn begin_approval(tab: BrowserTab) {
-  tab.type("Site engineer", "Niamh")
-  tab.click("Approve")
-}
 
 test "approving one of two overlapping requests sends the other back, in the contractor's tab" {
   contractor = open_tab("/")
@@ -19,7 +15,7 @@ test "approving one of two overlapping requests sends the other back, in the con
 
   engineer = open_tab("/?number=1043")
   expect engineer.has_text(css("#rivals"), "in these hours: WP-1044.")
-  begin_approval(engineer)
+  press_approve(engineer)
   expect engineer.is_visible("Approve work during which 1 rack will lose power?")
   engineer.click("Approve the outage")
   expect engineer.is_visible("Approved by Niamh")
@@ -33,8 +29,7 @@ test "an earlier permit shows what a later one adds, and where that was acknowle
   tab = open_tab("/?number=1042")
   expect tab.texts(css(".totals dd")) == ["0", "1", "1", "8"]
   tab.visit("/?number=1043")
-  begin_approval(tab)
-  tab.click("Approve the outage")
+  approve_outage(tab)
   tab.click("WP-1042")
   expect tab.texts(css(".totals dd")) == ["1", "11", "5", "8"]
   expect tab.is_visible("The site on Wed 3 Mar, 14:00–15:00")
@@ -46,14 +41,14 @@ test "an earlier permit shows what a later one adds, and where that was acknowle
 
 test "an outage isn't approved if the engineer backs out" {
   tab = open_tab("/?number=1043")
-  begin_approval(tab)
+  press_approve(tab)
   tab.press("escape")
   expect stage_in(tab) == "Awaiting review"
 }
 
 test "a request that changes while the engineer is confirming isn't approved" {
   (engineer, contractor) = (open_tab("/?number=1043"), open_tab("/?number=1043"))
-  begin_approval(engineer)
+  press_approve(engineer)
   contractor.click("Reopen to edit")
   contractor.type("Length", "9 hours")
   acknowledge_all(contractor)
@@ -78,8 +73,7 @@ test "sending back needs a name and a reason, which the contractor sees" {
 
 test "a revoked permit no longer counts against others" {
   tab = open_tab("/?number=1041")
-  tab.click("Revoke approval")
-  tab.click("Revoke")
+  revoke_approval(tab)
   expect tab.texts(css("#setback")) == ["This permit's approval was revoked."]
   tab.visit("/?number=1044")
   expect tab.texts(css(".loss-power .rack-number")) == ["204"]
@@ -127,7 +121,7 @@ fn open_present_request() -> BrowserTab {
 test "a yes that comes after the work has ended doesn't approve it" {
   set_time_limit(120s)
   tab = open_present_request()
-  begin_approval(tab)
+  press_approve(tab)
   wait(1h)
   tab.click("Approve the outage")
   expect tab.is_visible("The work period has already ended.")
@@ -137,16 +131,14 @@ test "a yes that comes after the work has ended doesn't approve it" {
 test "a request can be approved in its last hour, and then can't be revoked" {
   set_time_limit(120s)
   tab = open_present_request()
-  begin_approval(tab)
-  tab.click("Approve the outage")
+  approve_outage(tab)
   expect stage_in(tab) == "Approved" and not tab.is_visible("Revoke approval")
   expect tab.has_text(css("#irrevocable"), "B5, B6 and B7 may be open")
 }
 
 test "a permit can be revoked in the last minute before its work begins" {
   tab = open_saved_samples("/?number=1041", on_tuesday_at: "07:59")
-  tab.click("Revoke approval")
-  tab.click("Revoke")
+  revoke_approval(tab)
   tab.reload()
   expect tab.texts(css("#setback")) == ["This permit's approval was revoked."]
 }

@@ -1,5 +1,8 @@
+// What the page tests share. The clock begins at 09:00 on Monday 1 March 2027.
+import json
 import test_tabs { BrowserTab, css, open_tab, wait }
 import time
+import ../rules/register { Register }
 
 pub fn acknowledge_all(tab: BrowserTab) {
   for customer in tab.texts(css(".customer:has(form) h3")) {
@@ -43,6 +46,17 @@ pub fn return_at(tab: BrowserTab, date: Str, clock: Str, number: Int) -> Browser
   open_tab("/?number={number}")
 }
 
+// This follows links, and so keeps what a reload would lose, such as an unsaved edit or a warning.
+pub fn go_to(tab: BrowserTab, number: Int) {
+  tab.click(css("nav a"))
+  tab.click(css("tbody a", text: "WP-{number}"))
+}
+
+pub fn add_to_crew(tab: BrowserTab, name: Str) {
+  tab.type("Rest of the crew", name)
+  tab.press("enter")
+}
+
 // Finishes a new request for a unit that one breaker isolates.
 pub fn finish_new(tab: BrowserTab, unit: Str, breaker: Str, date: Str, start: Str, length: Str) {
   tab.click("New request")
@@ -59,16 +73,47 @@ pub fn finish_new(tab: BrowserTab, unit: Str, breaker: Str, date: Str, start: St
   tab.click("Finish request")
 }
 
-pub fn approve(tab: BrowserTab) {
+// If the request has an outage, this leaves the question about it open.
+pub fn press_approve(tab: BrowserTab) {
   tab.type("Site engineer", "Niamh")
   tab.click("Approve")
+}
+
+pub fn approve_outage(tab: BrowserTab) {
+  press_approve(tab)
+  tab.click("Approve the outage")
+}
+
+// Takes a new request all the way to approval, with or without an outage.
+pub fn approve_new(tab: BrowserTab, unit: Str, breaker: Str, date: Str, start: Str, length: Str) {
+  finish_new(tab, unit, breaker, date, start, length)
+  press_approve(tab)
   if tab.is_visible("Approve the outage") { tab.click("Approve the outage") }
   expect stage_in(tab) == "Approved"
 }
 
-pub fn approve_new(tab: BrowserTab, unit: Str, breaker: Str, date: Str, start: Str, length: Str) {
-  finish_new(tab, unit, breaker, date, start, length)
-  approve(tab)
+pub fn revoke_approval(tab: BrowserTab) {
+  tab.click("Revoke approval")
+  tab.click("Revoke")
+}
+
+pub fn discard_draft(tab: BrowserTab) {
+  tab.click("Discard draft")
+  tab.click("Discard")
+}
+
+pub fn start_over(tab: BrowserTab) {
+  tab.click(css("nav a"))
+  tab.click("Start over")
+  tab.click("Delete all")
+}
+
+// Approves WP-1045 for A8 from 10:00 to 16:00 on Tuesday, beside WP-1041's 08:00 to 12:00, and
+// opens one of the two at that time on Tuesday.
+pub fn open_two_on_a8(clock: Str, number: Int) -> BrowserTab {
+  monday = open_saved_samples("/")
+  approve_new(monday, "PDU 1A", "A8", tuesday, "10:00", "6 hours")
+  return_at(monday, tuesday, clock, number)
 }
 
 pub fn start_work(tab: BrowserTab) {
@@ -95,6 +140,17 @@ pub fn undo_closing(tab: BrowserTab) {
   tab.type("Site engineer", "Niamh Costello")
   tab.click("Undo closing")
   tab.click("Undo")
+}
+
+pub fn saved_text(tab: BrowserTab) -> Text {
+  tab.stored(:local, "register") else panic("a register has been saved")
+}
+
+pub fn saved_register(tab: BrowserTab) -> Register { json.decode<Register>(saved_text(tab)) }
+
+// The tab hears this as another tab's save.
+pub fn put_register(tab: BrowserTab, book: Register) {
+  tab.store(:local, "register", json.encode(book))
 }
 
 pub type Stored = Map<Text, Text>

@@ -4,7 +4,7 @@ import text_search
 import widgets/combobox { MultiSelect, Option }
 import ../office
 import ../rules/assessment { Assessment }
-import ../rules/lists { carry_over }
+import ../rules/breaker_list { carry_over }
 import ../rules/plant { Breaker, Equipment, sources }
 import ../wording { breaker_tags }
 import ./section { Section }
@@ -48,8 +48,7 @@ view BreakerField(number: Int, listed: [Breaker]) {
     breakers = Breaker.all.filter(breaker => chosen.any(it => it.value == breaker.name))
     shown = copy listed
     office.revise(number, plan => {
-      open = carry_over(plan.booking.breakers, shown, breakers)
-      plan.booking.breakers = Breaker.all.filter(it => open.has(it))
+      plan.booking.breakers = carry_over(plan.booking.breakers, shown, breakers)
     })
   }
 

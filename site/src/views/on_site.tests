@@ -1,7 +1,7 @@
 import test_tabs { BrowserTab, css, open_tab, wait }
 import ./helpers {
-  acknowledge_all, approve_new, close_unused, hand_back, locks_in, open_saved_samples, question_in,
-  return_at, stage_in, start_work, tuesday, wait_until, wednesday,
+  acknowledge_all, approve_new, close_unused, hand_back, locks_in, open_saved_samples,
+  open_two_on_a8, question_in, return_at, stage_in, start_work, tuesday, wait_until, wednesday,
 }
 
 with test_tabs
@@ -36,10 +36,8 @@ test "a permit starts in its hours, with a name and a yes, and shows who started
 
 test "only the later of two crews is told that a breaker is locked already" {
   set_time_limit(120s)
-  monday = open_saved_samples("/")
-  approve_new(monday, "PDU 1A", "A8", tuesday, "10:00", "6 hours")
   (first, second) = each((1041, 1045), (1045, 1041))
-  earlier = return_at(monday, tuesday, "10:00", first)
+  earlier = open_two_on_a8("10:00", first)
   later = open_tab("/?number={second}")
   start_work(earlier)
   start_work(later)
@@ -144,11 +142,8 @@ test "a permit that's handed back early frees its later hours, and clears no ack
   }
 }
 
-// Starts WP-1041 at 08:00, with WP-1045 approved for the same breaker from 10:00 to 16:00.
 fn start_first_of_two_on_a8() -> BrowserTab {
-  monday = open_saved_samples("/")
-  approve_new(monday, "PDU 1A", "A8", tuesday, "10:00", "6 hours")
-  tab = return_at(monday, tuesday, "08:00", 1041)
+  tab = open_two_on_a8("08:00", 1041)
   start_work(tab)
   tab
 }

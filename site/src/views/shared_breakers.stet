@@ -3,7 +3,7 @@ import icons { Icon }
 import ../rules/permit { Permit }
 import ../rules/sharing { Sharing, sharings_of }
 import ../store
-import ../wording { breaker_tags, in_words, period_text, reference }
+import ../wording { breaker_tags, period_text, reference, references }
 
 pub view SharedBreakers(shown: Permit) {
   sharings = sharings_of(shown, store.book.approved)
@@ -28,7 +28,7 @@ pub view SharedBreakers(shown: Permit) {
 
 fn reminder_for(sharings: [Sharing]) -> Text {
   (crews, copies) = if sharings.size == 1 { ("crew", "copy") } else { ("crews", "copies") }
-  permits = in_words(sharings.map(it => reference(it.number)))
+  permits = references(sharings.map(it => it.number))
   "Site engineer: if you approve this, inform the {crews} of {permits}, "
     + "whose printed {copies} won't have this warning."
 }

@@ -1,5 +1,5 @@
 import test_tabs { BrowserTab, css, open_tab, wait }
-import ./helpers { acknowledge_all, open_saved_samples, stage_in }
+import ./helpers { acknowledge_all, approve_outage, open_saved_samples, revoke_approval, stage_in }
 
 with test_tabs
 
@@ -22,12 +22,6 @@ fn finish(tab: BrowserTab) {
   tab.click("Finish request")
 }
 
-fn approve(tab: BrowserTab) {
-  tab.type("Site engineer", "Niamh")
-  tab.click("Approve")
-  tab.click("Approve the outage")
-}
-
 test "a shared breaker is warned of from the draft to its approval, and after it's revoked" {
   set_time_limit(120s)
   second = open_draft_on_a8()
@@ -38,15 +32,14 @@ test "a shared breaker is warned of from the draft to its approval, and after it
   inform = "Site engineer: if you approve this, inform the crew of WP-1041, whose printed copy won't have this warning."
   expect warnings(second) == [of_1041, inform] and warnings(first) == []
 
-  approve(second)
+  approve_outage(second)
   for is_printing in [true, false] {
     first.set_printing(is_printing)
     second.set_printing(is_printing)
     expect warnings(second) == [of_1041] and warnings(first) == [of_1044]
   }
 
-  second.click("Revoke approval")
-  second.click("Revoke")
+  revoke_approval(second)
   expect stage_in(second) == "Sent back"
   expect warnings(second) == [of_1041] and first.count(css("#shared-breakers")) == 0
 }

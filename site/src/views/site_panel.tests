@@ -1,8 +1,7 @@
-import json
 import test_tabs { BrowserTab, css, open_tab }
-import ../rules/register { Register }
 import ./helpers {
-  approve_new, hand_back, open_saved_samples, return_at, start_work, tuesday, wednesday,
+  approve_new, hand_back, open_saved_samples, put_register, return_at, saved_register, start_work,
+  tuesday, wednesday,
 }
 
 with test_tabs
@@ -69,9 +68,9 @@ test "the site now lists every permit on a breaker, overdue or not, until starti
 test "with 155 permits, the site now is on the first screen, above the list" {
   set_time_limit(120s)
   tab = open_saved_samples("/")
-  var book = json.decode<Register>(tab.stored(:local, "register") else panic("they were saved"))
+  var book = saved_register(tab)
   for _ in 0..151 { _ = book.begin(book.draft(1044).plan) }
-  tab.store(:local, "register", json.encode(book))
+  put_register(tab, book)
   tab.resize(1280, 720)
   tab.visit("/?all=true")
 

@@ -1,13 +1,13 @@
-import json
 import test_tabs { BrowserTab, css, open_tab, wait }
 import time
 import ../rules/permit { Signoff }
 import ../rules/plant { Rack }
 import ../rules/register { Register }
 import ./helpers {
-  approve, approve_new, close_unused, finish_new, finish_sample, hand_back, locks_in,
-  open_saved_samples, question_in, return_at, run_ahead_of, stage_in, start_work, tuesday,
-  undo_closing, wednesday, while_behind,
+  approve_new, close_unused, finish_new, finish_sample, go_to, hand_back, locks_in,
+  open_saved_samples, open_two_on_a8, press_approve, put_register, question_in, return_at,
+  run_ahead_of, saved_register, stage_in, start_over, start_work, tuesday, undo_closing, wednesday,
+  while_behind,
 }
 
 with test_tabs
@@ -129,10 +129,10 @@ fn signed_on(date: Str, clock: Str) -> Signoff {
 test "a permit whose closing was undone can't be revoked with the clock put back to Monday" {
   tab = open_saved_samples("/?number=1042")
   expect tab.is_visible("Revoke approval")
-  var book = json.decode<Register>(tab.stored(:local, "register") else panic("they were saved"))
+  var book = saved_register(tab)
   book.close_unused(1042, signed_on(wednesday, "09:15"))
   book.undo_closing(1042, signed_on(wednesday, "11:00"), Rack.all)
-  tab.store(:local, "register", json.encode(book))
+  put_register(tab, book)
 
   expect stage_in(tab) == "Approved" and not tab.is_visible("Revoke approval")
   expect tab.is_visible("It can't be revoked, as it has been closed before.")
@@ -140,9 +140,7 @@ test "a permit whose closing was undone can't be revoked with the clock put back
 
 test "of two closings on one breaker, the second to be undone finds it locked" {
   set_time_limit(120s)
-  var second = open_saved_samples("/")
-  approve_new(second, "PDU 1A", "A8", tuesday, "10:00", "6 hours")
-  second = return_at(second, tuesday, "08:00", 1041)
+  var second = open_two_on_a8("08:00", 1041)
   start_work(second)
   second = return_at(second, tuesday, "10:00", 1045)
   start_work(second)
@@ -272,7 +270,8 @@ fn open_with_other_feed_finished(length: Str) -> BrowserTab {
 
 fn approve_in_another_tab(number: Int) {
   other = open_tab("/?number={number}")
-  approve(other)
+  press_approve(other)
+  expect stage_in(other) == "Approved"
   other.close()
 }
 
@@ -341,12 +340,6 @@ test "the question leaves out hours that are over, and an overdue permit's outag
   expect ask_to_undo(tab) == ""
 }
 
-// This follows links, since a reload would end the warning.
-fn go_to(tab: BrowserTab, number: Int) {
-  tab.click(css("nav a"))
-  tab.click(css("tbody a", text: "WP-{number}"))
-}
-
 test "after a refused undoing, the breaker isn't free until the crew is confirmed clear" {
   set_time_limit(120s)
   tab = open_handed_back("09:25")
@@ -393,11 +386,11 @@ fn open_before(hitch: Hitch) -> BrowserTab {
     finish_new(monday, "PDU 1B", "B8", tuesday, "11:00", "1 hour")
   }
 
-  var book = json.decode<Register>(monday.stored(:local, "register") else panic("they were saved"))
+  var book = saved_register(monday)
   work_until(edit book, 1045, "08:00", "08:30")
   work_until(edit book, 1041, "08:05", "09:20")
   if hitch == :overdue_lock { work_until(edit book, 1046, "09:30", none) }
-  monday.store(:local, "register", json.encode(book))
+  put_register(monday, book)
   return_at(monday, tuesday, if hitch == :hours_ended { "11:59" } else { "09:59" }, 1041)
 }
 
@@ -494,9 +487,7 @@ test "with full storage, an unused permit stays closed, and there is no warning 
   expect stage_in(tab) == "Closed" and record_in(tab).size == 1 and warnings_in(tab) == []
   expect tab.has_text(css("body"), "The closing of WP-1042 wasn't undone")
 
-  tab.click(css("nav a"))
-  tab.click("Start over")
-  tab.click("Delete all")
+  start_over(tab)
   expect tab.texts(css("[data-kind]"))
     .any(it => it.starts_with("The samples weren't put back, as the browser couldn't save that."))
   go_to(tab, 1042)
