@@ -59,6 +59,16 @@ test "a request that changes while the engineer is confirming isn't approved" {
   expect stage_in(engineer) == "Awaiting review"
 }
 
+test "a request isn't approved if other approved work changes while the engineer is confirming" {
+  (engineer, colleague) = (open_tab("/?number=1043"), open_tab("/?number=1042"))
+  press_approve(engineer)
+  revoke_approval(colleague)
+
+  engineer.click("Approve the outage")
+  expect engineer.is_visible("That permit has changed since you last saw it.")
+  expect stage_in(engineer) == "Awaiting review"
+}
+
 test "sending back needs a name and a reason, which the contractor sees" {
   tab = open_tab("/?number=1043")
   tab.click("Send back")

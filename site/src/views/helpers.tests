@@ -163,9 +163,22 @@ pub fn put_in_storage(tab: BrowserTab, stored: Stored) {
   for key in tab.stored_keys(:local) + stored.keys() { tab.store(:local, key, stored.get(key)) }
 }
 
-// A tab reads its own copy of the storage, which the browser brings up to date when it gets to it.
-// This takes steps in another tab, and returns what they saved, which has yet to reach `slow`.
-pub fn run_ahead_of(slow: BrowserTab, number: Int, steps: fn(BrowserTab)) -> Stored {
+// A tab can miss another's save in two ways, and the page answers each differently. Both of these
+// take some steps on a permit in another tab.
+// - Use `save_while_frozen` to test that a change is judged on the newest register. The save is in
+//   the tab's storage, but the tab wasn't told, so its screen is old. Its next change reads the
+//   save.
+// - Use `save_ahead_of` to test that a change is refused. The save isn't in the tab's own copy of
+//   the storage yet, and only the cookie's count shows that there is one.
+pub fn save_while_frozen(frozen: BrowserTab, number: Int, steps: fn(BrowserTab)) {
+  other = open_tab("/?number={number}", browser: "other")
+  other.store(:local, "register", frozen.stored(:local, "register"))
+  steps(other)
+  frozen.store(:local, "register", other.stored(:local, "register"), is_heard: false)
+}
+
+// Returns what was saved, which has yet to reach `slow`. Pass that to `while_behind`.
+pub fn save_ahead_of(slow: BrowserTab, number: Int, steps: fn(BrowserTab)) -> Stored {
   before = stored_in(slow)
   other = open_tab("/?number={number}")
   steps(other)

@@ -6,7 +6,7 @@ import ../rules/register { Register }
 import ./helpers {
   approve_new, close_unused, finish_new, finish_sample, go_to, hand_back, locks_in,
   open_saved_samples, open_two_on_a8, press_approve, put_register, question_in, return_at,
-  run_ahead_of, saved_register, stage_in, start_over, start_work, tuesday, undo_closing, wednesday,
+  save_ahead_of, saved_register, stage_in, start_over, start_work, tuesday, undo_closing, wednesday,
   while_behind,
 }
 
@@ -406,7 +406,7 @@ fn say_yes_despite(tab: BrowserTab, hitch: Hitch) {
     }
     :storage_full => tab.set_storage_full(true)
     :behind => {
-      ahead = run_ahead_of(tab, 1044, other => other.type("Company", "L"))
+      ahead = save_ahead_of(tab, 1044, other => other.type("Company", "L"))
       while_behind(tab, ahead, it => it.click("Undo"))
       return
     }

@@ -2,7 +2,7 @@
 import test_tabs { BrowserTab, css, open_tab, wait }
 import ./views/helpers {
   acknowledge_all, approve_outage, close_unused, discard_draft, hand_back, locks_in,
-  open_saved_samples, put_in_storage, revoke_approval, run_ahead_of, stage_in, start_over,
+  open_saved_samples, put_in_storage, revoke_approval, save_ahead_of, stage_in, start_over,
   start_work, stored_in, undo_closing, while_behind,
 }
 
@@ -19,7 +19,7 @@ fn type_and_start(tab: BrowserTab) {
 test "New request in a tab that's behind erases neither a start nor typing, and works later" {
   set_time_limit(120s)
   tab = open_saved_samples("/?all=true", on_tuesday_at: "08:05")
-  while_behind(tab, run_ahead_of(tab, 1044, type_and_start), it => it.click("New request"))
+  while_behind(tab, save_ahead_of(tab, 1044, type_and_start), it => it.click("New request"))
   expect tab.texts(css(".locks li")) == ["A8 is locked for WP-1041"]
   expect tab.has_text(css("body"), refusal)
 
@@ -87,7 +87,7 @@ test "a tab that's behind saves no kind of change, says so once, and can when it
   change = each(Change.all)
   tab = open_saved_samples(change.address, on_tuesday_at: "08:05")
   prepare_for(tab, change)
-  ahead = run_ahead_of(tab, 1044, other => other.type("Company", "L"))
+  ahead = save_ahead_of(tab, 1044, other => other.type("Company", "L"))
   while_behind(tab, ahead, it => make(it, change))
   expect stored_in(tab) == ahead and tab.count(css("[data-kind]"), showing: refusal) == 1
 
@@ -104,9 +104,9 @@ test "a tab goes on waiting for saves, even after a reload if some of them have 
   set_time_limit(120s)
   tab = open_saved_samples("/?number=1042")
   before = stored_in(tab)
-  halfway = run_ahead_of(tab, 1044, other => other.type("Company", "L"))
+  halfway = save_ahead_of(tab, 1044, other => other.type("Company", "L"))
   put_in_storage(tab, halfway)
-  _ = run_ahead_of(tab, 1044, other => other.type("Company", "M"))
+  _ = save_ahead_of(tab, 1044, other => other.type("Company", "M"))
   put_in_storage(tab, before)
   if each(false, true) { tab.reload() }
   expect not begins_a_request(tab)
@@ -119,7 +119,7 @@ test "a tab goes on waiting for saves, even after a reload if some of them have 
 test "a save that a crash lost, or storage that was cleared, doesn't stop a reloaded tab for good" {
   set_time_limit(120s)
   tab = open_saved_samples("/?number=1042")
-  _ = run_ahead_of(tab, 1044, other => other.type("Company", "L"))
+  _ = save_ahead_of(tab, 1044, other => other.type("Company", "L"))
   is_cleared = each(false, true)
   if is_cleared { put_in_storage(tab, Map()) }
   tab.reload()
