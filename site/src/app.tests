@@ -2,7 +2,7 @@ import test_tabs { BrowserTab, css, open_tab, wait }
 import ./views/helpers {
   acknowledge_all, approve_new, close_unused, discard_draft, hand_back, locks_in,
   open_saved_samples, press_approve, return_at, revoke_approval, saved_register, saved_text,
-  stage_in, start_over, start_work, undo_closing,
+  stage_in, start_over, start_work, undo_closing, wait_until,
 }
 
 with test_tabs
@@ -229,6 +229,44 @@ test "random use never panics" {
   set_time_limit(120s)
   tab = open_tab(each("/", "/?number=1043"))
   tab.run_random_steps(60)
+}
+
+// The samples are for the next day, so these include the eves of both clock changes and of a year.
+test "a visitor can take the sample draft to the engineer on any day, as README.md says" {
+  set_time_limit(120s)
+  (date, utc, tomorrow) = each(
+    ("2027-03-01", "09:30", "Tue 2 Mar 2027"),
+    ("2027-03-27", "12:00", "Sun 28 Mar 2027"),
+    ("2027-07-04", "23:30", "Tue 6 Jul 2027"),
+    ("2027-10-30", "00:30", "Sun 31 Oct 2027"),
+    ("2027-12-31", "23:30", "Sat 1 Jan 2028"),
+  )
+
+  // The browser's clock keeps to the test's only once a tab has been opened.
+  open_tab("/").close()
+  wait_until(date, utc)
+  tab = open_tab("/")
+  expect tab.texts(css("h1")) == ["Work permit WP-1044"] and tab.is_disabled("Finish request")
+  expect tab.is_visible("Output board B is still live")
+  expect tab.is_visible("Power can reach it from Battery A, through A4, A5, A7 and B7.")
+
+  tab.click("Open B7")
+  without_power = css(".loss-power .rack-number")
+  expect tab.is_visible("Output board B is isolated")
+  expect tab.has_text(css("#other-work"), "WP-1041 opens A8")
+  expect tab.texts(without_power) == ["101", "102", "103", "104", "204"]
+
+  tab.click(css("button", showing: "Move clear of it"))
+  expect tab.texts(css("#period")) == ["{tomorrow}, 12:00–18:00, Irish time"]
+  expect tab.texts(without_power) == ["204"]
+
+  acknowledge_all(tab)
+  expect tab.has_text(css("#signed"), "5 of 5 acknowledged")
+  tab.click("Finish request")
+  expect stage_in(tab) == "Awaiting review"
+    and tab.texts(css(".totals dd")) == ["1", "10", "5", "6"]
+  expect tab.count(css("#hourly tbody button")) == 6 and tab.count(css("#hourly .loss")) == 6 * 6
+  expect tab.texts(css("#hourly tbody tr"))[1] == "Tonn Media Rack 204 No power This permit"
 }
 
 test "a visitor can try the work on site in the present hour, as README.md says" {
